@@ -3,9 +3,11 @@ import ./grid { Cell, Grid }
 pub type Sea = west | east
 
 // Heights are in millimeters above the sea, which is fine enough that ties are rare.
-pub type Height = Int where -10_000_000 <= it <= 10_000_000
+pub type Height = Int where lowest <= it <= highest
 
 pub const meter = 1000
+pub const lowest = -10_000 * meter
+pub const highest = 10_000 * meter
 
 // `seas` is none for a cell of land. The first cell is always sea, so there's somewhere for rain to
 // go.
