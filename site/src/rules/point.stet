@@ -1,0 +1,37 @@
+// Places on the map. They're whole numbers, so that a cell's side of a line is never in doubt.
+import json { Json }
+import ./grid { Cell, Grid }
+
+pub const per_cell = 16
+pub const far_edge = 1000 * per_cell
+
+pub type Coordinate = Int where 0 <= it <= far_edge
+pub data Point { x: Coordinate, y: Coordinate }
+pub Point is Json
+
+pub fn Point.distance_squared(self, other: Point) -> Int {
+  (@x - other.x) * (@x - other.x) + (@y - other.y) * (@y - other.y)
+}
+
+pub fn Point.is_within(self, distance: Int, other: Point) -> Bool {
+  @distance_squared(other) <= distance * distance
+}
+
+pub fn center_of(grid: Grid, cell: Cell) -> Point {
+  require cell < grid.cell_count()
+
+  Point {
+    x: grid.column_of(cell) * per_cell + per_cell / 2,
+    y: grid.row_of(cell) * per_cell + per_cell / 2,
+  }
+}
+
+// A point beyond the map's edge counts as being in the nearest cell.
+pub fn cell_under(grid: Grid, point: Point) -> Cell {
+  grid.cell_at(min(point.x / per_cell, grid.columns - 1), min(point.y / per_cell, grid.rows - 1))
+}
+
+pub proof fn center_is_in_its_cell(grid: Grid, cell: Cell) {
+  require cell < grid.cell_count()
+  claim cell_under(grid, center_of(grid, cell)) == cell
+}
