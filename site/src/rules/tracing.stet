@@ -1,0 +1,106 @@
+// How a stroke of the pencil changes the player's line, which is kept running from north to south.
+import ./grid { Grid }
+import ./point { Point, per_cell }
+
+// A stroke that ends this near the line is meant to join it.
+const join_reach = 4 * per_cell
+
+// A stroke that starts this near a loose end is meant to carry on from there.
+const resume_reach = 10 * per_cell
+
+// A line that gets this near the map's edge has reached it.
+const edge_reach = 2 * per_cell
+
+pub fn is_at_north(point: Point) -> Bool { point.y <= edge_reach }
+
+pub fn is_at_south(grid: Grid, point: Point) -> Bool {
+  point.y >= grid.rows * per_cell - edge_reach
+}
+
+pub fn is_complete(grid: Grid, line: [Point]) -> Bool {
+  line.size > 0 and is_at_north(line[0]) and is_at_south(grid, line[line.size - 1])
+}
+
+// A stroke carries the line on from a loose end if it can, and otherwise redraws a stretch of it.
+pub fn traced(grid: Grid, line: [Point], stroke: [Point]) -> List<Point> {
+  if stroke.is_empty() { return line }
+  if line.is_empty() or is_complete(grid, southward(stroke)) { return filled_in(southward(stroke)) }
+  filled_in(southward(extended(grid, line, stroke) else spliced(grid, line, stroke)))
+}
+
+fn southward(line: [Point]) -> List<Point> {
+  if line[0].y <= line[line.size - 1].y { line } else { line.reversed() }
+}
+
+data Extension { gap: Int, line: List<Point> }
+
+// Either end of the stroke may meet either end of the line, and the closest pair wins.
+fn extended(grid: Grid, line: [Point], stroke: [Point]) -> List<Point>? {
+  var options = List<Extension?>()
+  for way in [stroke.list(), stroke.reversed()] {
+    if not is_at_south(grid, line[line.size - 1]) { options.push(extension(line, way)) }
+    if not is_at_north(line[0]) { options.push(extension(line.reversed(), way)) }
+  }
+
+  options.filter_map(option => option).min_by(option => option.gap)?.line
+}
+
+// Adds the stroke after the line's last point, unless it starts elsewhere or comes back to the
+// line.
+fn extension(line: [Point], stroke: [Point]) -> Extension? {
+  tip = line.size - 1
+  (first, last) = (stroke[0], stroke[stroke.size - 1])
+  end = nearest(line, last)
+  if end != tip and last.is_within(join_reach, line[end]) { return none }
+
+  // A tap always adds a straight leg. A longer stroke replaces what it overlaps.
+  start = if stroke.size == 1 { tip } else { nearest(line, first) }
+  if start != tip and not first.is_within(resume_reach, line[tip]) { return none }
+  Extension { gap: first.distance_squared(line[tip]), line: line[..start + 1] + stroke }
+}
+
+// Replaces the stretch of the line that lies between the stroke's two ends.
+fn spliced(grid: Grid, line: [Point], stroke: [Point]) -> List<Point> {
+  start = anchor(grid, line, stroke[0])
+  end = anchor(grid, line, stroke[stroke.size - 1])
+  if start == end { return line }
+  way: List<Point> = if start < end { stroke } else { stroke.reversed() }
+  line[..min(start, end) + 1] + way + line[max(start, end)..]
+}
+
+// The index at which a stroke's end joins the line. It's just outside the line if the stroke is to
+// replace that end of it, having reached the map's edge or gone on past a loose end.
+fn anchor(grid: Grid, line: [Point], point: Point) -> Int {
+  index = nearest(line, point)
+  if is_at_north(point) { return -1 }
+  if is_at_south(grid, point) { return line.size }
+  if index == 0 and not is_at_north(line[index]) { return -1 }
+  if index == line.size - 1 and not is_at_south(grid, line[index]) { return line.size }
+  index
+}
+
+fn nearest(line: [Point], point: Point) -> Int {
+  var best = 0
+  for index, other in line {
+    if point.distance_squared(other) < point.distance_squared(line[best]) { best = index }
+  }
+
+  best
+}
+
+// Adds points along each long leg, so that a later stroke can join the line anywhere.
+fn filled_in(line: [Point]) -> List<Point> {
+  var filled: List<Point> = [line[0]]
+  for i in 1..line.size {
+    (from, to) = (line[i - 1], line[i])
+    steps = max((to.x - from.x).abs(), (to.y - from.y).abs()).ceil_div(per_cell)
+    for step in 1..=steps {
+      filled.push(Point {
+        x: from.x + (to.x - from.x) * step / steps,
+        y: from.y + (to.y - from.y) * step / steps,
+      })
+    }
+  }
+
+  filled
+}

@@ -1,0 +1,67 @@
+const sheet = Grid { columns: 100, rows: 100 }
+
+// These tests give their points in cells.
+fn path(corners: [(Int, Int)]) -> List<Point> {
+  filled_in(corners.map(((x, y)) => Point { x: x * per_cell, y: y * per_cell }))
+}
+
+fn after(strokes: [List<Point>]) -> List<Point> {
+  var line = List<Point>()
+  for stroke in strokes { line = traced(sheet, line, stroke) }
+  line
+}
+
+fn straight() -> List<Point> { path([(50, 0), (50, 100)]) }
+
+test "a line runs from north to south, whichever way it was drawn" {
+  expect after([path([(50, 100), (50, 0)])]) == straight()
+  expect is_complete(sheet, straight()) and not is_complete(sheet, path([(50, 0), (50, 90)]))
+}
+
+test "a line can be drawn in pieces, in any direction" {
+  middle = path([(50, 30), (50, 60)])
+  expect after([middle, path([(50, 60), (50, 100)]), path([(50, 30), (50, 0)])]) == straight()
+  expect after([middle, path([(50, 100), (50, 80)]), path([(50, 0), (50, 10)])]) == straight()
+}
+
+test "taps are joined by straight legs" {
+  taps = [path([(50, 0)]), path([(50, 40)]), path([(70, 20)]), path([(70, 100)])]
+  expect after(taps) == path([(50, 0), (50, 40), (70, 20), (70, 100)])
+}
+
+test "a stroke from a loose end may hook back northward" {
+  line = after([path([(50, 0), (50, 50)]), path([(50, 50), (70, 50), (70, 20)])])
+  expect line == path([(50, 0), (50, 50), (70, 50), (70, 20)])
+}
+
+test "starting again a little way back takes off a wrong turn" {
+  line = after([path([(50, 0), (50, 50), (45, 50)]), path([(50, 46), (80, 46)])])
+  expect line == path([(50, 0), (50, 46), (80, 46)])
+}
+
+test "a stroke that leaves the line and comes back redraws that stretch" {
+  detour = path([(50, 20), (70, 20), (70, 40), (50, 40)])
+  wanted = path([(50, 0), (50, 20), (70, 20), (70, 40), (50, 40), (50, 100)])
+  expect after([straight(), detour]) == wanted
+  expect after([straight(), detour.reversed()]) == wanted
+}
+
+test "a stretch that's drawn beside the line is joined to it at both ends" {
+  line = after([straight(), path([(70, 20), (70, 40)])])
+  expect line == path([(50, 0), (50, 20), (70, 20), (70, 40), (50, 40), (50, 100)])
+}
+
+test "a stroke to the map's edge replaces that end, and one from edge to edge replaces it all" {
+  line = after([straight(), path([(50, 80), (70, 100)])])
+  expect line == path([(50, 0), (50, 80), (70, 100)])
+  expect after([path([(10, 40), (20, 60)]), straight()]) == straight()
+}
+
+test "a stray tap leaves a finished line alone" (x: u8, y: u8) {
+  expect after([straight(), path([(Int(x) % 101, Int(y) % 101)])]) == straight()
+}
+
+test "no stroke reopens a finished line" (corners: List<(u8, u8)>) {
+  stroke = corners.map(((x, y)) => Point { x: Int(x) * 1600 / 255, y: Int(y) * 1600 / 255 })
+  expect is_complete(sheet, after([straight(), stroke]))
+}
