@@ -82,6 +82,7 @@ pub fn Storm.tally(self) -> Tally {
   prove every drop in @drops {
     if @sea_reached(drop) is some(sea) { sea == @drainage.sea_of(drop.origin) }
   }
+
   prove if @is_over() {
     @drops.count(drop => @sea_reached(drop) == drop.claimed)
       == land_of(@drainage).count(cell => @guess[cell] == @drainage.sea_of(cell))

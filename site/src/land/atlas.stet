@@ -1,0 +1,25 @@
+// Every map is named by a kind of country and a number, and the same name always gives the same
+// map.
+import json { Json }
+import ../rules/grid { Grid }
+
+pub const sheet = Grid { columns: 160, rows: 120 }
+pub const cell_meters = 500
+
+// `summit` is in meters. `wander` is how far the range strays from the middle, `tangle` is how
+// much side ranges confuse it, and `hollows` is how many basins are scooped out near its crest.
+pub table Country | title: Str  | summit: F64 | wander: F64 | tangle: F64 | hollows: Int {
+  sierra          | "Sierra"    | 3300.0      | 0.2         | 0.25        | 1
+  highlands       | "Highlands" | 2700.0      | 0.26        | 0.7         | 3
+  lakeland        | "Lakeland"  | 2100.0      | 0.2         | 1.0         | 12
+}
+
+pub Country is Json
+
+pub const last_number = 99_999
+pub type MapNumber = Int where 1 <= it <= last_number
+
+pub data MapId { country: Country, number: MapNumber }
+pub MapId is Json
+
+pub fn MapId.seed(self) -> Int { @number * Country.all.size + Int(@country) }
