@@ -9,9 +9,9 @@ pub const cell_meters = 500
 // `summit` is in meters. `wander` is how far the range strays from the middle, `tangle` is how
 // much side ranges confuse it, and `hollows` is how many basins are scooped out near its crest.
 pub table Country | title: Str  | summit: F64 | wander: F64 | tangle: F64 | hollows: Int {
-  sierra          | "Sierra"    | 3300.0      | 0.2         | 0.25        | 1
-  highlands       | "Highlands" | 2700.0      | 0.26        | 0.7         | 3
-  lakeland        | "Lakeland"  | 2100.0      | 0.2         | 1.0         | 12
+  sierra          | "Sierra"    | 3400.0      | 0.2         | 0.35        | 1
+  highlands       | "Highlands" | 3200.0      | 0.26        | 0.8         | 3
+  lakeland        | "Lakeland"  | 2800.0      | 0.2         | 1.0         | 12
 }
 
 pub Country is Json

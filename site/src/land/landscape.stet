@@ -8,17 +8,21 @@ import ../rules/grid { Cell }
 import ../rules/terrain { Height, Sea, Terrain, highest, lowest, meter }
 import ./atlas { Country, MapId, sheet }
 
-const erosion_rounds = 7
+const erosion_rounds = 5
+
+// The land sinks by this much once it's carved, which turns the rivers' mouths into bays.
+const drowning = 0.022
 
 // Neither sea comes further inland than this many cells, so they never meet.
 const sea_reach = 40
 
 pub fn landscape(id: MapId) -> Drainage {
   var rng = random.new(id.seed())
-  uplift = uplift_of(id.country, edit rng)
-  var ground = roughened(uplift, edit rng)
+  dome = dome_of(id.country, edit rng)
+  uplift = uplift_of(dome, id.country, edit rng)
+  var ground = roughened(dome, id.country, edit rng)
   for _ in 0..erosion_rounds { ground = eroded(ground, uplift) }
-  ground = softened(ground)
+  for edit height in ground { height -= drowning }
   for _ in 0..id.country.hollows { scoop_hollow(edit ground, edit rng) }
   drain(terrain_of(ground, id.country.summit * (0.9 + 0.2 * rng.float())))
 }
@@ -29,11 +33,10 @@ fn noise(spacing: F64, octaves: perlin.Octaves, edit rng: Rng) -> Noise {
 
 fn place_of(cell: Cell) -> (F64, F64) { (F64(sheet.column_of(cell)), F64(sheet.row_of(cell))) }
 
-// How fast the ground rises at each cell. It's greatest along a winding spine, and negative at sea.
-fn uplift_of(country: Country, edit rng: Rng) -> List<F64> {
+// The land's broad shape, which is 1 along a winding spine and negative at sea.
+fn dome_of(country: Country, edit rng: Rng) -> List<F64> {
   coast = noise(60.0, 4, edit rng)
   spine = noise(95.0, 2, edit rng)
-  massifs = noise(52.0, 2, edit rng)
   List.filled_by(sheet.cell_count(), cell => {
     (x, y) = place_of(cell)
     across = x / F64(sheet.columns - 1)
@@ -45,18 +48,26 @@ fn uplift_of(country: Country, edit rng: Rng) -> List<F64> {
       (1.0 - shore - across) / (1.0 - shore - crest)
     }
 
-    if inland <= 0.0 { return inland }
-    plateau = inland.pow(1.3 - 0.8 * country.tangle)
-    plateau * (1.0 + 0.75 * country.tangle * massifs.sample(x, y))
+    if inland <= 0.0 { inland } else { inland.pow(1.1 - 0.7 * country.tangle) }
   })
 }
 
-// Bumps give the first rivers something to wind round.
-fn roughened(uplift: [F64], edit rng: Rng) -> List<F64> {
-  bumps = Noise { ..noise(26.0, 4, edit rng), gain: 0.65 }
-  List.filled_by(uplift.size, cell => {
+// The first rivers wind round these bumps, and keep their courses as the mountains rise.
+fn roughened(dome: [F64], country: Country, edit rng: Rng) -> List<F64> {
+  bumps = Noise { ..noise(46.0, 5, edit rng), gain: 0.6 }
+  List.filled_by(dome.size, cell => {
     (x, y) = place_of(cell)
-    uplift[cell] + 0.35 * uplift[cell].clamp(0.0, 1.0).sqrt() * bumps.sample(x, y)
+    dome[cell] * (1.0 + (0.6 + 0.6 * country.tangle) * bumps.sample(x, y))
+  })
+}
+
+// How fast each cell rises. Massifs come up with no regard for the rivers, so the highest ground
+// needn't be on the divide.
+fn uplift_of(dome: [F64], country: Country, edit rng: Rng) -> List<F64> {
+  massifs = noise(56.0, 1, edit rng)
+  List.filled_by(dome.size, cell => {
+    (x, y) = place_of(cell)
+    max(dome[cell], 0.0) * (1.0 + 0.85 * country.tangle * massifs.sample(x, y)) + 0.1
   })
 }
 
@@ -70,13 +81,24 @@ fn eroded(ground: [F64], uplift: [F64]) -> List<F64> {
     if not drainage.terrain.is_land(cell) { continue }
     next = drainage.flows[cell].next
     run = if sheet.is_diagonal(cell, next) { 2.0.sqrt() } else { 1.0 }
-    worn[cell] = worn[next] + run * (max(uplift[cell], 0.0) + 0.08) / F64(areas[cell]).pow(0.45)
+    worn[cell] = worn[next] + run * uplift[cell] / F64(areas[cell] + 3).pow(0.58)
   }
 
   scale = top_of(ground) / top_of(worn)
-  List.filled_by(ground.size, cell => {
-    if ground[cell] <= 0.0 { ground[cell] } else { 0.68 * ground[cell] + 0.32 * worn[cell] * scale }
-  })
+  var blended = softened(List.filled_by(ground.size, cell => {
+    if ground[cell] <= 0.0 { ground[cell] } else { 0.52 * ground[cell] + 0.48 * worn[cell] * scale }
+  }))
+
+  cut_channels(edit blended, drainage)
+  blended
+}
+
+// Softening silts up narrow valleys, so this has each stream cut its way through again.
+fn cut_channels(edit ground: [F64], drainage: Drainage) {
+  for cell in drainage.order.reversed() {
+    next = drainage.flows[cell].next
+    if drainage.terrain.is_land(next) { ground[next] = min(ground[next], ground[cell] * 0.997) }
+  }
 }
 
 // How many cells of land drain through each cell, counting itself.
@@ -106,7 +128,7 @@ fn scoop_hollow(edit ground: [F64], edit rng: Rng) {
   for cell in 0..ground.size {
     (x, y) = place_of(cell)
     distance = (x - middle_x).hypot(y - middle_y) / radius
-    if distance < 3.0 { ground[cell] *= 1.0 - 0.45 * (-distance * distance).exp() }
+    if distance < 3.0 { ground[cell] *= 1.0 - 0.55 * (-distance * distance).exp() }
   }
 }
 
@@ -120,7 +142,7 @@ fn terrain_of(ground: [F64], summit: F64) -> Terrain {
   scale = summit * F64(meter) / top_of(ground)
   heights: List<Height> = List.filled_by(ground.size, cell => {
     height = (ground[cell] * scale).to_int_clamped(lowest, highest)
-    if seas[cell] is none { max(height, meter) } else { min(height, -meter) }
+    if seas[cell] is none { max(height.abs(), meter) } else { min(height, -meter) }
   })
 
   Terrain { grid: sheet, heights, seas }

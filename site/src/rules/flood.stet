@@ -7,12 +7,13 @@ import ./terrain { Height, Terrain, lowest }
 // The water touches a cell on its shore, and hasn't yet covered it.
 type Stage = dry | shore | covered
 
-// Cells at the same level are covered in the order that they were reached, so that routes cross a
-// lake directly.
-data Waiting { level: Height, turn: Int, cell: Cell }
+// In a lake, the deepest cells are covered first, so that routes follow its bed. On level ground,
+// the cells are covered in the order that they were reached, so that routes cross it directly.
+data Waiting { level: Height, ground: Height, turn: Int, cell: Cell }
 
 fn is_sooner(a: Waiting, b: Waiting) -> Bool {
-  a.level < b.level or (a.level == b.level and a.turn < b.turn)
+  if a.level != b.level { return a.level < b.level }
+  if a.ground != b.ground { a.ground < b.ground } else { a.turn < b.turn }
 }
 
 type Flood {
@@ -90,7 +91,8 @@ fn Flood.new(terrain: Terrain) -> Flood {
     }
 
     if not terrain.is_land(cell) {
-      shore.push(Waiting { level: terrain.heights[cell], turn: 0, cell }, is_sooner)
+      ground = terrain.heights[cell]
+      shore.push(Waiting { level: ground, ground, turn: 0, cell }, is_sooner)
     }
   }
 
@@ -175,11 +177,12 @@ fn Flood.reach(edit self, cell: Cell, from: Cell) {
   claim @stages == (old @stages).with_item_at(cell, :shore)
   claim @flows == (old @flows).with_item_at(cell, @flows[cell])
 
-  level = max(@terrain.heights[cell], @tide)
+  ground = @terrain.heights[cell]
+  level = max(ground, @tide)
   @flows[cell] = Flow { next: from, sea: @flows[from].sea, level, rank: @order.size }
   @stages[cell] = :shore
   @turns += 1
-  @shore.push(Waiting { level, turn: @turns, cell }, is_sooner)
+  @shore.push(Waiting { level, ground, turn: @turns, cell }, is_sooner)
 }
 
 // The water has reached every neighbor of a covered cell, and left none of them too high.
