@@ -1,30 +1,18 @@
-import browser
-import router
-import worker
-import ./land/atlas { Country, MapId, MapNumber, sheet }
-import ./land/landscape { landscape }
-import ./paint/relief { pixels_per_cell }
-
-fn print_map(canvas: HTMLCanvasElement) {
-  id = MapId {
-    country: Country.from_name(router.query("country") else "") else :sierra,
-    number: MapNumber.of(router.query("map")?.to_int() else 1) else 1,
-  }
-
-  pixels = await worker.run(() => relief.pixels(landscape(id))) else return
-  pen = canvas.get_context("2d") else return
-  pen.put_image_data(ImageData(Uint8ClampedArray(pixels), canvas.width), 0, 0)
-}
+// Trace the Great Divide: draw the line between two seas' rainfall, and let a storm check it.
+import ./views/map { MapFrame }
+import ./views/steps { Steps }
+import ./views/toolbar { Toolbar }
 
 view Page() {
   <main>
-    <canvas
-      width={sheet.columns * pixels_per_cell}
-      height={sheet.rows * pixels_per_cell}
-      style.width="1060px"
-      role="img"
-      aria-label="A mountain map"
-      on.mount={await print_map(element)}
-    ></canvas>
+    <header>
+      <h1><small>"Trace the"</small>" Great Divide"</h1>
+      <p>"Every drop of rain ends in one of two seas. Where do they part?"</p>
+    </header>
+    <section class="table" aria-label="Map table">
+      <Toolbar/>
+      <MapFrame/>
+    </section>
+    <section class="panel" aria-label="Your round"><Steps/></section>
   </main>
 }

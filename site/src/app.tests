@@ -1,8 +1,61 @@
-import test_tabs { css, open_tab, wait }
+import test_tabs { css }
+import ./player { color_of, drag_through, draw, open_map, pixel_of, tap_at, tint_at }
 
-test "the map has sea at its edge" with test_tabs {
-  tab = open_tab("/")
-  wait(1s)
-  sea = tab.color_at(css("canvas"), 3.0, 300.0)
-  expect sea.b > sea.r + 30
+with test_tabs
+
+const down_the_middle = [(80.0, 0.5), (80.0, 125.0)]
+
+test "the map has a sea on either side, and nothing is claimed at first" {
+  tab = open_map()
+  for column in [1.0, 159.0] {
+    sea = color_of(tab, "#relief", column, 60.0)
+    expect sea.b > sea.r + 30
+  }
+
+  expect tint_at(tab, 60.0, 60.0) == "none"
+  expect tab.is_disabled("Undo") and tab.is_disabled("Redo") and tab.is_disabled("Clear")
+}
+
+test "a line tints the land on each side of it, and a stretch can be redrawn" {
+  tab = open_map()
+  draw(tab, down_the_middle)
+  expect tint_at(tab, 78.0, 60.0) == "west" and tint_at(tab, 82.0, 60.0) == "east"
+  expect tint_at(tab, 1.0, 60.0) == "none"
+  expect color_of(tab, "#marks", 80.0, 60.0).a > 200
+  expect tab.has_text(css("#line-hint"), "To change a stretch")
+
+  draw(tab, [(80.0, 40.0), (110.0, 60.0), (80.0, 80.0)])
+  expect tint_at(tab, 100.0, 60.0) == "west" and tint_at(tab, 100.0, 20.0) == "east"
+}
+
+test "taps add to the line, and its loose ends run on to the edges" {
+  tab = open_map()
+  tap_at(tab, 60.0, 30.0)
+  tap_at(tab, 100.0, 70.0)
+  expect tab.has_text(css("#line-hint"), "the dashes count")
+  expect tint_at(tab, 65.0, 10.0) == "east" and tint_at(tab, 95.0, 110.0) == "west"
+}
+
+test "strokes and Clear can be undone and redone" {
+  tab = open_map()
+  draw(tab, down_the_middle)
+  draw(tab, [(80.0, 40.0), (110.0, 60.0), (80.0, 80.0)])
+  tab.click("Clear")
+  expect tint_at(tab, 100.0, 60.0) == "none"
+  tab.click("Undo")
+  expect tint_at(tab, 100.0, 60.0) == "west"
+  tab.click("Undo")
+  expect tint_at(tab, 100.0, 60.0) == "east"
+  tab.click("Redo")
+  expect tint_at(tab, 100.0, 60.0) == "west"
+}
+
+test "a stroke shows as it's drawn, and is dropped if it's interrupted" {
+  tab = open_map()
+  (x, y) = pixel_of(tab, 80.0, 10.0)
+  tab.finger_down(css("#map"), x, y)
+  tab.finger_move(css("#map"), x, y + 200.0)
+  expect tint_at(tab, 60.0, 60.0) == "west"
+  tab.cancel_touch()
+  expect tint_at(tab, 60.0, 60.0) == "none" and tab.is_disabled("Undo")
 }

@@ -11,6 +11,9 @@ const resume_reach = 10 * per_cell
 // A line that gets this near the map's edge has reached it.
 const edge_reach = 2 * per_cell
 
+// A stroke that strays no further than this is a tap from an unsteady hand.
+const tap_slack = per_cell
+
 pub fn is_at_north(point: Point) -> Bool { point.y <= edge_reach }
 
 pub fn is_at_south(grid: Grid, point: Point) -> Bool {
@@ -22,8 +25,10 @@ pub fn is_complete(grid: Grid, line: [Point]) -> Bool {
 }
 
 // A stroke carries the line on from a loose end if it can, and otherwise redraws a stretch of it.
-pub fn traced(grid: Grid, line: [Point], stroke: [Point]) -> List<Point> {
-  if stroke.is_empty() { return line }
+pub fn traced(grid: Grid, line: [Point], touched: [Point]) -> List<Point> {
+  first = touched.first() else return line
+  is_tap = touched.all(point => point.is_within(tap_slack, first))
+  stroke = if is_tap { touched[..1] } else { touched }
   if line.is_empty() or is_complete(grid, southward(stroke)) { return filled_in(southward(stroke)) }
   filled_in(southward(extended(grid, line, stroke) else spliced(grid, line, stroke)))
 }

@@ -1,0 +1,61 @@
+// Paints the player's line, and the land that it gives to each sea.
+import browser
+import math { tau }
+import ../rules/guess
+import ../rules/point { Point }
+import ../rules/terrain { Sea, Terrain }
+import ../rules/tracing
+import ./pen { Pen, map_height, map_width, wash, wash_color }
+
+const ink = "#1b1f2a"
+const halo = "rgb(255 255 255 / 0.9)"
+
+pub fn paint_guess(pen: Pen, terrain: Terrain, line: [Point]) {
+  pen.clear_rect(0, 0, map_width, map_height)
+  if line.is_empty() { return }
+  tint_sides(pen, terrain, guess.sides(terrain.grid, line))
+  paint_line(pen, line)
+  (first, last) = (line[0], line[line.size - 1])
+  if not tracing.is_at_north(first) { paint_loose_end(pen, first) }
+  if not tracing.is_at_south(terrain.grid, last) { paint_loose_end(pen, last) }
+}
+
+fn tint_sides(pen: Pen, terrain: Terrain, sides: [Sea]) {
+  wash(pen, cell => {
+    [red, green, blue] = wash_color(sides[cell])
+    [red, green, blue, if terrain.is_land(cell) { 40 } else { 0 }]
+  })
+}
+
+// The parts that run on from the line's ends to the map's edges are dashed.
+fn paint_line(pen: Pen, line: [Point]) {
+  (first, last) = (line[0], line[line.size - 1])
+  pen.set_line_dash([14, 24])
+  stroke_through(pen, [first, Point { ..first, y: 0 }])
+  stroke_through(pen, [last, Point { ..last, y: map_height }])
+  pen.set_line_dash(List<Int>())
+  stroke_through(pen, line)
+}
+
+fn stroke_through(pen: Pen, points: [Point]) {
+  pen.begin_path()
+  for point in points { pen.line_to(point.x, point.y) }
+  outline(pen)
+}
+
+fn paint_loose_end(pen: Pen, end: Point) {
+  pen.begin_path()
+  pen.arc(end.x, end.y, 16, 0, tau)
+  pen.fill_style = "white"
+  pen.fill()
+  outline(pen)
+}
+
+fn outline(pen: Pen) {
+  pen.stroke_style = halo
+  pen.line_width = 15
+  pen.stroke()
+  pen.stroke_style = ink
+  pen.line_width = 7
+  pen.stroke()
+}

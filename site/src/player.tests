@@ -1,0 +1,44 @@
+// Helpers with which the page tests play. They give places in cells from the north-west corner.
+import test_tabs { BrowserTab, TestColor, css, open_tab, wait }
+
+pub fn open_map(address: Str = "/") -> BrowserTab {
+  tab = open_tab(address)
+  wait(1s)
+  tab
+}
+
+pub fn pixel_of(tab: BrowserTab, column: F64, row: F64) -> (F64, F64) {
+  box = tab.bounding_box(css("#map"))
+  (column / 160.0 * box.width, row / 120.0 * box.height)
+}
+
+pub fn point_to(tab: BrowserTab, column: F64, row: F64) {
+  (x, y) = pixel_of(tab, column, row)
+  tab.point_at(css("#map"), x, y)
+}
+
+// Presses at the first corner and drags through the rest, without letting go.
+pub fn drag_through(tab: BrowserTab, corners: [(F64, F64)]) {
+  for i, (column, row) in corners {
+    point_to(tab, column, row)
+    if i == 0 { tab.pointer_down() }
+  }
+}
+
+pub fn draw(tab: BrowserTab, corners: [(F64, F64)]) {
+  drag_through(tab, corners)
+  tab.pointer_up()
+}
+
+pub fn tap_at(tab: BrowserTab, column: F64, row: F64) { draw(tab, [(column, row)]) }
+
+pub fn color_of(tab: BrowserTab, canvas: Str, column: F64, row: F64) -> TestColor {
+  (x, y) = pixel_of(tab, column, row)
+  tab.color_at(css(canvas), x, y)
+}
+
+// The side that a place is tinted for.
+pub fn tint_at(tab: BrowserTab, column: F64, row: F64) -> Text {
+  color = color_of(tab, "#marks", column, row)
+  if color.a == 0 { "none" } else if color.b > color.r { "west" } else { "east" }
+}

@@ -1,0 +1,36 @@
+// What a mouse, a pen or a finger does on the map.
+import extra/gestures
+import ../land/atlas { sheet }
+import ../rules/point { Point, per_cell }
+import ./game
+
+var pointers = gestures.Pointers.new()
+
+pub fn press(event: PointerEvent) {
+  if event.button != 0 { return }
+  @pointers.press(event)
+  if @pointers.count() == 1 { game.begin_stroke(point_of(event)) } else { game.drop_stroke() }
+}
+
+pub fn move(event: PointerEvent) {
+  if @pointers.count() == 1 { game.continue_stroke(point_of(event)) }
+}
+
+pub fn lift(event: PointerEvent) {
+  if @pointers.count() == 1 { game.finish_stroke() }
+  @pointers.lift(event)
+}
+
+pub fn cancel(event: PointerEvent) {
+  @pointers.cancel(event)
+  game.drop_stroke()
+}
+
+// A stroke that runs off the map follows its edge.
+fn point_of(event: PointerEvent) -> Point {
+  (width, height) = (sheet.columns * per_cell, sheet.rows * per_cell)
+  Point {
+    x: (event.x / event.width * F64(width)).round().to_int_clamped(0, width),
+    y: (event.y / event.height * F64(height)).round().to_int_clamped(0, height),
+  }
+}

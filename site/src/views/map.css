@@ -1,0 +1,16 @@
+.frame {
+  display: grid;
+  aspect-ratio: 4 / 3;
+  overflow: hidden;
+  border-radius: 3px;
+  background: light-dark(#dfe6dc, #222a2c);
+  box-shadow: 0 0 0 1px #3d4448, 0 10px 28px -12px rgb(40 30 10 / 0.55);
+}
+
+.waiting { display: flex; gap: 0.6rem; align-items: center; place-self: center }
+
+#map { position: relative; cursor: crosshair; touch-action: none; user-select: none }
+.sheet, canvas { position: absolute; inset: 0; width: 100%; height: 100%; pointer-events: none }
+#relief { animation: appear 0.5s }
+
+@keyframes appear { from { opacity: 0 } }

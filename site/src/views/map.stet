@@ -1,0 +1,66 @@
+// The map is a stack of layers, in a frame that hears the pointer.
+import browser
+import ../land/atlas { sheet }
+import ../paint/marks
+import ../paint/pen { Pen, pen_for }
+import ../paint/relief { pixels_per_cell }
+import ../state/game
+import ../state/pointer
+import ../state/survey { Chart }
+
+const canvas_width = sheet.columns * pixels_per_cell
+const canvas_height = sheet.rows * pixels_per_cell
+
+pub view MapFrame() {
+  <div class="frame">
+    if survey.chart is some(chart) {
+      <Layers chart={chart}/>
+    } else if survey.has_failed {
+      <p class="waiting" role="alert">"The map couldn't be made. Try reloading the page."</p>
+    } else {
+      <p class="waiting"><span class="spinner"></span>"Raising the mountains…"</p>
+    }
+  </div>
+}
+
+view Layers(chart: Chart) {
+  <div
+    id="map"
+    role="application"
+    aria-label="Map"
+    on.pointerdown={pointer.press(event)}
+    on.pointermove={pointer.move(event)}
+    on.pointerup={pointer.lift(event)}
+    on.pointercancel={pointer.cancel(event)}
+  >
+    <div class="sheet">
+      <canvas
+        id="relief"
+        width={canvas_width}
+        height={canvas_height}
+        role="img"
+        aria-label="Mountains between two seas"
+        on.mount={element.get_context("2d")?.put_image_data(chart.picture, 0, 0)}
+      ></canvas>
+      <Marks chart={chart}/>
+    </div>
+  </div>
+}
+
+view Marks(chart: Chart) {
+  var marks_pen: Pen? = none
+
+  task repaint {
+    restart on @marks_pen, game.line
+
+    if @marks_pen is some(ready) { marks.paint_guess(ready, chart.drainage.terrain, game.line) }
+  }
+
+  <canvas
+    id="marks"
+    width={canvas_width}
+    height={canvas_height}
+    aria-hidden="true"
+    on.mount={@marks_pen = pen_for(element)}
+  ></canvas>
+}

@@ -1,0 +1,18 @@
+import icons { Icon }
+import ../state/game
+
+pub view Toolbar() {
+  <div class="toolbar">
+    <div class="edits">
+      <button class="ghost" disabled={not game.can_undo} on.click={game.undo_stroke()}>
+        <Icon name={icons.undo_2}/><span>"Undo"</span>
+      </button>
+      <button class="ghost" disabled={not game.can_redo} on.click={game.redo_stroke()}>
+        <Icon name={icons.redo_2}/><span>"Redo"</span>
+      </button>
+      <button class="ghost" disabled={game.round.line.is_empty()} on.click={game.clear_line()}>
+        <Icon name={icons.eraser}/><span>"Clear"</span>
+      </button>
+    </div>
+  </div>
+}
