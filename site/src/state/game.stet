@@ -2,10 +2,19 @@
 import extra/undo
 import ../land/atlas { sheet }
 import ../rules/point { Point, per_cell }
-import ../rules/round { Round }
+import ./survey
+import ../land/journey { Journey }
+import ../rules/grid { Cell }
+import ../rules/round { Refusal, Round }
 import ../rules/tracing
 
+pub type Tool = pencil | dropper
+
 pub var round = Round()
+pub var tool = Tool.pencil
+
+// Why the latest test drop wasn't spent, if it wasn't.
+pub var refusal: Refusal? = none
 
 var stroke: List<Point> = []
 var history = undo.History<List<Point>>.new(max_steps: 100)
@@ -16,6 +25,26 @@ pub live can_redo = @history.can_redo()
 
 // The line as it would be if the pencil were lifted now.
 pub live line = tracing.traced(sheet, @round.line, @stroke)
+
+pub live test_journeys = journeys_from(@round.test_drops)
+
+fn journeys_from(cells: [Cell]) -> List<Journey> {
+  chart = survey.chart else return []
+  cells.map(cell => Journey(chart.drainage, cell))
+}
+
+pub fn pick_up(wanted: Tool) {
+  drop_stroke()
+  @refusal = none
+  @tool = wanted
+}
+
+pub fn test_drop(cell: Cell) {
+  chart = survey.chart else return
+  @refusal = @round.refusal(chart.drainage.terrain, cell)
+  @round.spend_drop(chart.drainage.terrain, cell)
+  if @round.drops_left() == 0 { @tool = :pencil }
+}
 
 pub fn begin_stroke(point: Point) { @stroke = [point] }
 

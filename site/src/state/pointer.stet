@@ -1,7 +1,7 @@
 // What a mouse, a pen or a finger does on the map.
 import extra/gestures
 import ../land/atlas { sheet }
-import ../rules/point { Point, per_cell }
+import ../rules/point { Point, cell_under, per_cell }
 import ./game
 
 var pointers = gestures.Pointers.new()
@@ -9,16 +9,25 @@ var pointers = gestures.Pointers.new()
 pub fn press(event: PointerEvent) {
   if event.button != 0 { return }
   @pointers.press(event)
-  if @pointers.count() == 1 { game.begin_stroke(point_of(event)) } else { game.drop_stroke() }
+  if @pointers.count() > 1 {
+    game.drop_stroke()
+  } else if game.tool == :pencil {
+    game.begin_stroke(point_of(event))
+  }
 }
 
 pub fn move(event: PointerEvent) {
-  if @pointers.count() == 1 { game.continue_stroke(point_of(event)) }
+  _ = @pointers.move(event)
+  game.continue_stroke(point_of(event))
 }
 
 pub fn lift(event: PointerEvent) {
-  if @pointers.count() == 1 { game.finish_stroke() }
-  @pointers.lift(event)
+  is_tap = @pointers.lift(event)
+  if game.is_drawing {
+    game.finish_stroke()
+  } else if is_tap and game.tool == :dropper {
+    game.test_drop(cell_under(sheet, point_of(event)))
+  }
 }
 
 pub fn cancel(event: PointerEvent) {

@@ -10,7 +10,8 @@
 .waiting { display: flex; gap: 0.6rem; align-items: center; place-self: center }
 
 #map { position: relative; cursor: crosshair; touch-action: none; user-select: none }
-.sheet, canvas { position: absolute; inset: 0; width: 100%; height: 100%; pointer-events: none }
+#map.with-dropper { cursor: cell }
+.sheet, canvas, .sheet :global(svg) { position: absolute; inset: 0; width: 100%; height: 100%; pointer-events: none }
 #relief { animation: appear 0.5s }
 
 @keyframes appear { from { opacity: 0 } }

@@ -1,5 +1,6 @@
 // The map is a stack of layers, in a frame that hears the pointer.
 import browser
+import ./routes { Routes }
 import ../land/atlas { sheet }
 import ../paint/marks
 import ../paint/pen { Pen, pen_for }
@@ -26,6 +27,7 @@ pub view MapFrame() {
 view Layers(chart: Chart) {
   <div
     id="map"
+    class="with-{game.tool.name}"
     role="application"
     aria-label="Map"
     on.pointerdown={pointer.press(event)}
@@ -43,6 +45,7 @@ view Layers(chart: Chart) {
         on.mount={element.get_context("2d")?.put_image_data(chart.picture, 0, 0)}
       ></canvas>
       <Marks chart={chart}/>
+      <Routes/>
     </div>
   </div>
 }

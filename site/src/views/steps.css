@@ -22,3 +22,22 @@ p { margin: 0; color: var(--muted-foreground); font-size: 0.9rem }
 
 /* The hints differ in length, and the steps below shouldn't move when they change. */
 #line-hint { min-height: 3lh }
+#drop-news { min-height: 2lh }
+
+.drops { display: flex; align-items: center; gap: 0.35rem; font-size: 0.9rem }
+#drops-left { margin-inline-start: 0.25rem }
+
+.drop {
+  display: grid;
+  place-items: center;
+  width: 1.4rem;
+  height: 1.4rem;
+  border: 1.5px dashed var(--muted-foreground);
+  border-radius: 50%;
+  color: white;
+  font-size: 0.8rem;
+  font-weight: 700;
+}
+
+.drop.west { border: 0; background: var(--west) }
+.drop.east { border: 0; background: var(--east) }

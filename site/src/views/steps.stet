@@ -1,6 +1,8 @@
 // The panel that leads the player through a round.
 import ../land/atlas { sheet }
 import ../rules/tracing
+import ./profile { Profile }
+import ../rules/round { Refusal, test_drop_limit }
 import ../state/game
 
 pub view Steps() {
@@ -22,5 +24,45 @@ pub view Steps() {
         }
       </p>
     </li>
+    <li class.done={game.round.drops_left() == 0}>
+      <h2>"Test a doubtful valley"</h2>
+      <DropsLeft/>
+      <p id="drop-news" role="status">
+        if game.refusal is some(refusal) {
+          {excuse(refusal)}
+        } else if game.test_journeys.last() is some(latest) {
+          "Drop {game.test_journeys.size}: {latest.story()}"
+        } else {
+          "Choose Test drop and tap the land. A lake spills over its lowest edge."
+        }
+      </p>
+      if game.test_journeys.last() is some(latest) { <Profile journey={latest}/> }
+    </li>
   </ol>
+}
+
+table excuse(refusal: Refusal) -> Str {
+  :in_the_sea     => "That's the sea already. Try the land: no drop was spent."
+  :already_tested => "You've tested that very spot, so no drop was spent."
+  :none_left      => "You've spent all your test drops."
+  :round_is_over  => "The storm has been, so this round is over."
+}
+
+view DropsLeft() {
+  <div class="drops">
+    for i in 0..test_drop_limit {
+      if game.test_journeys.get(i) is some(spent) {
+        <span
+          class="drop {spent.sea.name}"
+          role="img"
+          aria-label="Drop {i + 1} ran {spent.sea.name}"
+        >
+          {i + 1}
+        </span>
+      } else {
+        <span class="drop"></span>
+      }
+    }
+    <span id="drops-left">"{game.round.drops_left()} left"</span>
+  </div>
 }

@@ -3,6 +3,18 @@ import ../state/game
 
 pub view Toolbar() {
   <div class="toolbar">
+    <div class="segmented" role="group" aria-label="Tool">
+      <button aria-pressed={game.tool == :pencil} on.click={game.pick_up(:pencil)}>
+        <Icon name={icons.pencil}/>"Pencil"
+      </button>
+      <button
+        aria-pressed={game.tool == :dropper}
+        disabled={game.round.drops_left() == 0}
+        on.click={game.pick_up(:dropper)}
+      >
+        <Icon name={icons.droplet}/>"Test drop"
+      </button>
+    </div>
     <div class="edits">
       <button class="ghost" disabled={not game.can_undo} on.click={game.undo_stroke()}>
         <Icon name={icons.undo_2}/><span>"Undo"</span>

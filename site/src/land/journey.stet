@@ -1,0 +1,58 @@
+// One drop's way to the sea, measured for the player.
+import ./atlas { cell_meters }
+import ../rules/drainage { Drainage }
+import ../rules/grid { Cell }
+import ../rules/terrain { Sea, meter }
+
+// Heights are in meters. `water` is above `ground` where the route crosses a lake.
+pub data Waypoint { cell: Cell, kilometers: F64, ground: F64, water: F64 }
+
+pub data Journey { sea: Sea, waypoints: List<Waypoint> } where waypoints.size > 0
+
+pub fn Journey.new(drainage: Drainage, start: Cell) -> Journey {
+  route = drainage.route(start)
+  var waypoints = List<Waypoint>(), kilometers = 0.0
+  for i, cell in route {
+    if i > 0 {
+      cells = if drainage.terrain.grid.is_diagonal(route[i - 1], cell) { 2.0.sqrt() } else { 1.0 }
+      kilometers += cells * F64(cell_meters) / 1000.0
+    }
+
+    ground = above_sea(drainage.terrain.heights[cell])
+    waypoints.push(Waypoint {
+      cell,
+      kilometers,
+      ground,
+      water: above_sea(drainage.flows[cell].level),
+    })
+  }
+
+  Journey { sea: drainage.sea_of(start), waypoints }
+}
+
+fn above_sea(height: Int) -> F64 { F64(max(height, 0)) / F64(meter) }
+
+pub fn Journey.start(self) -> Waypoint { @waypoints[0] }
+pub fn Journey.kilometers(self) -> F64 { @waypoints[@waypoints.size - 1].kilometers }
+
+// A lake's cells all have the same level, and each lake is lower than the one before.
+fn Journey.lake_count(self) -> Size {
+  levels = @waypoints.filter(it => it.water > it.ground).map(it => it.water.bits())
+  Set.of(levels).size
+}
+
+pub fn Journey.story(self) -> Text {
+  height = @start().water.round().to_int_clamped().with_commas()
+  lakes = if @lake_count() > 0 {
+    ", through {@lake_count().with_noun("lake", "lakes")}"
+  } else {
+    ""
+  }
+
+  "From {height} m, it runs {@kilometers().to_fixed(1)} km to the {sea_name(@sea)}{lakes}."
+}
+
+pub table sea_name(sea: Sea) -> Str {
+  :west => "Western Sea"
+  :east => "Eastern Sea"
+}

@@ -1,0 +1,17 @@
+.west { --color: var(--west) }
+.east { --color: var(--east) }
+
+.bank, .stream { fill: none; stroke-linecap: round; stroke-linejoin: round }
+.bank { stroke: white; stroke-width: 17 }
+.stream { stroke: var(--color); stroke-width: 9 }
+
+.pin path { fill: var(--color); stroke: white; stroke-width: 5 }
+.pin text { fill: white; font-size: 38px; font-weight: 700; text-anchor: middle }
+
+@media (max-width: 560px) { .pin { scale: 1.8 } }
+
+@media (prefers-reduced-motion: no-preference) {
+  .test-drop :is(.bank, .stream) { stroke-dasharray: 1; animation: run 1.6s ease-in }
+}
+
+@keyframes run { from { stroke-dashoffset: 1 } }

@@ -1,0 +1,45 @@
+// The routes of single drops, over the map.
+import ../land/atlas { sheet }
+import ../land/journey { Journey }
+import ../paint/pen { map_height, map_width }
+import ../rules/point { center_of }
+import ../state/game
+
+pub view Routes() {
+  <svg viewBox="0 0 {map_width} {map_height}" aria-hidden="true">
+    for i, tested in game.test_journeys key i { <TestDrop journey={tested} number={i + 1}/> }
+  </svg>
+}
+
+view TestDrop(journey: Journey, number: Int) {
+  live start = center_of(sheet, journey.start().cell)
+
+  <g class="test-drop {journey.sea.name}">
+    <Stream journey={journey}/>
+    <g transform="translate({@start.x} {@start.y})">
+      <g class="pin">
+        <path d="M0 0 C-14 -22 -30 -34 -30 -56 a30 30 0 0 1 60 0 C30 -34 14 -22 0 0Z"/>
+        <text y="-42">{number}</text>
+      </g>
+    </g>
+  </g>
+}
+
+view Stream(journey: Journey) {
+  live outline = course(journey)
+
+  <path class="bank" d={@outline} pathLength="1"/>
+  <path class="stream" d={@outline} pathLength="1"/>
+}
+
+// A curve that rounds off each turn from one cell to the next.
+fn course(journey: Journey) -> Text {
+  centers = journey.waypoints.map(waypoint => center_of(sheet, waypoint.cell))
+  var path = "M{centers[0].x} {centers[0].y}"
+  for i, turn in centers {
+    next = centers.get(i + 1) else turn
+    path += " Q{turn.x} {turn.y} {(turn.x + next.x) / 2} {(turn.y + next.y) / 2}"
+  }
+
+  path
+}
