@@ -37,7 +37,10 @@ main > header p { margin: 0.4rem 0 0; color: var(--muted-foreground) }
 
 h1 { margin: 0; font-size: 2.6rem; font-weight: 700; line-height: 1; letter-spacing: -0.02em }
 h1 small { display: block; font-size: 1.25rem; font-style: italic; font-weight: 400; letter-spacing: 0 }
-h2 { margin: 0; font-size: 1.2rem; line-height: 1.6rem }
+h2 { margin: 0; font: 700 1.25rem / 1.6rem var(--font-heading) }
+
+button:not(.primary, .ghost, .segmented > *) { background: var(--card); box-shadow: inset 0 0 0 1px var(--rule) }
+.segmented { background: light-dark(#e7dfcc, #262c2f) }
 
 @media (max-width: 860px) {
   main {

@@ -1,4 +1,7 @@
 // Trace the Great Divide: draw the line between two seas' rainfall, and let a storm check it.
+import ./state/game
+import ./state/weather
+import ./views/outcome { Outcome, StormWatch }
 import ./views/map { MapFrame }
 import ./views/steps { Steps }
 import ./views/toolbar { Toolbar }
@@ -13,6 +16,12 @@ view Page() {
       <Toolbar/>
       <MapFrame/>
     </section>
-    <section class="panel" aria-label="Your round"><Steps/></section>
+    <section class="panel" aria-label="Your round">
+      match game.verdict {
+        some(verdict) if weather.is_raining => <StormWatch land={verdict.land()}/>
+        some(verdict) => <Outcome verdict={verdict}/>
+        none => <Steps/>
+      }
+    </section>
   </main>
 }

@@ -35,9 +35,10 @@ fn above_sea(height: Int) -> F64 { F64(max(height, 0)) / F64(meter) }
 pub fn Journey.start(self) -> Waypoint { @waypoints[0] }
 pub fn Journey.kilometers(self) -> F64 { @waypoints[@waypoints.size - 1].kilometers }
 
-// A lake's cells all have the same level, and each lake is lower than the one before.
+// A lake's cells all have the same level, and each lake is lower than the one before. Puddles that
+// are too shallow to see on the map aren't counted.
 fn Journey.lake_count(self) -> Size {
-  levels = @waypoints.filter(it => it.water > it.ground).map(it => it.water.bits())
+  levels = @waypoints.filter(it => it.water > it.ground + 5.0).map(it => it.water.bits())
   Set.of(levels).size
 }
 

@@ -6,7 +6,9 @@ import ./survey
 import ../land/journey { Journey }
 import ../rules/grid { Cell }
 import ../rules/round { Refusal, Round }
+import ../rules/guess
 import ../rules/tracing
+import ../rules/verdict { Verdict, judge }
 
 pub type Tool = pencil | dropper
 
@@ -20,13 +22,23 @@ var stroke: List<Point> = []
 var history = undo.History<List<Point>>.new(max_steps: 100)
 
 pub live is_drawing = not @stroke.is_empty()
-pub live can_undo = @history.can_undo()
-pub live can_redo = @history.can_redo()
+pub live can_undo = @history.can_undo() and not @round.is_over
+pub live can_redo = @history.can_redo() and not @round.is_over
 
 // The line as it would be if the pencil were lifted now.
 pub live line = tracing.traced(sheet, @round.line, @stroke)
 
 pub live test_journeys = journeys_from(@round.test_drops)
+
+pub live verdict = if @round.is_over { verdict_on(@round.line) } else { none }
+
+// Most cells are easy, so this gives the player's score something to be measured against.
+pub live ruler_score = verdict_on([Point { x: sheet.columns * per_cell / 2, y: 0 }])?.right else 0
+
+fn verdict_on(points: [Point]) -> Verdict? {
+  chart = try survey.chart
+  judge(chart.drainage, guess.sides(sheet, points))
+}
 
 fn journeys_from(cells: [Cell]) -> List<Journey> {
   chart = survey.chart else return []
@@ -46,7 +58,20 @@ pub fn test_drop(cell: Cell) {
   if @round.drops_left() == 0 { @tool = :pencil }
 }
 
-pub fn begin_stroke(point: Point) { @stroke = [point] }
+pub fn end_round() {
+  drop_stroke()
+  @round.call_storm()
+}
+
+pub fn start_over() {
+  @round = Round()
+  @history.clear()
+  pick_up(:pencil)
+}
+
+pub fn begin_stroke(point: Point) {
+  if not @round.is_over { @stroke = [point] }
+}
 
 pub fn continue_stroke(point: Point) {
   last = @stroke.last() else return

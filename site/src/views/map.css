@@ -11,7 +11,9 @@
 
 #map { position: relative; cursor: crosshair; touch-action: none; user-select: none }
 #map.with-dropper { cursor: cell }
-.sheet, canvas, .sheet :global(svg) { position: absolute; inset: 0; width: 100%; height: 100%; pointer-events: none }
+.sheet, .night, canvas, .sheet :global(svg) { position: absolute; inset: 0; width: 100%; height: 100%; pointer-events: none }
 #relief { animation: appear 0.5s }
+.night { background: #070d1c; opacity: 0; transition: opacity 0.9s }
+.night.fallen { opacity: 0.76 }
 
 @keyframes appear { from { opacity: 0 } }

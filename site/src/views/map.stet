@@ -1,5 +1,6 @@
 // The map is a stack of layers, in a frame that hears the pointer.
 import browser
+import ../state/weather
 import ./routes { Routes }
 import ../land/atlas { sheet }
 import ../paint/marks
@@ -46,6 +47,16 @@ view Layers(chart: Chart) {
       ></canvas>
       <Marks chart={chart}/>
       <Routes/>
+      <div class="night" class.fallen={weather.is_raining}></div>
+      if weather.is_raining {
+        <canvas
+          id="rain"
+          width={canvas_width}
+          height={canvas_height}
+          aria-hidden="true"
+          on.mount={await weather.play(pen_for(element) else return, chart.drainage)}
+        ></canvas>
+      }
     </div>
   </div>
 }

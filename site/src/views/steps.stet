@@ -1,9 +1,11 @@
 // The panel that leads the player through a round.
+import icons { Icon }
 import ../land/atlas { sheet }
 import ../rules/tracing
 import ./profile { Profile }
 import ../rules/round { Refusal, test_drop_limit }
 import ../state/game
+import ../state/weather
 
 pub view Steps() {
   live is_complete = tracing.is_complete(sheet, game.round.line)
@@ -37,6 +39,12 @@ pub view Steps() {
         }
       </p>
       if game.test_journeys.last() is some(latest) { <Profile journey={latest}/> }
+    </li>
+    <li>
+      <h2>"Let it rain"</h2>
+      <button class="primary" disabled={game.round.line.is_empty()} on.click={weather.start()}>
+        <Icon name={icons.cloud_rain_wind}/>"Call the storm"
+      </button>
     </li>
   </ol>
 }

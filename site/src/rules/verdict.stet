@@ -1,0 +1,58 @@
+// How a guess turned out.
+import ./drainage { Drainage }
+import ./guess { score }
+import ./terrain { Sea }
+
+pub data Verdict {
+  right: Size,
+  ran_west: Size,  // These were claimed for the east.
+  ran_east: Size,  // These were claimed for the west.
+}
+
+pub fn judge(drainage: Drainage, sides: [Sea]) -> Verdict {
+  require sides.size == drainage.flows.size
+  claim result.right == score(drainage, sides)
+  claim result.land() == range_list(0, sides.size).count(cell => drainage.terrain.is_land(cell))
+
+  Verdict {
+    right: score(drainage, sides),
+    ran_west: strays(drainage, sides, :west),
+    ran_east: strays(drainage, sides, :east),
+  }
+}
+
+fn strays(drainage: Drainage, sides: [Sea], sea: Sea) -> Size {
+  require sides.size == drainage.flows.size
+  claim result == range_list(0, sides.size).count(cell => {
+    drainage.terrain.is_land(cell) and drainage.sea_of(cell) == sea and sides[cell] != sea
+  })
+
+  var count: Size = 0
+  for cell, side in sides {
+    if drainage.terrain.is_land(cell) and drainage.sea_of(cell) == sea and side != sea {
+      count += 1
+    }
+  }
+
+  count
+}
+
+pub fn Verdict.land(self) -> Int { @right + @ran_west + @ran_east }
+
+// This rounds down, so that only a perfect line is shown as 100%.
+pub fn Verdict.per_thousand(self) -> Int {
+  claim (result == 1000) == (@ran_west + @ran_east == 0)
+
+  if @land() == 0 { 1000 } else { @right * 1000 / @land() }
+}
+
+pub fn Verdict.percent(self) -> Text { "{@per_thousand() / 10}.{@per_thousand() % 10}%" }
+
+pub table rank(per_thousand: Int) -> Str {
+  1000      => "Flawless"
+  990..=999 => "Master surveyor"
+  975..=989 => "Mountain guide"
+  950..=974 => "Ridge walker"
+  900..=949 => "Day hiker"
+  else      => "Lost in the clouds"
+}

@@ -1,0 +1,50 @@
+// Runs the storm, and keeps count for the panel.
+import ./game
+import ../paint/pen { Pen }
+import ../paint/rain { drift_ticks, paint_rain }
+import ../rules/drainage { Drainage }
+import ../rules/guess
+import ../rules/storm { Storm, Tally }
+
+const ticks_per_second = 24.0
+
+// The storm's front moves south a row at each tick, and it rains for this long behind it.
+const shower_ticks = 45
+
+pub var is_raining = false
+pub var tally = Tally {}
+
+// The round is over at once, so skipping the storm or leaving during it changes nothing.
+pub fn start() {
+  game.end_round()
+  @tally = Tally {}
+  @is_raining = game.round.is_over
+}
+
+pub fn stop() { @is_raining = false }
+
+pub fn play(pen: Pen, drainage: Drainage) {
+  grid = drainage.terrain.grid
+  falls_at =
+    List.filled_by(grid.cell_count(), cell => grid.row_of(cell) + Random.below(shower_ticks))
+  var storm = Storm(drainage, guess.sides(grid, game.round.line), falls_at)
+  var last_frame = await Window.next_frame(), phase = 0.0, calm_ticks = 0
+  while calm_ticks < drift_ticks {
+    now = await Window.next_frame()
+
+    // A hidden tab gets no frames, so a long gap counts as a short one.
+    seconds = min(now - last_frame, 250.0) / 1000.0
+    last_frame = now
+    phase += seconds * ticks_per_second
+    while phase >= 1.0 {
+      phase -= 1.0
+      storm.advance()
+      @tally = storm.tally()
+      if storm.is_over() { calm_ticks += 1 }
+    }
+
+    paint_rain(pen, storm, phase, seconds)
+  }
+
+  stop()
+}

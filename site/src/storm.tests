@@ -1,0 +1,97 @@
+import test_tabs { BrowserTab, becomes_true, css, wait }
+import ./land/atlas { MapId }
+import ./land/landscape { landscape }
+import ./player { color_of, draw, open_map, stepped_line, tint_at }
+import ./rules/drainage { Drainage }
+import ./rules/terrain { Sea }
+
+with test_tabs
+
+fn first_map() -> Drainage { landscape(MapId { country: :sierra, number: 1 }) }
+
+// Counts the land cells that are claimed for one sea and whose route ends in the given one. It uses
+// none of the code that the page scores with.
+fn count(
+  drainage: Drainage,
+  claimed: Sea,
+  reached: Sea,
+  top_width: Int = 90,
+  bottom_width: Int = 60,
+) -> Int {
+  var total = 0
+  for cell, sea in drainage.terrain.seas {
+    width = if cell / 160 < 60 { top_width } else { bottom_width }
+    if sea is not none or (cell % 160 < width) != (claimed == :west) { continue }
+    mouth = drainage.route(cell).last() else 0
+    if drainage.terrain.seas[mouth] == reached { total += 1 }
+  }
+
+  total
+}
+
+fn figures(tab: BrowserTab) -> List<Int> {
+  tab.texts(css(".outcome dd")).filter_map(text => text.replace(",", "").to_int())
+}
+
+test "the score is the number of cells on the correct side" {
+  tab = open_map()
+  expect tab.is_disabled("Call the storm")
+  draw(tab, stepped_line)
+  tab.click("Call the storm")
+  tab.click("Skip to the score")
+
+  drainage = first_map()
+  right = count(drainage, :west, :west) + count(drainage, :east, :east)
+  ruler = count(drainage, :west, :west, top_width: 80, bottom_width: 80)
+    + count(drainage, :east, :east, top_width: 80, bottom_width: 80)
+  expect tab.texts(css(".score")) == [right.with_commas()]
+  expect tab.has_text(css("#score"), "of {drainage.terrain.land_count().with_commas()} cells")
+  expect figures(tab) == [count(drainage, :west, :east), count(drainage, :east, :west), ruler]
+}
+
+test "the storm's own count ends at the score, and then the score is shown" {
+  set_time_limit(3m)
+  tab = open_map()
+  tab.set_frame_rate(4)
+  draw(tab, stepped_line)
+  tab.click("Call the storm")
+  wait(3s)
+  expect figures(tab).all(figure => figure > 0)
+  expect becomes_true(30s, () => figures(tab)[2] == 0)
+  counted = figures(tab)
+  wait(2s)
+  expect tab.texts(css(".score")) == [counted[0].with_commas()]
+  expect counted[1] == figures(tab)[0] + figures(tab)[1]
+}
+
+test "drops have the color of the guess, even where that's wrong" {
+  set_time_limit(3m)
+  tab = open_map()
+  tab.set_frame_rate(4)
+  draw(tab, stepped_line)
+  tab.click("Call the storm")
+  wait(7s)
+
+  // This valley is east of the divide, and the line gave it to the west.
+  expect first_map().sea_of(14 * 160 + 84) == :east
+  mistaken = color_of(tab, "#rain", 84.5, 14.5)
+  expect mistaken.a > 200 and mistaken.b > mistaken.r + 100
+  expect color_of(tab, "#rain", 60.5, 14.5).a < 50
+}
+
+test "the line can't be changed after the storm, until the player tries again" {
+  tab = open_map()
+  draw(tab, stepped_line)
+  tab.click("Call the storm")
+  draw(tab, [(120.0, 0.5), (120.0, 125.0)])
+  tab.click("Skip to the score")
+  score = tab.texts(css(".score"))
+  draw(tab, [(40.0, 0.5), (40.0, 125.0)])
+  expect tab.is_disabled("Undo") and tab.is_disabled("Clear") and tab.is_disabled("Test drop")
+  tab.click("Replay")
+  tab.click("Skip to the score")
+  expect tab.texts(css(".score")) == score
+
+  tab.click("Try again")
+  expect tint_at(tab, 60.0, 30.0) == "none" and tab.is_disabled("Undo") and tab.is_visible("5 left")
+}

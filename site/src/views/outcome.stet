@@ -1,0 +1,44 @@
+// The panel during the storm, and after it.
+import icons { Icon }
+import ../rules/verdict { Verdict, rank }
+import ../state/game
+import ../state/weather
+
+pub view StormWatch(land: Int) {
+  <div class="outcome">
+    <h2>"The storm is checking your line"</h2>
+    <p class="muted">
+      "One drop falls on each cell, in the color that you gave it. The large ones are heading for "
+      "the other sea."
+    </p>
+    <dl>
+      <Figure label="In the sea you chose" count={weather.tally.right}/>
+      <Figure label="In the other sea" count={weather.tally.wrong}/>
+      <Figure label="Still to come" count={land - weather.tally.right - weather.tally.wrong}/>
+    </dl>
+    <button autofocus on.click={weather.stop()}>"Skip to the score"</button>
+  </div>
+}
+
+pub view Outcome(verdict: Verdict) {
+  <div class="outcome">
+    <div id="score" tabindex="-1" autofocus>
+      <h2>{rank(verdict.per_thousand())}</h2>
+      <p class="score">{verdict.right.with_commas()}</p>
+      <p>"of {verdict.land().with_commas()} cells on the correct side ({verdict.percent()})"</p>
+    </div>
+    <dl>
+      <Figure label="Claimed west, ran east" count={verdict.ran_east}/>
+      <Figure label="Claimed east, ran west" count={verdict.ran_west}/>
+      <Figure label="A straight line down the middle scores" count={game.ruler_score}/>
+    </dl>
+    <div class="actions">
+      <button on.click={weather.start()}><Icon name={icons.cloud_rain}/>"Replay"</button>
+      <button on.click={game.start_over()}><Icon name={icons.rotate_ccw}/>"Try again"</button>
+    </div>
+  </div>
+}
+
+view Figure(label: Str, count: Int) {
+  <div><dt>{label}</dt><dd>{count.with_commas()}</dd></div>
+}
