@@ -2,6 +2,7 @@
 import ./state/game
 import ./state/weather
 import ./views/outcome { Outcome, StormWatch }
+import ./views/legend { Legend }
 import ./views/map { MapFrame }
 import ./views/steps { Steps }
 import ./views/toolbar { Toolbar }
@@ -15,6 +16,7 @@ view Page() {
     <section class="table" aria-label="Map table">
       <Toolbar/>
       <MapFrame/>
+      <Legend/>
     </section>
     <section class="panel" aria-label="Your round">
       match game.verdict {

@@ -1,7 +1,8 @@
-import test_tabs { BrowserTab, becomes_true, css, wait }
+import test_tabs { BrowserTab, TestColor, becomes_true, css, wait }
 import ./land/atlas { MapId }
+import ./land/journey { Journey }
 import ./land/landscape { landscape }
-import ./player { color_of, draw, open_map, stepped_line, tint_at }
+import ./player { color_of, draw, open_map, point_to, stepped_line, tint_at }
 import ./rules/drainage { Drainage }
 import ./rules/terrain { Sea }
 
@@ -94,4 +95,39 @@ test "the line can't be changed after the storm, until the player tries again" {
 
   tab.click("Try again")
   expect tint_at(tab, 60.0, 30.0) == "none" and tab.is_disabled("Undo") and tab.is_visible("5 left")
+}
+
+fn is_marked_wrong(color: TestColor) -> Bool { color.a > 140 and color.g < 50 and color.r > 150 }
+
+test "after the storm, the map marks the misplaced cells and the true divide" {
+  tab = open_map()
+  draw(tab, stepped_line)
+  tab.click("Call the storm")
+  expect not is_marked_wrong(color_of(tab, "#marks", 80.5, 12.5))
+  tab.click("Skip to the score")
+  expect is_marked_wrong(color_of(tab, "#marks", 80.5, 12.5))
+  expect not is_marked_wrong(color_of(tab, "#marks", 60.5, 14.5))
+
+  drainage = first_map()
+  for row in [15, 45, 105] {
+    first_eastern = drainage.flows[row * 160..].find_where(flow => flow.sea == :east) else 0
+    gold = color_of(tab, "#marks", F64(first_eastern), F64(row) + 0.5)
+    expect gold.r > 200 and gold.g > 160 and gold.b < 90
+  }
+}
+
+test "any cell's rain can be followed after the storm, and none before it" {
+  tab = open_map()
+  draw(tab, stepped_line)
+  point_to(tab, 110.5, 80.5)
+  tab.click("Call the storm")
+  point_to(tab, 110.5, 81.5)
+  expect tab.count(css(".followed")) == 0
+  tab.click("Skip to the score")
+  point_to(tab, 110.5, 80.5)
+  expect tab.count(css(".followed.east")) == 1
+  expect tab.texts(css("#followed")) == [Journey(first_map(), 80 * 160 + 110).story()]
+  tab.click("Try again")
+  point_to(tab, 110.5, 81.5)
+  expect tab.count(css(".followed")) == 0
 }

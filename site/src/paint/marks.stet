@@ -20,7 +20,7 @@ pub fn paint_guess(pen: Pen, terrain: Terrain, line: [Point]) {
   if not tracing.is_at_south(terrain.grid, last) { paint_loose_end(pen, last) }
 }
 
-fn tint_sides(pen: Pen, terrain: Terrain, sides: [Sea]) {
+pub fn tint_sides(pen: Pen, terrain: Terrain, sides: [Sea]) {
   wash(pen, cell => {
     [red, green, blue] = wash_color(sides[cell])
     [red, green, blue, if terrain.is_land(cell) { 40 } else { 0 }]
@@ -28,19 +28,19 @@ fn tint_sides(pen: Pen, terrain: Terrain, sides: [Sea]) {
 }
 
 // The parts that run on from the line's ends to the map's edges are dashed.
-fn paint_line(pen: Pen, line: [Point]) {
+pub fn paint_line(pen: Pen, line: [Point], weight: F64 = 1.0) {
   (first, last) = (line[0], line[line.size - 1])
   pen.set_line_dash([14, 24])
-  stroke_through(pen, [first, Point { ..first, y: 0 }])
-  stroke_through(pen, [last, Point { ..last, y: map_height }])
+  stroke_through(pen, [first, Point { ..first, y: 0 }], weight)
+  stroke_through(pen, [last, Point { ..last, y: map_height }], weight)
   pen.set_line_dash(List<Int>())
-  stroke_through(pen, line)
+  stroke_through(pen, line, weight)
 }
 
-fn stroke_through(pen: Pen, points: [Point]) {
+fn stroke_through(pen: Pen, points: [Point], weight: F64) {
   pen.begin_path()
   for point in points { pen.line_to(point.x, point.y) }
-  outline(pen)
+  outline(pen, weight)
 }
 
 fn paint_loose_end(pen: Pen, end: Point) {
@@ -48,14 +48,14 @@ fn paint_loose_end(pen: Pen, end: Point) {
   pen.arc(end.x, end.y, 16, 0, tau)
   pen.fill_style = "white"
   pen.fill()
-  outline(pen)
+  outline(pen, 1.0)
 }
 
-fn outline(pen: Pen) {
+fn outline(pen: Pen, weight: F64) {
   pen.stroke_style = halo
-  pen.line_width = 15
+  pen.line_width = 15.0 * weight
   pen.stroke()
   pen.stroke_style = ink
-  pen.line_width = 7
+  pen.line_width = 7.0 * weight
   pen.stroke()
 }

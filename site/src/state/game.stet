@@ -18,6 +18,9 @@ pub var tool = Tool.pencil
 // Why the latest test drop wasn't spent, if it wasn't.
 pub var refusal: Refusal? = none
 
+// After the storm, any cell's route can be followed for free.
+var followed: Cell? = none
+
 var stroke: List<Point> = []
 var history = undo.History<List<Point>>.new(max_steps: 100)
 
@@ -30,6 +33,7 @@ pub live line = tracing.traced(sheet, @round.line, @stroke)
 
 pub live test_journeys = journeys_from(@round.test_drops)
 
+pub live followed_journey = @followed.map(cell => journeys_from([cell]))?.first()
 pub live verdict = if @round.is_over { verdict_on(@round.line) } else { none }
 
 // Most cells are easy, so this gives the player's score something to be measured against.
@@ -58,13 +62,20 @@ pub fn test_drop(cell: Cell) {
   if @round.drops_left() == 0 { @tool = :pencil }
 }
 
+pub fn follow(cell: Cell) {
+  chart = survey.chart else return
+  if chart.drainage.terrain.is_land(cell) { @followed = cell }
+}
+
 pub fn end_round() {
+  @followed = none
   drop_stroke()
   @round.call_storm()
 }
 
 pub fn start_over() {
   @round = Round()
+  @followed = none
   @history.clear()
   pick_up(:pencil)
 }

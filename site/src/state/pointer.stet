@@ -3,6 +3,8 @@ import extra/gestures
 import ../land/atlas { sheet }
 import ../rules/point { Point, cell_under, per_cell }
 import ./game
+import ./weather
+import ../rules/grid { Cell }
 
 var pointers = gestures.Pointers.new()
 
@@ -11,6 +13,8 @@ pub fn press(event: PointerEvent) {
   @pointers.press(event)
   if @pointers.count() > 1 {
     game.drop_stroke()
+  } else if weather.has_cleared {
+    game.follow(cell_of(event))
   } else if game.tool == :pencil {
     game.begin_stroke(point_of(event))
   }
@@ -18,6 +22,7 @@ pub fn press(event: PointerEvent) {
 
 pub fn move(event: PointerEvent) {
   _ = @pointers.move(event)
+  if weather.has_cleared { game.follow(cell_of(event)) }
   game.continue_stroke(point_of(event))
 }
 
@@ -26,7 +31,7 @@ pub fn lift(event: PointerEvent) {
   if game.is_drawing {
     game.finish_stroke()
   } else if is_tap and game.tool == :dropper {
-    game.test_drop(cell_under(sheet, point_of(event)))
+    game.test_drop(cell_of(event))
   }
 }
 
@@ -34,6 +39,8 @@ pub fn cancel(event: PointerEvent) {
   @pointers.cancel(event)
   game.drop_stroke()
 }
+
+fn cell_of(event: PointerEvent) -> Cell { cell_under(sheet, point_of(event)) }
 
 // A stroke that runs off the map follows its edge.
 fn point_of(event: PointerEvent) -> Point {

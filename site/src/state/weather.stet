@@ -14,6 +14,9 @@ const shower_ticks = 45
 pub var is_raining = false
 pub var tally = Tally {}
 
+// The answer is shown once the storm has passed.
+pub live has_cleared = game.round.is_over and not @is_raining
+
 // The round is over at once, so skipping the storm or leaving during it changes nothing.
 pub fn start() {
   game.end_round()

@@ -3,7 +3,8 @@ import browser
 import ../state/weather
 import ./routes { Routes }
 import ../land/atlas { sheet }
-import ../paint/marks
+import ../paint/answer { paint_answer }
+import ../paint/marks { paint_guess }
 import ../paint/pen { Pen, pen_for }
 import ../paint/relief { pixels_per_cell }
 import ../state/game
@@ -65,9 +66,14 @@ view Marks(chart: Chart) {
   var marks_pen: Pen? = none
 
   task repaint {
-    restart on @marks_pen, game.line
+    restart on @marks_pen, game.line, weather.has_cleared
 
-    if @marks_pen is some(ready) { marks.paint_guess(ready, chart.drainage.terrain, game.line) }
+    ready = @marks_pen else return
+    if weather.has_cleared {
+      paint_answer(ready, chart.drainage, game.line)
+    } else {
+      paint_guess(ready, chart.drainage.terrain, game.line)
+    }
   }
 
   <canvas

@@ -10,3 +10,4 @@ dt { color: var(--muted-foreground); font-weight: 400 }
 dd { margin: 0; font-weight: 700; font-variant-numeric: tabular-nums }
 
 .actions { display: grid; grid-template-columns: 1fr 1fr; gap: 0.5rem }
+#followed { min-height: 2lh }

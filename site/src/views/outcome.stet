@@ -1,6 +1,7 @@
 // The panel during the storm, and after it.
 import icons { Icon }
 import ../rules/verdict { Verdict, rank }
+import ./profile { Profile }
 import ../state/game
 import ../state/weather
 
@@ -35,6 +36,15 @@ pub view Outcome(verdict: Verdict) {
     <div class="actions">
       <button on.click={weather.start()}><Icon name={icons.cloud_rain}/>"Replay"</button>
       <button on.click={game.start_over()}><Icon name={icons.rotate_ccw}/>"Try again"</button>
+    </div>
+    <div>
+      <p id="followed" class="muted">
+        {
+          game.followed_journey?.story()
+            else "Point anywhere on the land to see where its rain goes."
+        }
+      </p>
+      if game.followed_journey is some(followed) { <Profile journey={followed}/> }
     </div>
   </div>
 }

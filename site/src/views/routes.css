@@ -5,7 +5,7 @@
 .bank { stroke: white; stroke-width: 17 }
 .stream { stroke: var(--color); stroke-width: 9 }
 
-.pin path { fill: var(--color); stroke: white; stroke-width: 5 }
+.pin path, circle { fill: var(--color); stroke: white; stroke-width: 5 }
 .pin text { fill: white; font-size: 38px; font-weight: 700; text-anchor: middle }
 
 @media (max-width: 560px) { .pin { scale: 1.8 } }

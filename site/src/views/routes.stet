@@ -8,6 +8,13 @@ import ../state/game
 pub view Routes() {
   <svg viewBox="0 0 {map_width} {map_height}" aria-hidden="true">
     for i, tested in game.test_journeys key i { <TestDrop journey={tested} number={i + 1}/> }
+    if game.followed_journey is some(followed) {
+      start = center_of(sheet, followed.start().cell)
+      <g class="followed {followed.sea.name}">
+        <Stream journey={followed}/>
+        <circle cx={start.x} cy={start.y} r="14"/>
+      </g>
+    }
   </svg>
 }
 

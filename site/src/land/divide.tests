@@ -1,0 +1,26 @@
+import ./atlas { MapId, sheet }
+import ./landscape { landscape }
+import ../rules/flood { drain }
+import ../rules/guess
+import ../rules/sketch { sketch }
+import ../rules/tracing
+
+test "the divide runs between the cells whose rain parts" {
+  drainage = drain(sketch(["W 2 9 8 1 E", "W 2 9 8 1 E"]))
+  expect true_divide(drainage) == [(Point { x: 48, y: 8 }, Point { x: 48, y: 24 })]
+}
+
+test "tracing the true divide gets every cell right" {
+  drainage = landscape(MapId { country: each(:sierra, :highlands, :lakeland), number: each(1, 2) })
+  var strokes = true_divide(drainage)
+  var stroke: List<Point> = [strokes[0].0]
+  loop {
+    tip = stroke[stroke.size - 1]
+    next = strokes.find_where(((a, b)) => a == tip or b == tip) else break
+    (a, b) = strokes.remove(next)
+    stroke.push(if a == tip { b } else { a })
+  }
+
+  line = tracing.traced(sheet, [], stroke)
+  expect guess.score(drainage, guess.sides(sheet, line)) == drainage.terrain.land_count()
+}

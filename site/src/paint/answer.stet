@@ -1,0 +1,68 @@
+// Paints what the storm found: each sea's rivers, the cells that were misplaced, and the divide.
+import browser
+import ./marks
+import ./pen { Pen, map_height, map_width, wash_color }
+import ../land/divide { true_divide }
+import ../land/landscape { catchments }
+import ../rules/drainage { Drainage }
+import ../rules/guess
+import ../rules/point { Point, center_of, per_cell }
+
+// A stream is drawn once it drains this many cells.
+const smallest_stream = 14
+
+pub fn paint_answer(pen: Pen, drainage: Drainage, line: [Point]) {
+  pen.clear_rect(0, 0, map_width, map_height)
+  marks.tint_sides(pen, drainage.terrain, drainage.flows.map(flow => flow.sea))
+  paint_mistakes(pen, drainage, line)
+  paint_rivers(pen, drainage)
+  marks.paint_line(pen, line, weight: 0.65)
+  paint_divide(pen, drainage)
+}
+
+fn paint_mistakes(pen: Pen, drainage: Drainage, line: [Point]) {
+  grid = drainage.terrain.grid
+  pen.begin_path()
+  for cell, side in guess.sides(grid, line) {
+    if drainage.terrain.is_land(cell) and side != drainage.sea_of(cell) {
+      pen.rect(grid.column_of(cell) * per_cell, grid.row_of(cell) * per_cell, per_cell, per_cell)
+    }
+  }
+
+  pen.fill_style = "rgb(214 16 110 / 0.55)"
+  pen.fill()
+}
+
+// Each cell's piece of river is a curve from the edge where it leaves that cell to the edge where
+// it leaves the next, so the pieces join smoothly.
+fn paint_rivers(pen: Pen, drainage: Drainage) {
+  grid = drainage.terrain.grid
+  for cell, area in catchments(drainage) {
+    if area < smallest_stream or not drainage.terrain.is_land(cell) { continue }
+    next = drainage.flows[cell].next
+    (from, turn) = (center_of(grid, cell), center_of(grid, next))
+    to = center_of(grid, drainage.flows[next].next)
+    [red, green, blue] = wash_color(drainage.sea_of(cell))
+    pen.stroke_style = "rgb({Int(red) * 7 / 8} {Int(green) * 7 / 8} {Int(blue) * 7 / 8})"
+    pen.line_width = 0.85 * F64(area).pow(0.33)
+    pen.begin_path()
+    pen.move_to((from.x + turn.x) / 2, (from.y + turn.y) / 2)
+    pen.quadratic_curve_to(turn.x, turn.y, (turn.x + to.x) / 2, (turn.y + to.y) / 2)
+    pen.stroke()
+  }
+}
+
+fn paint_divide(pen: Pen, drainage: Drainage) {
+  pen.begin_path()
+  for (from, to) in true_divide(drainage) {
+    pen.move_to(from.x, from.y)
+    pen.line_to(to.x, to.y)
+  }
+
+  pen.stroke_style = "#3a2a00"
+  pen.line_width = 13
+  pen.stroke()
+  pen.stroke_style = "#ffd83d"
+  pen.line_width = 8
+  pen.stroke()
+}
