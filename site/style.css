@@ -40,6 +40,7 @@ h1 small { display: block; font-size: 1.25rem; font-style: italic; font-weight: 
 h2 { margin: 0; font: 700 1.25rem / 1.6rem var(--font-heading) }
 
 button:not(.primary, .ghost, .segmented > *) { background: var(--card); box-shadow: inset 0 0 0 1px var(--rule) }
+.actions { display: grid; grid-template-columns: 1fr 1fr; gap: 0.5rem }
 .segmented { background: light-dark(#e7dfcc, #262c2f) }
 
 @media (max-width: 860px) {

@@ -1,9 +1,11 @@
 // Trace the Great Divide: draw the line between two seas' rainfall, and let a storm check it.
+import widgets/toasts
 import ./state/game
 import ./state/weather
 import ./views/outcome { Outcome, StormWatch }
 import ./views/legend { Legend }
 import ./views/map { MapFrame }
+import ./views/picker { Picker }
 import ./views/steps { Steps }
 import ./views/toolbar { Toolbar }
 
@@ -22,8 +24,10 @@ view Page() {
       match game.verdict {
         some(verdict) if weather.is_raining => <StormWatch land={verdict.land()}/>
         some(verdict) => <Outcome verdict={verdict}/>
-        none => <Steps/>
+        none => if not game.round.is_over { <Steps/> }
       }
     </section>
+    <Picker/>
+    <toasts.ToastList/>
   </main>
 }

@@ -14,7 +14,7 @@ pub type Round {
   claim @test_drops.size <= test_drop_limit
   claim not @is_over or @line.size > 0
 
-Round is Json
+pub Round is Json
 
 pub fn Round.new() -> Round { Round {} }
 

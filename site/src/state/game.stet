@@ -1,8 +1,10 @@
 // The round that's being played, and the stroke that the player is in the middle of.
+import storage
 import extra/undo
 import ../land/atlas { sheet }
 import ../rules/point { Point, per_cell }
 import ./survey
+import ../land/journal { Journal }
 import ../land/journey { Journey }
 import ../rules/grid { Cell }
 import ../rules/round { Refusal, Round }
@@ -12,7 +14,10 @@ import ../rules/verdict { Verdict, judge }
 
 pub type Tool = pencil | dropper
 
-pub var round = Round()
+// Another tab's changes would make this tab's Undo bring back a line that's out of date.
+live saved = storage.slot("journal", Journal {}, on.outside_change: @history.clear())
+
+pub live round = @saved.value.round_on(survey.id)
 pub var tool = Tool.pencil
 
 // Why the latest test drop wasn't spent, if it wasn't.
@@ -46,7 +51,9 @@ fn verdict_on(points: [Point]) -> Verdict? {
 
 fn journeys_from(cells: [Cell]) -> List<Journey> {
   chart = survey.chart else return []
-  cells.map(cell => Journey(chart.drainage, cell))
+  cells
+    .filter(cell => chart.drainage.terrain.is_land(cell))
+    .map(cell => Journey(chart.drainage, cell))
 }
 
 pub fn pick_up(wanted: Tool) {
@@ -58,23 +65,32 @@ pub fn pick_up(wanted: Tool) {
 pub fn test_drop(cell: Cell) {
   chart = survey.chart else return
   @refusal = @round.refusal(chart.drainage.terrain, cell)
-  @round.spend_drop(chart.drainage.terrain, cell)
+  change_round(it => it.spend_drop(chart.drainage.terrain, cell))
   if @round.drops_left() == 0 { @tool = :pencil }
 }
 
 pub fn follow(cell: Cell) {
-  chart = survey.chart else return
-  if chart.drainage.terrain.is_land(cell) { @followed = cell }
+  if survey.chart?.drainage.terrain.is_land(cell) else false { @followed = cell }
 }
 
 pub fn end_round() {
   @followed = none
   drop_stroke()
-  @round.call_storm()
+  change_round(it => it.call_storm())
 }
 
 pub fn start_over() {
-  @round = Round()
+  change_round(it => it = Round())
+  tidy_up()
+}
+
+task follow_the_map {
+  restart on survey.id
+
+  tidy_up()
+}
+
+fn tidy_up() {
   @followed = none
   @history.clear()
   pick_up(:pencil)
@@ -110,5 +126,10 @@ pub fn redo_stroke() {
 
 fn keep_line(points: [Point]) {
   drop_stroke()
-  @round.redraw(points)
+  change_round(it => it.redraw(points))
+}
+
+fn change_round(make_change: pure fn(edit Round)) {
+  map = survey.id
+  @saved.change(journal => journal.change(map, make_change))
 }

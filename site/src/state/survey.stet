@@ -1,23 +1,29 @@
-// The map that's on the table.
+// The map that's on the table. The page's address names it, so that it can be shared.
 import browser
+import router
 import worker
-import ../land/atlas { MapId, sheet }
+import ../land/atlas { Country, MapId, MapNumber, last_number, sheet }
 import ../land/landscape { landscape }
 import ../paint/relief { pixels_per_cell }
 import ../rules/drainage { Drainage }
 
-pub data Chart { drainage: Frozen<Drainage>, picture: ImageData }
+pub data Chart { id: MapId, drainage: Frozen<Drainage>, picture: ImageData }
 
-pub var id = MapId { country: :sierra, number: 1 }
+pub live id = MapId {
+  country: Country.from_name(router.query("country") else "") else :sierra,
+  number: MapNumber.of(router.query("map")?.to_int() else 1) else 1,
+}
+
+var latest: Chart? = none
+pub var has_failed = false
 
 // This is none while the map is being made.
-pub var chart: Chart? = none
-pub var has_failed = false
+pub live chart = if @latest?.id == @id { @latest } else { none }
 
 task make_chart {
   restart on @id
 
-  @chart = none
+  @has_failed = false
   wanted = @id
   made = await worker.run(() => {
     drainage = landscape(wanted)
@@ -27,5 +33,16 @@ task make_chart {
   @has_failed = made is none
   (drainage, pixels) = made else return
   picture = ImageData(Uint8ClampedArray(pixels), sheet.columns * pixels_per_cell)
-  @chart = Chart { drainage: Frozen.of(drainage), picture }
+  @latest = Chart { id: wanted, drainage: Frozen.of(drainage), picture }
+}
+
+pub fn open(wanted: MapId) {
+  if wanted != @id {
+    router.push("?country={wanted.country.name}&map={wanted.number}")
+  }
+}
+
+// This can be any number but the one that's open.
+pub fn open_another() {
+  open(MapId { ..@id, number: (@id.number + Random.below(last_number - 1)) % last_number + 1 })
 }

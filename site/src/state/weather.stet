@@ -1,5 +1,6 @@
 // Runs the storm, and keeps count for the panel.
 import ./game
+import ./survey
 import ../paint/pen { Pen }
 import ../paint/rain { drift_ticks, paint_rain }
 import ../rules/drainage { Drainage }
@@ -11,8 +12,10 @@ const ticks_per_second = 24.0
 // The storm's front moves south a row at each tick, and it rains for this long behind it.
 const shower_ticks = 45
 
-pub var is_raining = false
+var is_started = false
 pub var tally = Tally {}
+
+pub live is_raining = @is_started and game.round.is_over
 
 // The answer is shown once the storm has passed.
 pub live has_cleared = game.round.is_over and not @is_raining
@@ -21,10 +24,16 @@ pub live has_cleared = game.round.is_over and not @is_raining
 pub fn start() {
   game.end_round()
   @tally = Tally {}
-  @is_raining = game.round.is_over
+  @is_started = true
 }
 
-pub fn stop() { @is_raining = false }
+pub fn stop() { @is_started = false }
+
+task follow_the_map {
+  restart on survey.id
+
+  stop()
+}
 
 pub fn play(pen: Pen, drainage: Drainage) {
   grid = drainage.terrain.grid

@@ -17,7 +17,7 @@ const canvas_height = sheet.rows * pixels_per_cell
 pub view MapFrame() {
   <div class="frame">
     if survey.chart is some(chart) {
-      <Layers chart={chart}/>
+      <Layers key={chart.id} chart={chart}/>
     } else if survey.has_failed {
       <p class="waiting" role="alert">"The map couldn't be made. Try reloading the page."</p>
     } else {

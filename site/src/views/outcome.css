@@ -8,6 +8,4 @@ dl { display: grid; gap: 0; margin: 0; font-size: 0.9rem }
 dl > div { display: flex; justify-content: space-between; align-items: baseline; gap: 1rem; padding: 0.25rem 0; border-top: 1px dotted var(--rule) }
 dt { color: var(--muted-foreground); font-weight: 400 }
 dd { margin: 0; font-weight: 700; font-variant-numeric: tabular-nums }
-
-.actions { display: grid; grid-template-columns: 1fr 1fr; gap: 0.5rem }
 #followed { min-height: 2lh }

@@ -5,6 +5,7 @@ import ../rules/tracing
 import ./profile { Profile }
 import ../rules/round { Refusal, test_drop_limit }
 import ../state/game
+import ../state/survey
 import ../state/weather
 
 pub view Steps() {
@@ -42,7 +43,11 @@ pub view Steps() {
     </li>
     <li>
       <h2>"Let it rain"</h2>
-      <button class="primary" disabled={game.round.line.is_empty()} on.click={weather.start()}>
+      <button
+        class="primary"
+        disabled={game.round.line.is_empty() or survey.chart is none}
+        on.click={weather.start()}
+      >
         <Icon name={icons.cloud_rain_wind}/>"Call the storm"
       </button>
     </li>

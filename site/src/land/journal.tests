@@ -1,0 +1,22 @@
+import ../rules/point { Point }
+
+fn sierra(number: atlas.MapNumber) -> MapId { MapId { country: :sierra, number } }
+
+test "each map has its own round, and the one that was left longest is forgotten" {
+  var journal = Journal {}
+  for number in 1..=30 {
+    journal.change(sierra(number), it => it.redraw([Point { x: number, y: 0 }]))
+  }
+
+  journal.change(sierra(1), it => it.call_storm())
+  journal.change(MapId { country: :lakeland, number: 1 }, it => it.redraw([]))
+  expect journal.round_on(sierra(1)).is_over
+  expect journal.round_on(sierra(2)) == Round()
+  expect journal.round_on(sierra(3)).line == [Point { x: 3, y: 0 }]
+}
+
+test "a saved round that breaks the rules isn't read" {
+  expect json.try_decode<Round>(`{"line":[],"test_drops":[1,2,3,4,5],"is_over":false}`) is not none
+  expect json.try_decode<Round>(`{"line":[],"test_drops":[1,2,3,4,5,6],"is_over":false}`) is none
+  expect json.try_decode<Round>(`{"line":[],"test_drops":[],"is_over":true}`) is none
+}

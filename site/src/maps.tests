@@ -1,0 +1,72 @@
+import test_tabs { css, wait }
+import ./land/atlas { MapId }
+import ./land/landscape { landscape }
+import ./player { draw, open_map, stepped_line, tap_at, tint_at }
+
+with test_tabs
+
+test "a link opens its own map, and can be copied" {
+  tab = open_map("/?country=lakeland&map=42")
+  expect tab.is_visible("Lakeland no. 42")
+  tab.click("Copy link")
+  expect (tab.copied() else "").ends_with("/?country=lakeland&map=42")
+
+  draw(tab, stepped_line)
+  tab.click("Call the storm")
+  tab.click("Skip to the score")
+  land = landscape(MapId { country: :lakeland, number: 42 }).terrain.land_count()
+  expect tab.has_text(css("#score"), "of {land.with_commas()} cells")
+}
+
+test "an address that names no map opens the first" {
+  expect open_map("/?country=moon&map=100000").is_visible("Sierra no. 1")
+}
+
+test "a new map starts afresh, even in a storm, and Back finds the old round" {
+  set_time_limit(3m)
+  tab = open_map()
+  draw(tab, stepped_line)
+  tab.click("Call the storm")
+  tab.click("New map")
+  wait(1s)
+  expect not tab.is_visible("Sierra no. 1") and tab.count(css("#rain")) == 0
+  expect tint_at(tab, 60.0, 30.0) == "none" and tab.is_disabled("Undo")
+  tab.back()
+  wait(1s)
+  expect tab.is_visible("Sierra no. 1") and tab.is_visible(css(".score"))
+}
+
+test "a reload keeps the line, and doesn't refund a test drop" {
+  set_time_limit(3m)
+  tab = open_map()
+  draw(tab, stepped_line)
+  tab.click("Test drop")
+  tap_at(tab, 60.5, 50.5)
+  tab.reload()
+  wait(1s)
+  expect tint_at(tab, 85.0, 30.0) == "west" and tab.is_visible("4 left")
+}
+
+test "two tabs share one round, and its five drops" {
+  set_time_limit(3m)
+  (first, second) = (open_map(), open_map())
+  draw(first, stepped_line)
+  first.click("Test drop")
+  second.click("Test drop")
+  for row in [20.5, 30.5, 40.5] {
+    tap_at(first, 70.5, row)
+    tap_at(second, 75.5, row)
+  }
+
+  expect first.count(css(".test-drop")) == 5 and second.count(css(".test-drop")) == 5
+  expect first.is_disabled("Undo") and tint_at(second, 85.0, 10.0) == "west"
+}
+
+test "the game can be played when nothing can be saved" {
+  tab = open_map()
+  tab.set_storage_full(true)
+  draw(tab, stepped_line)
+  tab.click("Call the storm")
+  tab.click("Skip to the score")
+  expect tab.is_visible(css(".score"))
+}
