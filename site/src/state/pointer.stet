@@ -1,12 +1,21 @@
-// What a mouse, a pen or a finger does on the map.
+// What a mouse, a pen or a finger does on the map. One finger uses the tool, and two move the map.
 import extra/gestures
-import ../land/atlas { sheet }
-import ../rules/point { Point, cell_under, per_cell }
 import ./game
+import ./survey
+import ./viewport { point_of }
 import ./weather
+import ../land/atlas { sheet }
 import ../rules/grid { Cell }
+import ../rules/point { cell_under }
 
 var pointers = gestures.Pointers.new()
+
+// A finger that was on the last map is never reported as lifted.
+task follow_the_map {
+  restart on survey.id
+
+  @pointers = gestures.Pointers.new()
+}
 
 pub fn press(event: PointerEvent) {
   if event.button != 0 { return }
@@ -21,9 +30,14 @@ pub fn press(event: PointerEvent) {
 }
 
 pub fn move(event: PointerEvent) {
-  _ = @pointers.move(event)
-  if weather.has_cleared { game.follow(cell_of(event)) }
-  game.continue_stroke(point_of(event))
+  motion = @pointers.move(event)
+  if game.is_drawing {
+    game.continue_stroke(point_of(event))
+  } else if motion is some(drag) and (viewport.scale > 1.0 or drag.pointer_count > 1) {
+    viewport.follow(drag, event.width, event.height)
+  } else if weather.has_cleared {
+    game.follow(cell_of(event))
+  }
 }
 
 pub fn lift(event: PointerEvent) {
@@ -40,13 +54,12 @@ pub fn cancel(event: PointerEvent) {
   game.drop_stroke()
 }
 
-fn cell_of(event: PointerEvent) -> Cell { cell_under(sheet, point_of(event)) }
-
-// A stroke that runs off the map follows its edge.
-fn point_of(event: PointerEvent) -> Point {
-  (width, height) = (sheet.columns * per_cell, sheet.rows * per_cell)
-  Point {
-    x: (event.x / event.width * F64(width)).round().to_int_clamped(0, width),
-    y: (event.y / event.height * F64(height)).round().to_int_clamped(0, height),
-  }
+// While the whole map shows, a plain turn of the wheel is left to scroll the page.
+pub fn turn_wheel(event: PointerEvent) {
+  motion = gestures.wheel(event)
+  if motion.scale == 1.0 and viewport.scale == 1.0 { return }
+  event.prevent_default()
+  viewport.follow(motion, event.width, event.height)
 }
+
+fn cell_of(event: PointerEvent) -> Cell { cell_under(sheet, point_of(event)) }

@@ -1,9 +1,8 @@
 // The strip under the map, which says what its marks mean.
 import ../land/atlas { cell_meters, sheet }
 import ../paint/relief { bold_contour_meters, contour_meters }
+import ../state/viewport
 import ../state/weather
-
-const scale_meters = 10_000
 
 pub view Legend() {
   <div class="legend">
@@ -18,11 +17,13 @@ pub view Legend() {
         <li><span class="key lake"></span>"Lake"</li>
       }
     </ul>
-    <div
-      class="scale"
-      style.width="{100.0 * F64(scale_meters) / F64(sheet.columns * cell_meters)}%"
-    >
-      "{scale_meters / 1000} km"
-    </div>
+    <ScaleBar/>
   </div>
+}
+
+view ScaleBar() {
+  live kilometers = if viewport.scale < 1.9 { 10 } else { 5 }
+  live share = F64(@kilometers * 1000) / F64(sheet.columns * cell_meters) * viewport.scale
+
+  <div class="scale" style.width="{100.0 * @share}%">"{@kilometers} km"</div>
 }

@@ -1,4 +1,5 @@
 .frame {
+  position: relative;
   display: grid;
   aspect-ratio: 4 / 3;
   overflow: hidden;
@@ -9,7 +10,7 @@
 
 .waiting { display: flex; gap: 0.6rem; align-items: center; place-self: center }
 
-#map { position: relative; cursor: crosshair; touch-action: none; user-select: none }
+#map { position: relative; overflow: clip; cursor: crosshair; touch-action: none; user-select: none }
 #map.with-dropper { cursor: cell }
 .sheet, .night, canvas, .sheet :global(svg) { position: absolute; inset: 0; width: 100%; height: 100%; pointer-events: none }
 #relief { animation: appear 0.5s }

@@ -1,5 +1,7 @@
 // The map is a stack of layers, in a frame that hears the pointer.
 import browser
+import extra/zoomable/buttons { Buttons }
+import ../state/viewport
 import ../state/weather
 import ./routes { Routes }
 import ../land/atlas { sheet }
@@ -18,6 +20,11 @@ pub view MapFrame() {
   <div class="frame">
     if survey.chart is some(chart) {
       <Layers key={chart.id} chart={chart}/>
+      <Buttons
+        can_zoom_in={viewport.scale < viewport.most_zoom}
+        can_zoom_out={viewport.scale > 1.0}
+        on.zoom={viewport.zoom_by(value)}
+      />
     } else if survey.has_failed {
       <p class="waiting" role="alert">"The map couldn't be made. Try reloading the page."</p>
     } else {
@@ -36,8 +43,15 @@ view Layers(chart: Chart) {
     on.pointermove={pointer.move(event)}
     on.pointerup={pointer.lift(event)}
     on.pointercancel={pointer.cancel(event)}
+    on.wheel={pointer.turn_wheel(event)}
   >
-    <div class="sheet">
+    <div
+      class="sheet"
+      style.left="{viewport.left}%"
+      style.top="{viewport.top}%"
+      style.width="{100.0 * viewport.scale}%"
+      style.height="{100.0 * viewport.scale}%"
+    >
       <canvas
         id="relief"
         width={canvas_width}

@@ -1,0 +1,43 @@
+// Which part of the map is in the frame.
+import extra/gestures { Motion }
+import extra/zoomable/zoom { Extent, Zoom, drawn_at, point_at }
+import ./survey
+import ../paint/pen { map_height, map_width }
+import ../rules/point { Point }
+
+pub const most_zoom = 4.0
+
+var shown = Zoom()
+
+pub live scale = @shown.scale
+
+// Where the map's top left corner is, in percent of the frame.
+pub live left = drawn_at(0.0, @shown.x, @shown.scale, fitted(100.0))
+pub live top = drawn_at(0.0, @shown.y, @shown.scale, fitted(100.0))
+
+task follow_the_map {
+  restart on survey.id
+
+  @shown = Zoom()
+}
+
+// The map fills its frame exactly until it's zoomed.
+fn fitted(pixels: F64) -> Extent { Extent.new(pixels, pixels) }
+
+pub fn follow(motion: Motion, width: F64, height: F64) {
+  @shown.follow(motion, fitted(width), fitted(height), most_zoom)
+}
+
+pub fn zoom_by(factor: F64) {
+  follow(Motion { x: 50.0, y: 50.0, scale: factor }, 100.0, 100.0)
+}
+
+// A stroke that runs off the map follows its edge.
+pub fn point_of(event: PointerEvent) -> Point {
+  across = point_at(event.x, @shown.x, @shown.scale, fitted(event.width))
+  down = point_at(event.y, @shown.y, @shown.scale, fitted(event.height))
+  Point {
+    x: (across * F64(map_width)).round().to_int_clamped(0, map_width),
+    y: (down * F64(map_height)).round().to_int_clamped(0, map_height),
+  }
+}

@@ -1,0 +1,42 @@
+import test_tabs { BrowserTab, css }
+import ./player { open_map, pixel_of, tap_at }
+
+with test_tabs
+
+fn zoom_of(tab: BrowserTab) -> F64 {
+  tab.bounding_box(css("#relief")).width / tab.bounding_box(css("#map")).width
+}
+
+test "a drop lands under the pointer when the map is zoomed and moved" {
+  tab = open_map()
+  frame = tab.bounding_box(css("#map"))
+  expect tab.bounding_box(css(".scale")).width.is_near(frame.width / 8.0, 1.0)
+  tab.click("Zoom in")
+  expect zoom_of(tab).is_near(2.0, 0.01) and tab.is_visible("5 km")
+  expect tab.bounding_box(css(".scale")).width.is_near(frame.width / 8.0, 1.0)
+
+  // The frame now shows columns 40 to 120, and rows 60 to 120.
+  tab.scroll_by(css("#map"), 0.0, 2000.0)
+  tab.click("Test drop")
+  tap_at(tab, 41.0, 21.0)
+  path = tab.attribute(css(".stream"), "d") else ""
+  expect path.starts_with("M{60 * 16 + 8} {70 * 16 + 8} ")
+}
+
+test "a pinch zooms the map, and neither draws nor spends a drop" {
+  tab = open_map()
+  (x, y) = pixel_of(tab, 80.0, 60.0)
+  for tool in ["Pencil", "Test drop"] {
+    tab.click(tool)
+    before = zoom_of(tab)
+    tab.finger_down(css("#map"), x - 50.0, y)
+    tab.finger_down(css("#map"), x + 50.0, y, finger: 2)
+    tab.finger_move(css("#map"), x + 110.0, y, finger: 2)
+    tab.finger_up(finger: 2)
+    tab.finger_move(css("#map"), x - 50.0, y + 40.0)
+    tab.finger_up()
+    expect zoom_of(tab) > before * 1.3
+  }
+
+  expect tab.is_disabled("Clear") and tab.is_visible("5 left")
+}
