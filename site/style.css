@@ -39,7 +39,7 @@ h1 { margin: 0; font-size: 2.6rem; font-weight: 700; line-height: 1; letter-spac
 h1 small { display: block; font-size: 1.25rem; font-style: italic; font-weight: 400; letter-spacing: 0 }
 h2 { margin: 0; font: 700 1.25rem / 1.6rem var(--font-heading) }
 
-button:not(.primary, .ghost, .segmented > *) { background: var(--card); box-shadow: inset 0 0 0 1px var(--rule) }
+:is(.panel, .picker) button:not(.primary, .segmented > *) { background: var(--card); box-shadow: inset 0 0 0 1px var(--rule) }
 .actions { display: grid; grid-template-columns: 1fr 1fr; gap: 0.5rem }
 .segmented { background: light-dark(#e7dfcc, #262c2f) }
 

@@ -1,7 +1,9 @@
 // Trace the Great Divide: draw the line between two seas' rainfall, and let a storm check it.
 import widgets/toasts
 import ./state/game
+import ./state/keyboard
 import ./state/weather
+import ./views/help { Help }
 import ./views/outcome { Outcome, StormWatch }
 import ./views/legend { Legend }
 import ./views/map { MapFrame }
@@ -10,10 +12,15 @@ import ./views/steps { Steps }
 import ./views/toolbar { Toolbar }
 
 view Page() {
-  <main>
+  var shows_help = false
+
+  <main on.keydown={keyboard.press_anywhere(event)}>
     <header>
       <h1><small>"Trace the"</small>" Great Divide"</h1>
-      <p>"Every drop of rain ends in one of two seas. Where do they part?"</p>
+      <p>
+        "Every drop of rain ends in one of two seas. Where do they part? "
+        <button class="link" on.click={@shows_help = true}>"How to tell"</button>
+      </p>
     </header>
     <section class="table" aria-label="Map table">
       <Toolbar/>
@@ -28,6 +35,7 @@ view Page() {
       }
     </section>
     <Picker/>
+    if @shows_help { <Help on.close={@shows_help = false}/> }
     <toasts.ToastList/>
   </main>
 }

@@ -44,4 +44,4 @@ pub fn tint_at(tab: BrowserTab, column: F64, row: F64) -> Text {
 }
 
 // A line with a step in it, which gives the west 90 columns in the top half and 60 in the bottom.
-pub const stepped_line = [(90.0, 0.5), (90.0, 60.0), (60.0, 60.0), (60.0, 125.0)]
+pub const stepped_line = [(90.0, 0.5), (90.0, 60.0), (60.0, 60.0), (60.0, 119.5)]

@@ -84,10 +84,10 @@ test "the line can't be changed after the storm, until the player tries again" {
   tab = open_map()
   draw(tab, stepped_line)
   tab.click("Call the storm")
-  draw(tab, [(120.0, 0.5), (120.0, 125.0)])
+  draw(tab, [(120.0, 0.5), (120.0, 119.5)])
   tab.click("Skip to the score")
   score = tab.texts(css(".score"))
-  draw(tab, [(40.0, 0.5), (40.0, 125.0)])
+  draw(tab, [(40.0, 0.5), (40.0, 119.5)])
   expect tab.is_disabled("Undo") and tab.is_disabled("Clear") and tab.is_disabled("Test drop")
   tab.click("Replay")
   tab.click("Skip to the score")

@@ -4,6 +4,9 @@ import ../rules/drainage { Drainage }
 import ../rules/grid { Cell }
 import ../rules/terrain { Sea, meter }
 
+// Water that's no deeper than this hardly shows on the map, so it isn't called a lake.
+const puddle_meters = 5.0
+
 // Heights are in meters. `water` is above `ground` where the route crosses a lake.
 pub data Waypoint { cell: Cell, kilometers: F64, ground: F64, water: F64 }
 
@@ -35,23 +38,29 @@ fn above_sea(height: Int) -> F64 { F64(max(height, 0)) / F64(meter) }
 pub fn Journey.start(self) -> Waypoint { @waypoints[0] }
 pub fn Journey.kilometers(self) -> F64 { @waypoints[@waypoints.size - 1].kilometers }
 
-// A lake's cells all have the same level, and each lake is lower than the one before. Puddles that
-// are too shallow to see on the map aren't counted.
+// A lake's cells all have the same level, and each lake is lower than the one before.
 fn Journey.lake_count(self) -> Size {
-  levels = @waypoints.filter(it => it.water > it.ground + 5.0).map(it => it.water.bits())
+  levels = @waypoints.filter(it => it.water > it.ground + puddle_meters).map(it => it.water.bits())
   Set.of(levels).size
 }
 
 pub fn Journey.story(self) -> Text {
-  height = @start().water.round().to_int_clamped().with_commas()
   lakes = if @lake_count() > 0 {
     ", through {@lake_count().with_noun("lake", "lakes")}"
   } else {
     ""
   }
 
-  "From {height} m, it runs {@kilometers().to_fixed(1)} km to the {sea_name(@sea)}{lakes}."
+  "From {in_meters(@start().water)}, it runs {@kilometers().to_fixed(1)} km to the {sea_name(@sea)}{lakes}."
 }
+
+pub fn describe_spot(drainage: Drainage, cell: Cell) -> Text {
+  if drainage.terrain.seas[cell] is some(sea) { return sea_name(sea) }
+  height = in_meters(above_sea(drainage.flows[cell].level))
+  if above_sea(drainage.depth(cell)) > puddle_meters { "Lake at {height}" } else { height }
+}
+
+fn in_meters(height: F64) -> Text { "{height.round().to_int_clamped().with_commas()} m" }
 
 pub table sea_name(sea: Sea) -> Str {
   :west => "Western Sea"

@@ -1,6 +1,7 @@
 // What a mouse, a pen or a finger does on the map. One finger uses the tool, and two move the map.
 import extra/gestures
 import ./game
+import ./keyboard
 import ./survey
 import ./viewport { point_of }
 import ./weather
@@ -9,6 +10,9 @@ import ../rules/grid { Cell }
 import ../rules/point { cell_under }
 
 var pointers = gestures.Pointers.new()
+
+// The cell under the pointer, while that's over the map.
+pub var hovered: Cell? = none
 
 // A finger that was on the last map is never reported as lifted.
 task follow_the_map {
@@ -19,6 +23,7 @@ task follow_the_map {
 
 pub fn press(event: PointerEvent) {
   if event.button != 0 { return }
+  keyboard.put_away()
   @pointers.press(event)
   if @pointers.count() > 1 {
     game.drop_stroke()
@@ -30,6 +35,7 @@ pub fn press(event: PointerEvent) {
 }
 
 pub fn move(event: PointerEvent) {
+  @hovered = cell_of(event)
   motion = @pointers.move(event)
   if game.is_drawing {
     game.continue_stroke(point_of(event))
@@ -48,6 +54,8 @@ pub fn lift(event: PointerEvent) {
     game.test_drop(cell_of(event))
   }
 }
+
+pub fn leave() { @hovered = none }
 
 pub fn cancel(event: PointerEvent) {
   @pointers.cancel(event)

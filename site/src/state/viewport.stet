@@ -32,6 +32,11 @@ pub fn zoom_by(factor: F64) {
   follow(Motion { x: 50.0, y: 50.0, scale: factor }, 100.0, 100.0)
 }
 
+pub fn center_on(point: Point) {
+  @shown = Zoom(@shown.scale, F64(point.x) / F64(map_width), F64(point.y) / F64(map_height))
+  zoom_by(1.0)  // This pulls the view back inside the map's edges.
+}
+
 // A stroke that runs off the map follows its edge.
 pub fn point_of(event: PointerEvent) -> Point {
   across = point_at(event.x, @shown.x, @shown.scale, fitted(event.width))

@@ -11,6 +11,7 @@
 .waiting { display: flex; gap: 0.6rem; align-items: center; place-self: center }
 
 #map { position: relative; overflow: clip; cursor: crosshair; touch-action: none; user-select: none }
+.frame:has(#map:focus-visible) { outline: 3px solid var(--ring); outline-offset: 2px }
 #map.with-dropper { cursor: cell }
 .sheet, .night, canvas, .sheet :global(svg) { position: absolute; inset: 0; width: 100%; height: 100%; pointer-events: none }
 #relief { animation: appear 0.5s }

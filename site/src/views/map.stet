@@ -10,6 +10,7 @@ import ../paint/marks { paint_guess }
 import ../paint/pen { Pen, pen_for }
 import ../paint/relief { pixels_per_cell }
 import ../state/game
+import ../state/keyboard
 import ../state/pointer
 import ../state/survey { Chart }
 
@@ -38,11 +39,15 @@ view Layers(chart: Chart) {
     id="map"
     class="with-{game.tool.name}"
     role="application"
-    aria-label="Map"
+    aria-label="Map. The arrow keys move a crosshair, and Enter taps there."
+    tabindex="0"
     on.pointerdown={pointer.press(event)}
     on.pointermove={pointer.move(event)}
     on.pointerup={pointer.lift(event)}
     on.pointercancel={pointer.cancel(event)}
+    on.pointerleave={pointer.leave()}
+    on.keydown={keyboard.press_on_map(event)}
+    on.blur={keyboard.put_away()}
     on.wheel={pointer.turn_wheel(event)}
   >
     <div

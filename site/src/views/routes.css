@@ -8,6 +8,8 @@
 .pin path, circle { fill: var(--color); stroke: white; stroke-width: 5 }
 .pin text { fill: white; font-size: 38px; font-weight: 700; text-anchor: middle }
 
+.crosshair { fill: none; stroke: var(--ink); stroke-width: 8; filter: drop-shadow(0 0 4px white) drop-shadow(0 0 4px white) }
+
 @media (max-width: 560px) { .pin { scale: 1.8 } }
 
 @media (prefers-reduced-motion: no-preference) {

@@ -1,9 +1,10 @@
-// The routes of single drops, over the map.
+// The routes of single drops, and the keyboard's crosshair, over the map.
 import ../land/atlas { sheet }
 import ../land/journey { Journey }
 import ../paint/pen { map_height, map_width }
 import ../rules/point { center_of }
 import ../state/game
+import ../state/keyboard
 
 pub view Routes() {
   <svg viewBox="0 0 {map_width} {map_height}" aria-hidden="true">
@@ -14,6 +15,10 @@ pub view Routes() {
         <Stream journey={followed}/>
         <circle cx={start.x} cy={start.y} r="14"/>
       </g>
+    }
+    if keyboard.crosshair is some(cell) {
+      aim = center_of(sheet, cell)
+      <path class="crosshair" d="M{aim.x} {aim.y} m-50 0h36 m28 0h36 m-50 -50v36 m0 28v36"/>
     }
   </svg>
 }

@@ -1,4 +1,8 @@
 import icons { Icon }
+import ../land/journey { describe_spot }
+import ../state/keyboard
+import ../state/pointer
+import ../state/survey
 import ../state/game
 
 pub view Toolbar() {
@@ -19,6 +23,7 @@ pub view Toolbar() {
         <Icon name={icons.droplet}/>"Test drop"
       </button>
     </div>
+    <Altimeter/>
     <div class="edits">
       <button class="ghost" disabled={not game.can_undo} on.click={game.undo_stroke()}>
         <Icon name={icons.undo_2}/><span>"Undo"</span>
@@ -35,4 +40,17 @@ pub view Toolbar() {
       </button>
     </div>
   </div>
+}
+
+// Says how high the map is under the crosshair or the pointer.
+view Altimeter() {
+  <span
+    id="altimeter"
+    class="wide-only"
+    aria-live={if keyboard.crosshair is none { "off" } else { "polite" }}
+  >
+    if survey.chart is some(chart) and (keyboard.crosshair else pointer.hovered) is some(cell) {
+      {describe_spot(chart.drainage, cell)}
+    }
+  </span>
 }

@@ -1,0 +1,47 @@
+import test_tabs { css, role }
+import ./land/atlas { MapId }
+import ./land/landscape { landscape }
+import ./player { draw, open_map, point_to, stepped_line, tint_at }
+
+with test_tabs
+
+test "a whole round can be played with the keyboard" {
+  tab = open_map()
+  tab.focus(css("#map"))
+  for key in ["shift+left", "shift+left", "enter"] { tab.press(key) }
+  expect tint_at(tab, 68.0, 60.0) == "west" and tint_at(tab, 73.0, 60.0) == "east"
+  tab.press("ctrl+z")
+  expect tint_at(tab, 68.0, 60.0) == "none"
+  for key in ["ctrl+shift+z", "t", "shift+down", "right", "space"] { tab.press(key) }
+  expect (tab.attribute(css(".stream"), "d") else "").starts_with("M{71 * 16 + 8} {5 * 16 + 8} ")
+
+  tab.press_in("Call the storm", "enter")
+  expect tab.is_focused("Skip to the score")
+  tab.press("enter")
+  expect tab.is_focused(css("#score"))
+}
+
+test "Undo's key does nothing once the storm has been" {
+  tab = open_map()
+  draw(tab, stepped_line)
+  tab.click("Call the storm")
+  tab.press("ctrl+z")
+  expect tint_at(tab, 85.0, 30.0) == "west"
+}
+
+test "the altimeter gives the height under the pointer" {
+  tab = open_map()
+  point_to(tab, 100.5, 40.5)
+  millimeters = landscape(MapId { country: :sierra, number: 1 }).terrain.heights[40 * 160 + 100]
+  expect tab.texts(css("#altimeter")) == ["{((millimeters + 500) / 1000).with_commas()} m"]
+  point_to(tab, 158.5, 40.5)
+  expect tab.texts(css("#altimeter")) == ["Eastern Sea"]
+}
+
+test "the help opens and closes" {
+  tab = open_map()
+  tab.click("How to tell")
+  expect tab.has_text(role(:dialog), "A lake fills until it spills")
+  tab.click("Back to the map")
+  expect tab.count(role(:dialog)) == 0
+}

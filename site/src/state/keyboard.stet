@@ -1,0 +1,78 @@
+// Playing without a pointer: the arrow keys move a crosshair, and Enter taps where it is.
+import widgets/shortcuts { Command }
+import ./game
+import ./viewport
+import ./weather
+import ../land/atlas { sheet }
+import ../rules/grid { Cell }
+import ../rules/point { center_of }
+
+const long_step = 5
+
+// This is none until a key is pressed on the map.
+pub var crosshair: Cell? = none
+
+pub fn put_away() { @crosshair = none }
+
+pub fn press_on_map(event: KeyEvent) {
+  if event.ctrl or event.meta or event.alt { return }
+  step = if event.shift { long_step } else { 1 }
+  match event.key {
+    "ArrowLeft" => move_by(-step, 0)
+    "ArrowRight" => move_by(step, 0)
+    "ArrowUp" => move_by(0, -step)
+    "ArrowDown" => move_by(0, step)
+    "Enter" | " " => if @crosshair is some(cell) { tap(cell) } else { move_by(0, 0) }
+    "+" | "=" => viewport.zoom_by(2.0)
+    "-" => viewport.zoom_by(0.5)
+    else => return
+  }
+
+  event.prevent_default()
+}
+
+// The crosshair starts in the middle of the northern edge, where a line is likely to begin.
+fn move_by(across: Int, down: Int) {
+  from = @crosshair else sheet.cell_at(sheet.columns / 2, 0)
+  to = sheet.cell_at(
+    (sheet.column_of(from) + across).clamp(0, sheet.columns - 1),
+    (sheet.row_of(from) + down).clamp(0, sheet.rows - 1),
+  )
+
+  @crosshair = to
+  viewport.center_on(center_of(sheet, to))
+  if weather.has_cleared { game.follow(to) }
+}
+
+fn tap(cell: Cell) {
+  if game.round.is_over { return }
+  match game.tool {
+    :dropper => game.test_drop(cell)
+    :pencil => {
+      game.begin_stroke(center_of(sheet, cell))
+      game.finish_stroke()
+    }
+  }
+}
+
+pub type Shortcut = pencil | dropper | undo | redo
+
+pub const commands: List<Command<Shortcut>> = [
+  Command { id: :pencil, label: "Pencil", keys: "p" },
+  Command { id: :dropper, label: "Test drop", keys: "t" },
+  Command { id: :undo, label: "Undo", keys: "mod+z" },
+  Command { id: :redo, label: "Redo", keys: "mod+shift+z" },
+]
+
+var listener = shortcuts.Listener()
+
+pub fn press_anywhere(event: KeyEvent) {
+  shortcut = @listener.press(event, commands) else return
+  if game.round.is_over { return }
+  match shortcut {
+    :pencil => game.pick_up(:pencil)
+    :dropper => if game.round.drops_left() > 0 { game.pick_up(:dropper) }
+    :undo => game.undo_stroke()
+    :redo => game.redo_stroke()
+  }
+}
