@@ -1,4 +1,6 @@
 import test_tabs { css }
+import ./land/atlas { MapId }
+import ./land/landscape { landscape }
 import ./player { color_of, drag_through, draw, open_map, pixel_of, tap_at, tint_at }
 
 with test_tabs
@@ -58,4 +60,22 @@ test "a stroke shows as it's drawn, and is dropped if it's interrupted" {
   expect tint_at(tab, 60.0, 60.0) == "west"
   tab.cancel_touch()
   expect tint_at(tab, 60.0, 60.0) == "none" and tab.is_disabled("Undo")
+}
+
+test "the highest summit is marked with its height" {
+  tab = open_map()
+  top = landscape(MapId { country: :sierra, number: 1 }).terrain.heights[5 * 160..115 * 160].max()
+    else 0
+  expect tab.texts(css(".summit"))[0] == ((top + 500) / 1000).with_commas()
+  expect tab.texts(css("text.sea")) == ["Western Sea", "Eastern Sea"]
+}
+
+test "the page fits a phone, with the storm's button in reach" {
+  tab = open_map()
+  tab.resize(360, 740)
+  draw(tab, [(80.0, 0.5), (80.0, 119.5)])
+  expect not tab.overflows_horizontally(css("html"))
+  expect tab.bounding_box(css("#map")).width > 330.0
+  tab.click("Call the storm")
+  expect tab.bounding_box(css("#map")).y >= 0.0
 }

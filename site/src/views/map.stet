@@ -3,6 +3,7 @@ import browser
 import extra/zoomable/buttons { Buttons }
 import ../state/viewport
 import ../state/weather
+import ./lettering { Lettering }
 import ./routes { Routes }
 import ../land/atlas { sheet }
 import ../paint/answer { paint_answer }
@@ -66,6 +67,7 @@ view Layers(chart: Chart) {
         on.mount={element.get_context("2d")?.put_image_data(chart.picture, 0, 0)}
       ></canvas>
       <Marks chart={chart}/>
+      <Lettering drainage={chart.drainage}/>
       <Routes/>
       <div class="night" class.fallen={weather.is_raining}></div>
       if weather.is_raining {

@@ -1,0 +1,36 @@
+// The names and heights that are printed on the map.
+import ../land/atlas { sheet }
+import ../land/journey { sea_name }
+import ../land/labels { contour_labels, roomiest_row, summits }
+import ../paint/pen { map_height, map_width }
+import ../paint/relief { bold_contour_meters }
+import ../rules/drainage { Drainage }
+import ../rules/point { center_of, per_cell }
+import ../rules/terrain { Sea, meter }
+
+pub view Lettering(drainage: Frozen<Drainage>) {
+  live peaks = summits(drainage.terrain)
+
+  <svg viewBox="0 0 {map_width} {map_height}" aria-hidden="true">
+    for label in contour_labels(drainage, bold_contour_meters, @peaks) {
+      at = center_of(sheet, label.cell)
+      <text class="contour" transform="translate({at.x} {at.y}) rotate({label.degrees})">
+        {label.meters}
+      </text>
+    }
+    for peak in @peaks {
+      at = center_of(sheet, peak)
+      <g class="summit" transform="translate({at.x} {at.y})">
+        <path d="M0 -13 L12 9 H-12Z"/>
+        <text x="20">{((drainage.terrain.heights[peak] + meter / 2) / meter).with_commas()}</text>
+      </g>
+    }
+    for sea in Sea.all {
+      (x, turn) = if sea == :west { (4 * per_cell, -90) } else { (map_width - 4 * per_cell, 90) }
+      y = roomiest_row(drainage.terrain, sea) * per_cell
+      <text class="sea {sea.name}" transform="translate({x} {y}) rotate({turn})">
+        {sea_name(sea)}
+      </text>
+    }
+  </svg>
+}
