@@ -14,7 +14,7 @@
   --east-text: light-dark(#a94500, #ffab66);
 }
 
-body { background: var(--paper) }
+html, body { background: var(--paper) }
 
 /* The map is as large as the window's height allows, with the panel beside it. */
 main {
@@ -48,6 +48,9 @@ h2 { margin: 0; font: 700 1.25rem / 1.6rem var(--font-heading) }
     grid-template: "title" auto "table" auto "panel" auto "picker" 1fr / minmax(0, 1fr);
     padding: 0.75rem;
   }
+
+  /* A map that was taller than the window would leave nowhere to scroll by. */
+  .table { justify-self: center; width: min(100%, max(24rem, (100dvh - 4rem) * 4 / 3)) }
 
   h1 { font-size: 1.7rem }
   h1 small { display: inline }

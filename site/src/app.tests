@@ -1,4 +1,4 @@
-import test_tabs { css }
+import test_tabs { css, wait }
 import ./land/atlas { MapId }
 import ./land/landscape { landscape }
 import ./player { color_of, drag_through, draw, open_map, pixel_of, tap_at, tint_at }
@@ -70,12 +70,14 @@ test "the highest summit is marked with its height" {
   expect tab.texts(css("text.sea")) == ["Western Sea", "Eastern Sea"]
 }
 
-test "the page fits a phone, with the storm's button in reach" {
+test "the page fits a small phone, and the storm is in sight when it's called" {
   tab = open_map()
-  tab.resize(360, 740)
+  tab.set_frame_rate(4)
+  tab.resize(360, 480)
   draw(tab, [(80.0, 0.5), (80.0, 119.5)])
   expect not tab.overflows_horizontally(css("html"))
   expect tab.bounding_box(css("#map")).width > 330.0
   tab.click("Call the storm")
-  expect tab.bounding_box(css("#map")).y >= 0.0
+  wait(1s)
+  expect tab.bounding_box(css("#map")).y > -1.0
 }

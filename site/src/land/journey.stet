@@ -54,10 +54,14 @@ pub fn Journey.story(self) -> Text {
   "From {in_meters(@start().water)}, it runs {@kilometers().to_fixed(1)} km to the {sea_name(@sea)}{lakes}."
 }
 
+pub fn is_lake(drainage: Drainage, cell: Cell) -> Bool {
+  above_sea(drainage.depth(cell)) > puddle_meters
+}
+
 pub fn describe_spot(drainage: Drainage, cell: Cell) -> Text {
   if drainage.terrain.seas[cell] is some(sea) { return sea_name(sea) }
   height = in_meters(above_sea(drainage.flows[cell].level))
-  if above_sea(drainage.depth(cell)) > puddle_meters { "Lake at {height}" } else { height }
+  if is_lake(drainage, cell) { "Lake at {height}" } else { height }
 }
 
 fn in_meters(height: F64) -> Text { "{height.round().to_int_clamped().with_commas()} m" }

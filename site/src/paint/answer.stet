@@ -13,7 +13,7 @@ const smallest_stream = 14
 
 pub fn paint_answer(pen: Pen, drainage: Drainage, line: [Point]) {
   pen.clear_rect(0, 0, map_width, map_height)
-  marks.tint_sides(pen, drainage.terrain, drainage.flows.map(flow => flow.sea))
+  marks.tint_sides(pen, drainage, drainage.flows.map(flow => flow.sea))
   paint_mistakes(pen, drainage, line)
   paint_rivers(pen, drainage)
   marks.paint_line(pen, line, weight: 0.65)

@@ -3,27 +3,32 @@ import browser
 import math { tau }
 import ../rules/guess
 import ../rules/point { Point }
-import ../rules/terrain { Sea, Terrain }
+import ../rules/terrain { Sea }
+import ../land/journey { is_lake }
+import ../rules/drainage { Drainage }
 import ../rules/tracing
 import ./pen { Pen, map_height, map_width, wash, wash_color }
 
 const ink = "#1b1f2a"
 const halo = "rgb(255 255 255 / 0.9)"
 
-pub fn paint_guess(pen: Pen, terrain: Terrain, line: [Point]) {
+pub fn paint_guess(pen: Pen, drainage: Drainage, line: [Point]) {
   pen.clear_rect(0, 0, map_width, map_height)
   if line.is_empty() { return }
-  tint_sides(pen, terrain, guess.sides(terrain.grid, line))
+  grid = drainage.terrain.grid
+  tint_sides(pen, drainage, guess.sides(grid, line))
   paint_line(pen, line)
   (first, last) = (line[0], line[line.size - 1])
   if not tracing.is_at_north(first) { paint_loose_end(pen, first) }
-  if not tracing.is_at_south(terrain.grid, last) { paint_loose_end(pen, last) }
+  if not tracing.is_at_south(grid, last) { paint_loose_end(pen, last) }
 }
 
-pub fn tint_sides(pen: Pen, terrain: Terrain, sides: [Sea]) {
+// Lakes are left clear, since orange would turn them gray.
+pub fn tint_sides(pen: Pen, drainage: Drainage, sides: [Sea]) {
   wash(pen, cell => {
     [red, green, blue] = wash_color(sides[cell])
-    [red, green, blue, if terrain.is_land(cell) { 40 } else { 0 }]
+    is_dry = drainage.terrain.is_land(cell) and not is_lake(drainage, cell)
+    [red, green, blue, if is_dry { 40 } else { 0 }]
   })
 }
 

@@ -18,4 +18,9 @@
 .night { background: #070d1c; opacity: 0; transition: opacity 0.9s }
 .night.fallen { opacity: 0.76 }
 
+/* In a column, the zoom buttons stay over the sea. */
+.zoom > :global(*) { flex-direction: column; transform-origin: bottom right }
+
+@media (max-width: 560px) { .zoom > :global(*) { scale: 0.75 } }
+
 @keyframes appear { from { opacity: 0 } }

@@ -22,11 +22,13 @@ pub view MapFrame() {
   <div class="frame">
     if survey.chart is some(chart) {
       <Layers key={chart.id} chart={chart}/>
-      <Buttons
-        can_zoom_in={viewport.scale < viewport.most_zoom}
-        can_zoom_out={viewport.scale > 1.0}
-        on.zoom={viewport.zoom_by(value)}
-      />
+      <div class="zoom">
+        <Buttons
+          can_zoom_in={viewport.scale < viewport.most_zoom}
+          can_zoom_out={viewport.scale > 1.0}
+          on.zoom={viewport.zoom_by(value)}
+        />
+      </div>
     } else if survey.has_failed {
       <p class="waiting" role="alert">"The map couldn't be made. Try reloading the page."</p>
     } else {
@@ -93,7 +95,7 @@ view Marks(chart: Chart) {
     if weather.has_cleared {
       paint_answer(ready, chart.drainage, game.line)
     } else {
-      paint_guess(ready, chart.drainage.terrain, game.line)
+      paint_guess(ready, chart.drainage, game.line)
     }
   }
 

@@ -6,6 +6,12 @@ import ../state/game
 import ../state/weather
 
 pub view StormWatch(land: Int) {
+  // On a small screen, the storm's button is well below the map.
+  task show_the_map {
+    await next_draw()
+    Window.scroll_into_view("map")
+  }
+
   <div class="outcome">
     <h2>"The storm is checking your line"</h2>
     <p class="muted">

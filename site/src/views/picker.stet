@@ -32,7 +32,7 @@ pub view Picker() {
 table describe(country: Country) -> Str {
   :sierra    => "Gentle: one bold range, with a few false spurs."
   :highlands => "Tricky: the highest ridge may not be the divide."
-  :lakeland  => "Hard: low passes, and lakes that could spill either way."
+  :lakeland  => "Hard: low passes, and many doubtful lakes."
 }
 
 fn copy_link() {

@@ -17,7 +17,7 @@ pub view Steps() {
       <p id="line-hint">
         if game.round.line.is_empty() {
           "Drag from the top of the map to the bottom, along the ridge that parts the rain. It "
-          "never crosses a valley."
+          "never crosses a stream."
         } else if @is_complete {
           "Blue land is your guess for west, and orange for east. To change a stretch, draw it "
           "again."

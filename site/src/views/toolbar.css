@@ -2,9 +2,8 @@
 .edits { display: flex; margin-inline-start: auto }
 #altimeter { color: var(--muted-foreground); font-size: 0.9rem; font-variant-numeric: tabular-nums; white-space: nowrap }
 
-/* On a phone the buttons keep their icons, and their words are left to screen readers. */
-@media (max-width: 560px) {
-  .toolbar { gap: 0 }
+/* In a narrow window the buttons keep their icons, and their words are left to screen readers. */
+@media (max-width: 1040px) {
   .edits span { position: absolute; width: 1px; height: 1px; overflow: hidden; clip-path: inset(50%) }
   .edits button { padding-inline: 0.6rem }
 }
