@@ -52,10 +52,12 @@ type Flood {
 
 pub fn drain(terrain: Terrain) -> Drainage {
   claim result.terrain == terrain
+  claim terminates
 
   var flood = Flood(terrain)
   while flood.rise() {
     invariant flood.terrain == terrain and is_sealed(flood)
+    decreases flood.uncovered_count()
   }
 
   prove every cell in 0..flood.stages.size { flood.stages[cell] != :shore }
@@ -103,7 +105,7 @@ fn Flood.new(terrain: Terrain) -> Flood {
 fn Flood.rise(edit self) -> Bool {
   proved require is_sealed(self)
   claim @terrain == old @terrain and is_sealed(self)
-  claim result or @shore.size == 0
+  claim if result { @uncovered_count() < old @uncovered_count() } else { @shore.size == 0 }
 
   cell = @shore.peek()?.cell else return false
   neighbors = @terrain.grid.neighbors(cell)
@@ -119,6 +121,7 @@ fn Flood.rise(edit self) -> Bool {
       }
     }
 
+    invariant @uncovered_count() == before.uncovered_count()
     invariant every i in 0..at { @stages[neighbors[i]] != :dry }
 
     if @stages[other] == :dry { @reach(other, cell) }
@@ -184,6 +187,8 @@ fn Flood.reach(edit self, cell: Cell, from: Cell) {
   @turns += 1
   @shore.push(Waiting { level, ground, turn: @turns, cell }, is_sooner)
 }
+
+spec fn Flood.uncovered_count(self) -> Int { @stages.count(stage => stage != :covered) }
 
 // The water has reached every neighbor of a covered cell, and left none of them too high.
 spec fn is_sealed(flood: Flood) -> Bool {

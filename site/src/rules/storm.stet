@@ -54,7 +54,11 @@ pub fn Storm.new(drainage: Drainage, guess: [Sea], falls_at: [Int]) -> Storm {
 }
 
 pub fn Storm.advance(edit self) {
-  claim @drainage == old @drainage and @guess == old @guess
+  claim @drainage == old @drainage and @guess == old @guess and @tick == old @tick + 1
+  claim every i, drop in old @drops {
+    is_running = drop.falls_at <= old @tick and @drainage.terrain.is_land(drop.cell)
+    @drops[i].steps == drop.steps + Int(is_running)
+  }
 
   for edit drop in @drops {
     if drop.falls_at <= @tick and @drainage.terrain.is_land(drop.cell) {

@@ -12,29 +12,20 @@ pub data Verdict {
 pub fn judge(drainage: Drainage, sides: [Sea]) -> Verdict {
   require sides.size == drainage.flows.size
   claim result.right == score(drainage, sides)
-  claim result.land() == range_list(0, sides.size).count(cell => drainage.terrain.is_land(cell))
+  claim result.land() == drainage.terrain.land_count()
 
-  Verdict {
-    right: score(drainage, sides),
-    ran_west: strays(drainage, sides, :west),
-    ran_east: strays(drainage, sides, :east),
-  }
-}
-
-fn strays(drainage: Drainage, sides: [Sea], sea: Sea) -> Size {
-  require sides.size == drainage.flows.size
-  claim result == range_list(0, sides.size).count(cell => {
-    drainage.terrain.is_land(cell) and drainage.sea_of(cell) == sea and sides[cell] != sea
-  })
-
-  var count: Size = 0
+  var ran_west: Size = 0, ran_east: Size = 0
   for cell, side in sides {
-    if drainage.terrain.is_land(cell) and drainage.sea_of(cell) == sea and side != sea {
-      count += 1
-    }
+    invariant drainage.terrain.seas[..cell].count(sea => sea is none)
+      == ran_west + ran_east + range_list(0, cell).count(it => {
+        drainage.terrain.is_land(it) and sides[it] == drainage.sea_of(it)
+      })
+
+    if not drainage.terrain.is_land(cell) or side == drainage.sea_of(cell) { continue }
+    if side == :east { ran_west += 1 } else { ran_east += 1 }
   }
 
-  count
+  Verdict { right: score(drainage, sides), ran_west, ran_east }
 }
 
 pub fn Verdict.land(self) -> Int { @right + @ran_west + @ran_east }
