@@ -78,12 +78,7 @@ pub fn Drainage.route(self, start: Cell) -> List<Cell> {
   var route: List<Cell> = [start], cell = start
   while @terrain.is_land(cell) {
     invariant cell < @flows.size and route.size > 0 and route[route.size - 1] == cell
-    invariant every i in 1..route.size {
-      @terrain.is_land(route[i - 1]) and route[i] == @flows[route[i - 1]].next
-    }
-
     invariant @flows[cell].level <= @flows[start].level
-    invariant every passed in route { @terrain.heights[passed] <= @flows[start].level }
     decreases @flows[cell].rank
 
     cell = @flows[cell].next

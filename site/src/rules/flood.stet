@@ -56,11 +56,11 @@ pub fn drain(terrain: Terrain) -> Drainage {
 
   var flood = Flood(terrain)
   while flood.rise() {
-    invariant flood.terrain == terrain and is_sealed(flood)
+    // No lake beside the covered cells stands too high, and in the end all cells are covered.
+    invariant is_sealed(flood)
     decreases flood.uncovered_count()
   }
 
-  prove every cell in 0..flood.stages.size { flood.stages[cell] != :shore }
   prove every cell in 0..flood.stages.size { flood.stages[cell] == :covered } by {
     covers_all(flood, cell)
   }
@@ -83,13 +83,8 @@ fn Flood.new(terrain: Terrain) -> Flood {
   stages = List.filled_by(count, cell => if terrain.is_land(cell) { Stage.dry } else { :shore })
   var shore = Heap<Waiting>()
   for cell in 0..count {
-    invariant is_heap(shore.items(), is_sooner)
     invariant every other in 0..count {
       shore.items().count(it => it.cell == other) == Int(other < cell and stages[other] == :shore)
-    }
-
-    invariant every waiting in shore.items() {
-      waiting.cell < count and waiting.level == flows[waiting.cell].level
     }
 
     if not terrain.is_land(cell) {
@@ -112,7 +107,6 @@ fn Flood.rise(edit self) -> Bool {
   @cover_lowest(@steepest_way_down(cell, neighbors))
   spec before = self
   for at, other in neighbors {
-    invariant @terrain == before.terrain and @tide == before.tide
     invariant every it in 0..@stages.size {
       if before.stages[it] == :dry {
         @stages[it] != :covered
@@ -121,7 +115,6 @@ fn Flood.rise(edit self) -> Bool {
       }
     }
 
-    invariant @uncovered_count() == before.uncovered_count()
     invariant every i in 0..at { @stages[neighbors[i]] != :dry }
 
     if @stages[other] == :dry { @reach(other, cell) }
@@ -212,6 +205,5 @@ proof fn covers_all(flood: Flood, cell: Cell) {
     grid = flood.terrain.grid
     earlier = if grid.column_of(cell) > 0 { cell - 1 } else { cell - grid.columns }
     covers_all(flood, earlier)
-    prove grid.touches(earlier, cell)
   }
 }

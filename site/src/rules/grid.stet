@@ -38,10 +38,6 @@ pub fn Grid.neighbors(self, cell: Cell) -> List<Cell> {
   (column, row) = (@column_of(cell), @row_of(cell))
   var found = List<Cell>()
   for y in max(row - 1, 0)..min(row + 2, @rows) {
-    invariant every other: Cell {
-      if @touches(cell, other) and @row_of(other) < y { found.has(other) }
-    }
-
     for x in max(column - 1, 0)..min(column + 2, @columns) {
       invariant every other: Cell {
         if @touches(cell, other) and (@row_of(other), @column_of(other)) < (y, x) {

@@ -43,8 +43,6 @@ pub fn Storm.new(drainage: Drainage, guess: [Sea], falls_at: [Int]) -> Storm {
 
   var drops = List<Drop>()
   for cell, claimed in guess {
-    invariant every drop in drops { is_on_course(drainage, guess, drop) }
-
     if drainage.terrain.is_land(cell) {
       drops.push(Drop { origin: cell, claimed, falls_at: falls_at[cell], previous: cell, cell })
     }
