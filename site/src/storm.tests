@@ -131,3 +131,12 @@ test "any cell's rain can be followed after the storm, and none before it" {
   point_to(tab, 110.5, 81.5)
   expect tab.count(css(".followed")) == 0
 }
+
+test "a late or doubled press on Skip can't throw the score away" {
+  tab = open_map()
+  draw(tab, stepped_line)
+  tab.click("Call the storm")
+  skip = tab.bounding_box("Skip to the score")
+  tab.click("Skip to the score")
+  expect not skip.overlaps(tab.bounding_box("Try again"))
+}

@@ -18,12 +18,13 @@ pub view StormWatch(land: Int) {
       "One drop falls on each cell, in the color that you gave it. The large ones are heading for "
       "the other sea."
     </p>
+    // This stays clear of where "Try again" appears, which a late press would otherwise hit.
+    <button autofocus on.click={weather.stop()}>"Skip to the score"</button>
     <dl>
       <Figure label="In the sea you chose" count={weather.tally.right}/>
       <Figure label="In the other sea" count={weather.tally.wrong}/>
       <Figure label="Still to come" count={land - weather.tally.right - weather.tally.wrong}/>
     </dl>
-    <button autofocus on.click={weather.stop()}>"Skip to the score"</button>
   </div>
 }
 
