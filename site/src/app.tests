@@ -14,6 +14,7 @@ test "the map has a sea on either side, and nothing is claimed at first" {
     expect sea.b > sea.r + 30
   }
 
+  expect tab.bounding_box(css("#relief")) == tab.bounding_box(css(".frame"))
   expect tint_at(tab, 60.0, 60.0) == "none"
   expect tab.is_disabled("Undo") and tab.is_disabled("Redo") and tab.is_disabled("Clear")
 }

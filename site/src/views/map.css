@@ -19,6 +19,7 @@
 .night.fallen { opacity: 0.76 }
 
 /* In a column, the zoom buttons stay over the sea. */
+.zoom { display: contents }
 .zoom > :global(*) { flex-direction: column; transform-origin: bottom right }
 
 @media (max-width: 560px) { .zoom > :global(*) { scale: 0.75 } }
