@@ -40,3 +40,11 @@ test "a pinch zooms the map, and neither draws nor spends a drop" {
 
   expect tab.is_disabled("Clear") and tab.is_visible("5 left")
 }
+
+test "the storm is shown on the whole map" {
+  tab = open_map()
+  tab.click("Zoom in")
+  tap_at(tab, 80.0, 60.0)
+  tab.click("Call the storm")
+  expect zoom_of(tab).is_near(1.0, 0.01)
+}

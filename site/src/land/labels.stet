@@ -8,6 +8,7 @@ const margin = 5
 const summit_spacing = 22
 const contour_spacing = 17
 const half_sea_name = 16
+const zoom_buttons_height = 30
 
 const most_summits = 8
 
@@ -54,10 +55,11 @@ pub fn contour_labels(
   labels
 }
 
-// The row round which a sea has the most room for its name.
+// The row round which a sea has the most room for its name, above the zoom buttons.
 pub fn roomiest_row(terrain: Terrain, sea: Sea) -> Int {
   widths = terrain.seas.chunks(terrain.grid.columns).map(row => row.count(it => it == sea))
-  rows = List.filled_by(max(widths.size - 2 * half_sea_name, 0), i => i + half_sea_name)
+  choices = widths.size - 2 * half_sea_name - zoom_buttons_height
+  rows = List.filled_by(max(choices, 0), i => i + half_sea_name)
   rows.max_by(row => widths[row - half_sea_name..row + half_sea_name].min() else 0)
     else widths.size / 2
 }

@@ -18,8 +18,10 @@ pub live top = drawn_at(0.0, @shown.y, @shown.scale, fitted(100.0))
 task follow_the_map {
   restart on survey.id
 
-  @shown = Zoom()
+  show_all()
 }
+
+pub fn show_all() { @shown = Zoom() }
 
 // The map fills its frame exactly until it's zoomed.
 fn fitted(pixels: F64) -> Extent { Extent.new(pixels, pixels) }

@@ -1,6 +1,7 @@
 // Runs the storm, and keeps count for the panel.
 import ./game
 import ./survey
+import ./viewport
 import ../paint/pen { Pen }
 import ../paint/rain { drift_ticks, paint_rain }
 import ../rules/drainage { Drainage }
@@ -23,6 +24,7 @@ pub live has_cleared = game.round.is_over and not @is_raining
 // The round is over at once, so skipping the storm or leaving during it changes nothing.
 pub fn start() {
   game.end_round()
+  viewport.show_all()
   @tally = Tally {}
   @is_started = true
 }

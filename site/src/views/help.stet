@@ -24,6 +24,7 @@ pub view Help(on.close) {
         </li>
         <li><strong>"No rain leaves by the top or the bottom "</strong>"of the map."</li>
       </ul>
+      <p>"For a closer look, pinch or press +. Then scroll, or drag with two fingers, to move."</p>
       <h2>"Keys"</h2>
       <p>
         "On the map, the arrows move a crosshair, and go faster with Shift. Enter adds to the line "
