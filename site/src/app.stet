@@ -4,9 +4,9 @@ import ./state/game
 import ./state/keyboard
 import ./state/weather
 import ./views/help { Help }
-import ./views/outcome { Outcome, StormWatch }
 import ./views/legend { Legend }
 import ./views/map { MapFrame }
+import ./views/outcome { Outcome, StormWatch }
 import ./views/picker { Picker }
 import ./views/steps { Steps }
 import ./views/toolbar { Toolbar }

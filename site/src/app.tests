@@ -8,6 +8,7 @@ with test_tabs
 const down_the_middle = [(80.0, 0.5), (80.0, 125.0)]
 
 test "the map has a sea on either side, and nothing is claimed at first" {
+  set_time_limit(3m)
   tab = open_map()
   for column in [1.0, 159.0] {
     sea = color_of(tab, "#relief", column, 60.0)
@@ -20,6 +21,7 @@ test "the map has a sea on either side, and nothing is claimed at first" {
 }
 
 test "a line tints the land on each side of it, and a stretch can be redrawn" {
+  set_time_limit(3m)
   tab = open_map()
   draw(tab, down_the_middle)
   expect tint_at(tab, 78.0, 60.0) == "west" and tint_at(tab, 82.0, 60.0) == "east"
@@ -32,6 +34,7 @@ test "a line tints the land on each side of it, and a stretch can be redrawn" {
 }
 
 test "taps add to the line, and its loose ends run on to the edges" {
+  set_time_limit(3m)
   tab = open_map()
   tap_at(tab, 60.0, 30.0)
   tap_at(tab, 100.0, 70.0)
@@ -40,6 +43,7 @@ test "taps add to the line, and its loose ends run on to the edges" {
 }
 
 test "strokes and Clear can be undone and redone" {
+  set_time_limit(3m)
   tab = open_map()
   draw(tab, down_the_middle)
   draw(tab, [(80.0, 40.0), (110.0, 60.0), (80.0, 80.0)])
@@ -54,6 +58,7 @@ test "strokes and Clear can be undone and redone" {
 }
 
 test "a stroke shows as it's drawn, and is dropped if it's interrupted" {
+  set_time_limit(3m)
   tab = open_map()
   (x, y) = pixel_of(tab, 80.0, 10.0)
   tab.finger_down(css("#map"), x, y)
@@ -64,6 +69,7 @@ test "a stroke shows as it's drawn, and is dropped if it's interrupted" {
 }
 
 test "the highest summit is marked with its height" {
+  set_time_limit(3m)
   tab = open_map()
   top = landscape(MapId { country: :sierra, number: 1 }).terrain.heights[5 * 160..115 * 160].max()
     else 0
@@ -72,6 +78,7 @@ test "the highest summit is marked with its height" {
 }
 
 test "the page fits a small phone, and the storm is in sight when it's called" {
+  set_time_limit(3m)
   tab = open_map()
   tab.set_frame_rate(4)
   tab.resize(360, 480)
@@ -81,4 +88,13 @@ test "the page fits a small phone, and the storm is in sight when it's called" {
   tab.click("Call the storm")
   wait(1s)
   expect tab.bounding_box(css("#map")).y > -1.0
+}
+
+test "random clicks, keys and reloads never break the page" {
+  set_time_limit(5m)
+  tab = open_map()
+  tab.set_frame_rate(2)
+  draw(tab, [(80.0, 0.5), (80.0, 119.5)])
+  tab.run_random_steps(25)
+  expect tab.is_visible(css("#map-name"))
 }

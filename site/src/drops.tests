@@ -8,6 +8,7 @@ import ./player { draw, open_map, tap_at, tint_at }
 with test_tabs
 
 test "a test drop shows its route from where it was put to its sea" {
+  set_time_limit(3m)
   tab = open_map()
   tab.click("Test drop")
   tap_at(tab, 60.5, 50.5)
@@ -26,6 +27,7 @@ test "a test drop shows its route from where it was put to its sea" {
 }
 
 test "no drop is spent on the sea, on a tested cell or by a drag" {
+  set_time_limit(3m)
   tab = open_map()
   tab.click("Test drop")
   tap_at(tab, 1.5, 50.5)
@@ -38,6 +40,7 @@ test "no drop is spent on the sea, on a tested cell or by a drag" {
 }
 
 test "the fifth drop hands back the pencil, and Undo doesn't refund one" {
+  set_time_limit(3m)
   tab = open_map()
   tab.click("Test drop")
   for row in [20.5, 30.5, 40.5, 50.5, 60.5] { tap_at(tab, 70.5, row) }

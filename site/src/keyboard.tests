@@ -6,6 +6,7 @@ import ./player { draw, open_map, point_to, stepped_line, tint_at }
 with test_tabs
 
 test "a whole round can be played with the keyboard" {
+  set_time_limit(3m)
   tab = open_map()
   tab.focus(css("#map"))
   for key in ["shift+left", "shift+left", "enter"] { tab.press(key) }
@@ -22,6 +23,7 @@ test "a whole round can be played with the keyboard" {
 }
 
 test "Undo's key does nothing once the storm has been" {
+  set_time_limit(3m)
   tab = open_map()
   draw(tab, stepped_line)
   tab.click("Call the storm")
@@ -30,6 +32,7 @@ test "Undo's key does nothing once the storm has been" {
 }
 
 test "the altimeter gives the height under the pointer" {
+  set_time_limit(3m)
   tab = open_map()
   point_to(tab, 100.5, 40.5)
   millimeters = landscape(MapId { country: :sierra, number: 1 }).terrain.heights[40 * 160 + 100]
@@ -39,6 +42,7 @@ test "the altimeter gives the height under the pointer" {
 }
 
 test "the help opens and closes" {
+  set_time_limit(3m)
   tab = open_map()
   tab.click("How to tell")
   expect tab.has_text(role(:dialog), "A lake fills until it spills")

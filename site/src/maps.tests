@@ -6,6 +6,7 @@ import ./player { draw, open_map, stepped_line, tap_at, tint_at }
 with test_tabs
 
 test "a link opens its own map, and can be copied" {
+  set_time_limit(3m)
   tab = open_map("/?country=lakeland&map=42")
   expect tab.is_visible("Lakeland no. 42")
   tab.click("Copy link")
@@ -19,6 +20,7 @@ test "a link opens its own map, and can be copied" {
 }
 
 test "an address that names no map opens the first" {
+  set_time_limit(3m)
   expect open_map("/?country=moon&map=100000").is_visible("Sierra no. 1")
 }
 
@@ -63,6 +65,7 @@ test "two tabs share one round, and its five drops" {
 }
 
 test "the game can be played when nothing can be saved" {
+  set_time_limit(3m)
   tab = open_map()
   tab.set_storage_full(true)
   draw(tab, stepped_line)

@@ -35,6 +35,7 @@ fn figures(tab: BrowserTab) -> List<Int> {
 }
 
 test "the score is the number of cells on the correct side" {
+  set_time_limit(3m)
   tab = open_map()
   expect tab.is_disabled("Call the storm")
   draw(tab, stepped_line)
@@ -81,6 +82,7 @@ test "drops have the color of the guess, even where that's wrong" {
 }
 
 test "the line can't be changed after the storm, until the player tries again" {
+  set_time_limit(3m)
   tab = open_map()
   draw(tab, stepped_line)
   tab.click("Call the storm")
@@ -100,6 +102,7 @@ test "the line can't be changed after the storm, until the player tries again" {
 fn is_marked_wrong(color: TestColor) -> Bool { color.a > 140 and color.g < 50 and color.r > 150 }
 
 test "after the storm, the map marks the misplaced cells and the true divide" {
+  set_time_limit(3m)
   tab = open_map()
   draw(tab, stepped_line)
   tab.click("Call the storm")
@@ -117,6 +120,7 @@ test "after the storm, the map marks the misplaced cells and the true divide" {
 }
 
 test "any cell's rain can be followed after the storm, and none before it" {
+  set_time_limit(3m)
   tab = open_map()
   draw(tab, stepped_line)
   point_to(tab, 110.5, 80.5)
@@ -133,6 +137,7 @@ test "any cell's rain can be followed after the storm, and none before it" {
 }
 
 test "a late or doubled press on Skip can't throw the score away" {
+  set_time_limit(3m)
   tab = open_map()
   draw(tab, stepped_line)
   tab.click("Call the storm")

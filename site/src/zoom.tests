@@ -8,6 +8,7 @@ fn zoom_of(tab: BrowserTab) -> F64 {
 }
 
 test "a drop lands under the pointer when the map is zoomed and moved" {
+  set_time_limit(3m)
   tab = open_map()
   frame = tab.bounding_box(css("#map"))
   expect tab.bounding_box(css(".scale")).width.is_near(frame.width / 8.0, 1.0)
@@ -24,6 +25,7 @@ test "a drop lands under the pointer when the map is zoomed and moved" {
 }
 
 test "a pinch zooms the map, and neither draws nor spends a drop" {
+  set_time_limit(3m)
   tab = open_map()
   (x, y) = pixel_of(tab, 80.0, 60.0)
   for tool in ["Pencil", "Test drop"] {
@@ -42,6 +44,7 @@ test "a pinch zooms the map, and neither draws nor spends a drop" {
 }
 
 test "the storm is shown on the whole map" {
+  set_time_limit(3m)
   tab = open_map()
   tab.click("Zoom in")
   tap_at(tab, 80.0, 60.0)

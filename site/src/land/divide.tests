@@ -1,9 +1,9 @@
-import ./atlas { MapId, sheet }
-import ./landscape { landscape }
 import ../rules/flood { drain }
 import ../rules/guess
 import ../rules/sketch { sketch }
 import ../rules/tracing
+import ./atlas { MapId, sheet }
+import ./landscape { landscape }
 
 test "the divide runs between the cells whose rain parts" {
   drainage = drain(sketch(["W 2 9 8 1 E", "W 2 9 8 1 E"]))

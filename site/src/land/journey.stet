@@ -1,8 +1,8 @@
 // One drop's way to the sea, measured for the player.
-import ./atlas { cell_meters }
 import ../rules/drainage { Drainage }
 import ../rules/grid { Cell }
 import ../rules/terrain { Sea, meter }
+import ./atlas { cell_meters }
 
 // Water that's no deeper than this hardly shows on the map, so it isn't called a lake.
 const puddle_meters = 5.0

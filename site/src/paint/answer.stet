@@ -1,12 +1,12 @@
 // Paints what the storm found: each sea's rivers, the cells that were misplaced, and the divide.
 import browser
-import ./marks
-import ./pen { Pen, map_height, map_width, wash_color }
 import ../land/divide { true_divide }
 import ../land/landscape { catchments }
 import ../rules/drainage { Drainage }
 import ../rules/guess
 import ../rules/point { Point, center_of, per_cell }
+import ./marks
+import ./pen { Pen, map_height, map_width, wash_color }
 
 // A stream is drawn once it drains this many cells.
 const smallest_stream = 14

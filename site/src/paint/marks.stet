@@ -1,11 +1,11 @@
 // Paints the player's line, and the land that it gives to each sea.
 import browser
 import math { tau }
+import ../land/journey { is_lake }
+import ../rules/drainage { Drainage }
 import ../rules/guess
 import ../rules/point { Point }
 import ../rules/terrain { Sea }
-import ../land/journey { is_lake }
-import ../rules/drainage { Drainage }
 import ../rules/tracing
 import ./pen { Pen, map_height, map_width, wash, wash_color }
 

@@ -2,13 +2,13 @@
 import browser
 import math { tau }
 import vectors { Vec2 }
-import ./marks { paint_line }
-import ./pen { Pen, map_height, map_width }
 import ../land/atlas { sheet }
 import ../rules/grid { Cell }
 import ../rules/point { Point, center_of, per_cell }
 import ../rules/storm { Drop, Storm }
 import ../rules/terrain { Sea }
+import ./marks { paint_line }
+import ./pen { Pen, map_height, map_width }
 
 // A drop drifts out to sea for this many ticks before it's gone.
 pub const drift_ticks = 16

@@ -2,15 +2,15 @@
 import storage
 import extra/undo
 import ../land/atlas { sheet }
-import ../rules/point { Point, per_cell }
-import ./survey
 import ../land/journal { Journal }
 import ../land/journey { Journey }
 import ../rules/grid { Cell }
-import ../rules/round { Refusal, Round }
 import ../rules/guess
+import ../rules/point { Point, per_cell }
+import ../rules/round { Refusal, Round }
 import ../rules/tracing
 import ../rules/verdict { Verdict, judge }
+import ./survey
 
 pub type Tool = pencil | dropper
 

@@ -1,11 +1,11 @@
 // Playing without a pointer: the arrow keys move a crosshair, and Enter taps where it is.
 import widgets/shortcuts { Command }
-import ./game
-import ./viewport
-import ./weather
 import ../land/atlas { sheet }
 import ../rules/grid { Cell }
 import ../rules/point { center_of }
+import ./game
+import ./viewport
+import ./weather
 
 const long_step = 5
 

@@ -1,13 +1,13 @@
 // What a mouse, a pen or a finger does on the map. One finger uses the tool, and two move the map.
 import extra/gestures
+import ../land/atlas { sheet }
+import ../rules/grid { Cell }
+import ../rules/point { cell_under }
 import ./game
 import ./keyboard
 import ./survey
 import ./viewport { point_of }
 import ./weather
-import ../land/atlas { sheet }
-import ../rules/grid { Cell }
-import ../rules/point { cell_under }
 
 var pointers = gestures.Pointers.new()
 

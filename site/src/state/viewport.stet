@@ -1,9 +1,9 @@
 // Which part of the map is in the frame.
 import extra/gestures { Motion }
 import extra/zoomable/zoom { Extent, Zoom, drawn_at, point_at }
-import ./survey
 import ../paint/pen { map_height, map_width }
 import ../rules/point { Point }
+import ./survey
 
 pub const most_zoom = 4.0
 

@@ -1,12 +1,12 @@
 // Runs the storm, and keeps count for the panel.
-import ./game
-import ./survey
-import ./viewport
 import ../paint/pen { Pen }
 import ../paint/rain { drift_ticks, paint_rain }
 import ../rules/drainage { Drainage }
 import ../rules/guess
 import ../rules/storm { Storm, Tally }
+import ./game
+import ./survey
+import ./viewport
 
 const ticks_per_second = 24.0
 

@@ -1,10 +1,6 @@
 // The map is a stack of layers, in a frame that hears the pointer.
 import browser
 import extra/zoomable/buttons { Buttons }
-import ../state/viewport
-import ../state/weather
-import ./lettering { Lettering }
-import ./routes { Routes }
 import ../land/atlas { sheet }
 import ../paint/answer { paint_answer }
 import ../paint/marks { paint_guess }
@@ -14,6 +10,10 @@ import ../state/game
 import ../state/keyboard
 import ../state/pointer
 import ../state/survey { Chart }
+import ../state/viewport
+import ../state/weather
+import ./lettering { Lettering }
+import ./routes { Routes }
 
 const canvas_width = sheet.columns * pixels_per_cell
 const canvas_height = sheet.rows * pixels_per_cell

@@ -1,9 +1,9 @@
 // The panel during the storm, and after it.
 import icons { Icon }
 import ../rules/verdict { Verdict, rank }
-import ./profile { Profile }
 import ../state/game
 import ../state/weather
+import ./profile { Profile }
 
 pub view StormWatch(land: Int) {
   // On a small screen, the storm's button is well below the map.

@@ -1,12 +1,12 @@
 // The panel that leads the player through a round.
 import icons { Icon }
 import ../land/atlas { sheet }
-import ../rules/tracing
-import ./profile { Profile }
 import ../rules/round { Refusal, test_drop_limit }
+import ../rules/tracing
 import ../state/game
 import ../state/survey
 import ../state/weather
+import ./profile { Profile }
 
 pub view Steps() {
   live is_complete = tracing.is_complete(sheet, game.round.line)

@@ -1,9 +1,9 @@
 import icons { Icon }
 import ../land/journey { describe_spot }
+import ../state/game
 import ../state/keyboard
 import ../state/pointer
 import ../state/survey
-import ../state/game
 
 pub view Toolbar() {
   <div class="toolbar">
