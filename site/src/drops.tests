@@ -20,6 +20,7 @@ test "a test drop shows its route from where it was put to its sea" {
   drainage = landscape(MapId { country: :sierra, number: 1 })
   start = 80 * 160 + 110
   expect tab.texts(css("#drop-news")) == ["Drop 2: {Journey(drainage, start).story()}"]
+  expect tab.count(css(".profile.east")) == 1 and tab.texts(css(".pin")) == ["1", "2"]
   path = tab.attribute(css(".test-drop.east .stream"), "d") else ""
   turns = path.words().list().filter_map(word => word.strip_prefix("Q")?.to_int())
   expect turns == drainage.route(start).map(cell => cell % 160 * 16 + 8)

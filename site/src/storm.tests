@@ -1,7 +1,7 @@
 import test_tabs { BrowserTab, TestColor, becomes_true, css, wait }
 import ./land/atlas { MapId }
 import ./land/journey { Journey }
-import ./land/landscape { landscape }
+import ./land/landscape { catchments, landscape }
 import ./player { color_of, draw, open_map, point_to, stepped_line, tint_at }
 import ./rules/drainage { Drainage }
 import ./rules/terrain { Sea }
@@ -66,7 +66,31 @@ test "the storm's own count ends at the score, and then the score is shown" {
   expect counted[1] == figures(tab)[0] + figures(tab)[1]
 }
 
-test "drops have the color of the guess, even where that's wrong" {
+test "rivers run in the color of the guess, whichever sea they reach" {
+  set_time_limit(3m)
+  drainage = first_map()
+  areas = catchments(drainage)
+  claimed: Sea = each(:west, :east)
+  tab = open_map()
+  tab.set_frame_rate(4)
+
+  // This line gives all the land to one sea.
+  column = if claimed == :west { 159.8 } else { 0.2 }
+  draw(tab, [(column, 0.5), (column, 100.0)])
+  tab.click("Call the storm")
+  wait(3s)
+  for sea in Sea.all {
+    land = drainage.order.filter(it => drainage.terrain.is_land(it) and drainage.sea_of(it) == sea)
+    mouth = land.max_by(cell => areas[cell]) else 0
+    expect becomes_true(5s, () => {
+      color = color_of(tab, "#rain", F64(mouth % 160) + 0.5, F64(mouth / 160) + 0.5)
+      color.a > 150
+        and if claimed == :west { color.b > color.r + 100 } else { color.r > color.b + 100 }
+    })
+  }
+}
+
+test "a misplaced cell lights up in the color that it was claimed for" {
   set_time_limit(3m)
   tab = open_map()
   tab.set_frame_rate(4)
