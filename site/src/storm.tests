@@ -72,7 +72,9 @@ test "rivers run in the color of the guess, whichever sea they reach" {
   areas = catchments(drainage)
   claimed: Sea = each(:west, :east)
   tab = open_map()
-  tab.set_frame_rate(4)
+
+  // At a rate that divides the storm's, each frame would catch the drops between two cells.
+  tab.set_frame_rate(5)
 
   // This line gives all the land to one sea.
   column = if claimed == :west { 159.8 } else { 0.2 }

@@ -55,16 +55,19 @@ fn paint_wrong_drops(pen: Pen, storm: Storm, phase: F64, claimed: Sea) {
     if place_of(storm, drop, phase) is some(place) { places.push(place) }
     if storm.sea_reached(drop) is not none {
       origin = center_of(sheet, drop.origin)
-      pen.fill_rect(origin.x - 6, origin.y - 6, 12, 12)
+      pen.fill_rect(origin.x - 4, origin.y - 4, 8, 8)
     }
   }
 
-  for place in places { dot(pen, place, 9.0) }
-  pen.fill_style = "white"
-  for place in places { dot(pen, place, 3.0) }
+  // Each drop covers the hearts of those before it, so that a crowded river keeps its color.
+  for place in places {
+    dot(pen, place, 9.0, glow(claimed))
+    dot(pen, place, 3.0, "white")
+  }
 }
 
-fn dot(pen: Pen, place: Vec2<F64>, radius: F64) {
+fn dot(pen: Pen, place: Vec2<F64>, radius: F64, color: Str) {
+  pen.fill_style = color
   pen.begin_path()
   pen.arc(place.x, place.y, radius, 0, tau)
   pen.fill()
