@@ -1,5 +1,6 @@
 import test_tabs { css, wait }
 import ./land/atlas { MapId }
+import ./land/labels { summits }
 import ./land/landscape { landscape }
 import ./player { draw, open_map, stepped_line, tap_at, tint_at }
 
@@ -17,6 +18,29 @@ test "a link opens its own map, and can be copied" {
   tab.click("Skip to the score")
   land = landscape(MapId { country: :lakeland, number: 42 }).terrain.land_count()
   expect tab.has_text(css("#score"), "of {land.with_commas()} cells")
+}
+
+// The fingerprints in landscape.tests are taken natively, and this ties the browser's maps to them.
+test "the browser makes the very map that a link names" {
+  set_time_limit(3m)
+  (name, id) = each(
+    ("country=highlands&map=4096", MapId { country: :highlands, number: 4096 }),
+    ("country=lakeland&map=99999", MapId { country: :lakeland, number: 99_999 }),
+  )
+
+  tab = open_map("/?{name}")
+  drainage = landscape(id)
+  meters = summits(drainage.terrain).map(cell => (drainage.terrain.heights[cell] + 500) / 1000)
+  expect tab.texts(css(".summit")) == meters.map(height => height.with_commas())
+
+  draw(tab, [(80.0, 0.5), (80.0, 119.5)])
+  tab.click("Call the storm")
+  tab.click("Skip to the score")
+  right = drainage.order.count(cell => {
+    drainage.terrain.is_land(cell) and (cell % 160 < 80) == (drainage.sea_of(cell) == :west)
+  })
+
+  expect tab.texts(css(".score")) == [right.with_commas()]
 }
 
 test "an address that names no map opens the first" {

@@ -22,4 +22,13 @@ pub type MapNumber = Int where 1 <= it <= last_number
 pub data MapId { country: Country, number: MapNumber }
 pub MapId is Json
 
-pub fn MapId.seed(self) -> Int { @number * Country.all.size + Int(@country) }
+pub fn MapId.seed(self) -> Int {
+  // Links and saved rounds rely on these very numbers, which a fourth country mustn't shift.
+  claim result == 3 * @number + match @country { :sierra => 0; :highlands => 1; :lakeland => 2 }
+
+  @number * Country.all.size + Int(@country)
+}
+
+pub proof fn no_two_names_share_a_seed(a: MapId, b: MapId) {
+  claim (a.seed() == b.seed()) == (a == b)
+}
