@@ -47,7 +47,10 @@ test "the score is the number of cells on the correct side" {
   ruler = count(drainage, :west, :west, top_width: 80, bottom_width: 80)
     + count(drainage, :east, :east, top_width: 80, bottom_width: 80)
   expect tab.texts(css(".score")) == [right.with_commas()]
-  expect tab.has_text(css("#score"), "of {drainage.terrain.land_count().with_commas()} cells")
+  land = drainage.terrain.land_count()
+  share = (F64(right * 1000 / land) / 10.0).to_fixed(1)
+  expect tab.has_text(css("#score"), "of {land.with_commas()} cells on the correct side ({share}%)")
+  expect tab.texts(css(".outcome dt"))[..2] == ["Claimed west, ran east", "Claimed east, ran west"]
   expect figures(tab) == [count(drainage, :west, :east), count(drainage, :east, :west), ruler]
 }
 

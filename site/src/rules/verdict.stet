@@ -12,6 +12,8 @@ pub data Verdict {
 pub fn judge(drainage: Drainage, sides: [Sea]) -> Verdict {
   require sides.size == drainage.flows.size
   claim result.right == score(drainage, sides)
+  claim result.ran_west == misplaced(drainage, sides, :east, :west)
+  claim result.ran_east == misplaced(drainage, sides, :west, :east)
   claim result.land() == drainage.terrain.land_count()
 
   var ran_west: Size = 0, ran_east: Size = 0
@@ -28,11 +30,20 @@ pub fn judge(drainage: Drainage, sides: [Sea]) -> Verdict {
   Verdict { right: score(drainage, sides), ran_west, ran_east }
 }
 
+// How many cells of land were claimed for one sea, and drain to the other.
+spec fn misplaced(drainage: Drainage, sides: [Sea], claimed: Sea, reached: Sea) -> Int {
+  range_list(0, sides.size).count(cell => {
+    drainage.terrain.is_land(cell) and sides[cell] == claimed and drainage.sea_of(cell) == reached
+  })
+}
+
 pub fn Verdict.land(self) -> Int { @right + @ran_west + @ran_east }
 
 // This rounds down, so that only a perfect line is shown as 100%.
 pub fn Verdict.per_thousand(self) -> Int {
   claim (result == 1000) == (@ran_west + @ran_east == 0)
+  claim 0 <= result <= 1000
+  claim if @land() > 0 { result * @land() <= 1000 * @right < (result + 1) * @land() }
 
   if @land() == 0 { 1000 } else { @right * 1000 / @land() }
 }
