@@ -24,7 +24,12 @@ pub MapId is Json
 
 pub fn MapId.seed(self) -> Int {
   // Links and saved rounds rely on these very numbers, which a fourth country mustn't shift.
-  claim result == 3 * @number + match @country { :sierra => 0; :highlands => 1; :lakeland => 2 }
+  claim result
+    == 3 * @number + match @country {
+      :sierra => 0
+      :highlands => 1
+      :lakeland => 2
+    }
 
   @number * Country.all.size + Int(@country)
 }
