@@ -13,16 +13,17 @@ pub data Flow {
 pub type Drainage {
   pub readonly terrain: Terrain,
   pub readonly flows: List<Flow>,
-  pub readonly order: List<Cell>,  // Each cell comes after the one that it runs to.
+  pub readonly order: List<Cell>,
 }
   claim is_correct(@terrain, @flows)
+  claim is_ranked(@flows, @order)
 
 pub fn Drainage.new(
   take terrain: Terrain,
   take flows: List<Flow>,
   take order: List<Cell>,
 ) -> Drainage {
-  proved require is_correct(terrain, flows)
+  proved require is_correct(terrain, flows) and is_ranked(flows, order)
 
   Drainage { terrain, flows, order }
 }
@@ -54,6 +55,23 @@ pub spec fn is_sound(terrain: Terrain, flows: [Flow], cell: Cell) -> Bool {
 // No lake stands higher than a cell beside it, where it would have leaked out.
 pub spec fn is_held_back(terrain: Terrain, flows: [Flow], cell: Cell, other: Cell) -> Bool {
   flows[cell].level <= max(terrain.heights[cell], flows[other].level)
+}
+
+// A cell's rank is its place in the order.
+pub spec fn is_ranked(flows: [Flow], order: [Cell]) -> Bool {
+  every cell in 0..flows.size { order.get(flows[cell].rank) == cell }
+    and every rank, cell in order { cell < flows.size and flows[cell].rank == rank }
+}
+
+// The order has each cell once, after the one that it runs to. Erosion and the rivers rely on that.
+pub proof fn order_goes_upstream(drainage: Drainage) {
+  spec order = drainage.order
+  claim every cell in order { cell < drainage.flows.size }
+  claim every cell in 0..drainage.flows.size { order.has(cell) }
+  claim every at, cell in order { not order[..at].has(cell) }
+  claim every at, cell in order {
+    if drainage.terrain.is_land(cell) { order[..at].has(drainage.flows[cell].next) }
+  }
 }
 
 pub fn Drainage.sea_of(self, cell: Cell) -> Sea { @flows[cell].sea }

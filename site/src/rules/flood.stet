@@ -46,8 +46,11 @@ type Flood {
   }
   claim every cell in 0..@stages.size {
     if @stages[cell] == :covered {
-      @flows[cell].level <= @tide and @flows[cell].rank < @order.size
+      @flows[cell].level <= @tide and @order.get(@flows[cell].rank) == cell
     }
+  }
+  claim every rank, cell in @order {
+    cell < @stages.size and @stages[cell] == :covered and @flows[cell].rank == rank
   }
 
 pub fn drain(terrain: Terrain) -> Drainage {
