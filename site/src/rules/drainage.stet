@@ -17,6 +17,7 @@ pub type Drainage {
 }
   claim is_correct(@terrain, @flows)
   claim is_ranked(@flows, @order)
+  claim every cell in 0..@flows.size { is_steepest(@terrain, @flows, cell, @flows[cell].next) }
 
 pub fn Drainage.new(
   take terrain: Terrain,
@@ -24,6 +25,7 @@ pub fn Drainage.new(
   take order: List<Cell>,
 ) -> Drainage {
   proved require is_correct(terrain, flows) and is_ranked(flows, order)
+  proved require every cell in 0..flows.size { is_steepest(terrain, flows, cell, flows[cell].next) }
 
   Drainage { terrain, flows, order }
 }
@@ -55,6 +57,23 @@ pub spec fn is_sound(terrain: Terrain, flows: [Flow], cell: Cell) -> Bool {
 // No lake stands higher than a cell beside it, where it would have leaked out.
 pub spec fn is_held_back(terrain: Terrain, flows: [Flow], cell: Cell, other: Cell) -> Bool {
   flows[cell].level <= max(terrain.heights[cell], flows[other].level)
+}
+
+// From a cell of land, no neighbor is a steeper way down than `next` is.
+pub spec fn is_steepest(terrain: Terrain, flows: [Flow], cell: Cell, next: Cell) -> Bool {
+  every other in 0..flows.size {
+    if terrain.is_land(cell) and terrain.grid.touches(cell, other) {
+      steepness(terrain, flows, cell, other) <= steepness(terrain, flows, cell, next)
+    }
+  }
+}
+
+// The fall of the water's surface over a step's length, which is 99/70 of a cell across a corner.
+pub spec fn steepness(terrain: Terrain, flows: [Flow], from: Cell, to: Cell) -> Int {
+  grid = terrain.grid
+  is_straight = grid.column_of(from) == grid.column_of(to) or grid.row_of(from) == grid.row_of(to)
+  fall = flows[from].level - flows[to].level
+  if is_straight { 99 * fall } else { 70 * fall }
 }
 
 // A cell's rank is its place in the order.

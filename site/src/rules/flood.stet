@@ -1,6 +1,6 @@
 // Works out the drainage by letting the seas rise. The water always takes the lowest cell that it
 // touches next, so it enters each hollow over its lowest edge, which is where the hollow spills.
-import ./drainage { Drainage, Flow, is_held_back, is_sound }
+import ./drainage { Drainage, Flow, is_held_back, is_sound, is_steepest, steepness }
 import ./grid { Cell }
 import ./terrain { Height, Terrain, lowest }
 
@@ -51,6 +51,12 @@ type Flood {
   }
   claim every rank, cell in @order {
     cell < @stages.size and @stages[cell] == :covered and @flows[cell].rank == rank
+  }
+  // A cell that's covered later is no lower, so it can't be a steeper way down.
+  claim every cell in 0..@stages.size {
+    if @stages[cell] == :covered {
+      is_steepest_so_far(@terrain, @flows, @stages, cell, @flows[cell].next)
+    }
   }
 
 pub fn drain(terrain: Terrain) -> Drainage {
@@ -130,13 +136,20 @@ fn Flood.rise(edit self) -> Bool {
 // all level, and so it keeps the one that the flood came from.
 fn Flood.steepest_way_down(self, cell: Cell, neighbors: [Cell]) -> Cell {
   proved require cell < @stages.size and @stages[cell] == :shore
-  proved require every other in neighbors { @terrain.grid.touches(cell, other) }
+  proved require every other: Cell { neighbors.has(other) == @terrain.grid.touches(cell, other) }
   claim if @terrain.is_land(cell) {
     @terrain.grid.touches(cell, result) and @stages[result] == :covered
   }
 
+  claim is_steepest_so_far(@terrain, @flows, @stages, cell, result)
+
   var best = @flows[cell].next, steepest = 0
-  for other in neighbors {
+  for at, other in neighbors {
+    invariant if @terrain.is_land(cell) { 0 <= steepest <= steepness(@terrain, @flows, cell, best) }
+    invariant every it in neighbors[..at] {
+      if @stages[it] == :covered { steepness(@terrain, @flows, cell, it) <= steepest }
+    }
+
     if @stages[other] != :covered { continue }
 
     // A diagonal step is longer by the square root of 2, which is nearly 99/70.
@@ -153,6 +166,7 @@ fn Flood.cover_lowest(edit self, next: Cell) {
   spec cell = old @shore.items()[0].cell
   proved require not @terrain.is_land(cell)
     or (@terrain.grid.touches(cell, next) and @stages[next] == :covered)
+  proved require is_steepest_so_far(@terrain, @flows, @stages, cell, next)
   claim @terrain == old @terrain and @stages == (old @stages).with_item_at(cell, :covered)
   claim @tide == @flows[cell].level
   claim every it in 0..@flows.size { @flows[it].level == (old @flows)[it].level }
@@ -185,6 +199,20 @@ fn Flood.reach(edit self, cell: Cell, from: Cell) {
 }
 
 spec fn Flood.uncovered_count(self) -> Int { @stages.count(stage => stage != :covered) }
+
+spec fn is_steepest_so_far(
+  terrain: Terrain,
+  flows: [Flow],
+  stages: [Stage],
+  cell: Cell,
+  next: Cell,
+) -> Bool {
+  every other in 0..stages.size {
+    if terrain.is_land(cell) and terrain.grid.touches(cell, other) and stages[other] == :covered {
+      steepness(terrain, flows, cell, other) <= steepness(terrain, flows, cell, next)
+    }
+  }
+}
 
 // The water has reached every neighbor of a covered cell, and left none of them too high.
 spec fn is_sealed(flood: Flood) -> Bool {
