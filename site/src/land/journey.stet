@@ -13,6 +13,10 @@ pub data Waypoint { cell: Cell, kilometers: F64, ground: F64, water: F64 }
 pub data Journey { sea: Sea, waypoints: List<Waypoint> } where waypoints.size > 0
 
 pub fn Journey.new(drainage: Drainage, start: Cell) -> Journey {
+  require start < drainage.flows.size
+  claim result.waypoints.map(waypoint => waypoint.cell) == drainage.route(start)
+  claim result.sea == drainage.sea_of(start)
+
   route = drainage.route(start)
   var waypoints = List<Waypoint>(), kilometers = 0.0
   for i, cell in route {
