@@ -2,6 +2,7 @@
 import ./drainage { Drainage }
 import ./grid { Cell, Grid }
 import ./point { Point, center_of, far_edge, per_cell }
+import ./side { side_of }
 import ./terrain { Sea }
 
 data Segment { from: Point, to: Point }
@@ -23,12 +24,6 @@ pub fn sides(grid: Grid, line: [Point]) -> List<Sea> {
     crossings = by_row[grid.row_of(cell)].count(segment => segment.is_west_of(center))
     if crossings % 2 == 0 { Sea.west } else { :east }
   })
-}
-
-// Walk due east from the western edge, and you change sides each time that you cross the line.
-pub spec fn side_of(line: [Point], point: Point) -> Sea {
-  crossings = segments(line).count(it => it.spans(point.y) and it.is_west_of(point))
-  if crossings % 2 == 0 { :west } else { :east }
 }
 
 // A line that stops short goes on due north from its first point, and due south from its last.
@@ -67,28 +62,4 @@ pub fn score(drainage: Drainage, guess: [Sea]) -> Size {
   }
 
   right
-}
-
-// However the line wanders, it never takes from a sea what lies wholly on that sea's side of it.
-pub proof fn keeps_the_far_sides(line: [Point], point: Point) {
-  require line.size > 0 and point.y < far_edge
-  claim if every it in line { point.x < it.x } { side_of(line, point) == :west }
-  claim if every it in line { point.x > it.x } { side_of(line, point) == :east }
-
-  crosses_each_row(line, point.y, line.size + 1)
-  prove every it in segments(line) {
-    if it.spans(point.y) and point.x > it.from.x and point.x > it.to.x { it.is_west_of(point) }
-  }
-
-  prove every it in segments(line) {
-    if it.spans(point.y) and point.x < it.from.x and point.x < it.to.x { not it.is_west_of(point) }
-  }
-}
-
-// The line has crossed a row an odd number of times whenever it's south of that row.
-proof fn crosses_each_row(line: [Point], y: Int, count: Int) {
-  require line.size > 0 and y >= 0 and 0 <= count <= line.size + 1
-  claim segments(line)[..count].count(it => it.spans(y)) % 2 == Int(corner(line, count - 1).y > y)
-
-  if count > 0 { crosses_each_row(line, y, count - 1) }
 }

@@ -32,6 +32,22 @@ test "a corner that's level with a row's centers is crossed once" {
   expect drawn([(2.0, 0.0), (1.0, 1.5), (2.0, 3.0)]) == "WWEE WEEE WWEE"
 }
 
+test "a loop where the line crosses itself belongs to the other side" {
+  curl = [(1.0, 0.0), (1.0, 1.0), (3.0, 1.0), (3.0, 2.0), (2.0, 2.0), (2.0, 0.8), (4.0, 0.8)]
+  expect drawn(curl) == "WEEE WWEW WWWW"
+}
+
+test "a line that comes back along itself changes nothing" {
+  expect drawn([(1.0, 0.0), (1.0, 0.2), (4.0, 2.8), (1.0, 0.2), (1.0, 3.0)]) == "WEEE WEEE WEEE"
+}
+
+test "a center that's exactly on the line goes with the land to its west, or else its south" {
+  expect drawn([(1.5, 0.0), (1.5, 3.0)]) == "WWEE WWEE WWEE"
+  expect drawn([(0.5, 0.5), (2.5, 2.5)]) == "WEEE WWEE WWWE"
+  expect drawn([(1.0, 1.5), (3.0, 1.5)]) == "WEEE WWWE WWWE"
+  expect drawn([(3.0, 1.5), (1.0, 1.5)]) == "WWWE WEEE WEEE"
+}
+
 test "the score counts the land that's on the right side, and no sea" {
   drainage = drain(sketch(["W 2 9 5 E", "W 2 5 9 E"]))
   expect score(drainage, List.filled(10, Sea.west)) == 4

@@ -19,6 +19,8 @@ pub fn Point.is_within(self, distance: Int, other: Point) -> Bool {
 
 pub fn center_of(grid: Grid, cell: Cell) -> Point {
   require cell < grid.cell_count()
+  claim 2 * result.x == (2 * grid.column_of(cell) + 1) * per_cell
+  claim 2 * result.y == (2 * grid.row_of(cell) + 1) * per_cell
 
   Point {
     x: grid.column_of(cell) * per_cell + per_cell / 2,
