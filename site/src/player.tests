@@ -1,5 +1,11 @@
 // Helpers with which the page tests play. They give places in cells from the north-west corner.
 import test_tabs { BrowserTab, TestColor, css, open_tab, wait }
+import ./land/atlas { MapId }
+import ./land/landscape { landscape }
+import ./rules/drainage { Drainage }
+
+// The map that the page opens with.
+pub fn first_map() -> Drainage { landscape(MapId { country: :sierra, number: 1 }) }
 
 pub fn open_map(address: Str = "/") -> BrowserTab {
   tab = open_tab(address)
@@ -42,6 +48,8 @@ pub fn tint_at(tab: BrowserTab, column: F64, row: F64) -> Text {
   color = color_of(tab, "#marks", column, row)
   if color.a == 0 { "none" } else if color.b > color.r { "west" } else { "east" }
 }
+
+pub fn is_marked_wrong(color: TestColor) -> Bool { color.a > 140 and color.g < 50 and color.r > 150 }
 
 // A line with a step in it, which gives the west 90 columns in the top half and 60 in the bottom.
 pub const stepped_line = [(90.0, 0.5), (90.0, 60.0), (60.0, 60.0), (60.0, 119.5)]

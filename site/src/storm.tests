@@ -1,14 +1,13 @@
-import test_tabs { BrowserTab, TestColor, becomes_true, css, wait }
-import ./land/atlas { MapId }
+import test_tabs { BrowserTab, becomes_true, css, wait }
 import ./land/journey { Journey }
-import ./land/landscape { catchments, landscape }
-import ./player { color_of, draw, open_map, point_to, stepped_line, tint_at }
+import ./land/landscape { catchments }
+import ./player {
+  color_of, draw, first_map, is_marked_wrong, open_map, point_to, stepped_line, tint_at,
+}
 import ./rules/drainage { Drainage }
 import ./rules/terrain { Sea }
 
 with test_tabs
-
-fn first_map() -> Drainage { landscape(MapId { country: :sierra, number: 1 }) }
 
 // Counts the land cells that are claimed for one sea and whose route ends in the given one. It uses
 // none of the code that the page scores with.
@@ -127,8 +126,6 @@ test "the line can't be changed after the storm, until the player tries again" {
   tab.click("Try again")
   expect tint_at(tab, 60.0, 30.0) == "none" and tab.is_disabled("Undo") and tab.is_visible("5 left")
 }
-
-fn is_marked_wrong(color: TestColor) -> Bool { color.a > 140 and color.g < 50 and color.r > 150 }
 
 test "after the storm, the map marks the misplaced cells and the true divide" {
   set_time_limit(3m)
