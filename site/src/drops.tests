@@ -21,10 +21,15 @@ test "a test drop shows its route from where it was put to its sea" {
   start = 80 * 160 + 110
   expect tab.texts(css("#drop-news")) == ["Drop 2: {Journey(drainage, start).story()}"]
   expect tab.count(css(".profile.east")) == 1 and tab.texts(css(".pin")) == ["1", "2"]
-  path = tab.attribute(css(".test-drop.east .stream"), "d") else ""
-  turns = path.words().list().filter_map(word => word.strip_prefix("Q")?.to_int())
-  expect turns == drainage.route(start).map(cell => cell % 160 * 16 + 8)
-  expect path.starts_with("M1768 1288 ")
+
+  // Each curve bends round a cell's center, and ends halfway to the next one's.
+  centers = drainage.route(start).map(cell => (cell % 160 * 16 + 8, cell / 160 * 16 + 8))
+  curves = List.filled_by(centers.size, i => {
+    ((x, y), (next_x, next_y)) = (centers[i], centers[min(i + 1, centers.size - 1)])
+    "Q{x} {y} {(x + next_x) / 2} {(y + next_y) / 2}"
+  })
+
+  expect tab.attribute(css(".test-drop.east .stream"), "d") == "M1768 1288 {curves.join(" ")}"
 }
 
 test "no drop is spent on the sea, on a tested cell or by a drag" {
