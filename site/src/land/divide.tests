@@ -10,8 +10,8 @@ test "the divide runs between the cells whose rain parts" {
   expect true_divide(drainage) == [(Point { x: 48, y: 8 }, Point { x: 48, y: 24 })]
 }
 
-test "tracing the true divide gets every cell right" {
-  drainage = landscape(MapId { country: each(:sierra, :highlands, :lakeland), number: each(1, 2) })
+// Joins the divide's strokes into one, which starts in the north.
+pub fn along_the_divide(drainage: Drainage) -> List<Point> {
   var strokes = true_divide(drainage)
   var stroke: List<Point> = [strokes[0].0]
   loop {
@@ -21,6 +21,11 @@ test "tracing the true divide gets every cell right" {
     stroke.push(if a == tip { b } else { a })
   }
 
-  line = tracing.traced(sheet, [], stroke)
+  stroke
+}
+
+test "tracing the true divide gets every cell right" {
+  drainage = landscape(MapId { country: each(:sierra, :highlands, :lakeland), number: each(1, 2) })
+  line = tracing.traced(sheet, [], along_the_divide(drainage))
   expect guess.score(drainage, guess.sides(sheet, line)) == drainage.terrain.land_count()
 }
