@@ -49,7 +49,9 @@ pub fn tint_at(tab: BrowserTab, column: F64, row: F64) -> Text {
   if color.a == 0 { "none" } else if color.b > color.r { "west" } else { "east" }
 }
 
-pub fn is_marked_wrong(color: TestColor) -> Bool { color.a > 140 and color.g < 50 and color.r > 150 }
+pub fn is_marked_wrong(color: TestColor) -> Bool {
+  color.a > 140 and color.g < 50 and color.r > 150
+}
 
 // A line with a step in it, which gives the west 90 columns in the top half and 60 in the bottom.
 pub const stepped_line = [(90.0, 0.5), (90.0, 60.0), (60.0, 60.0), (60.0, 119.5)]

@@ -30,6 +30,12 @@ pub fn center_of(grid: Grid, cell: Cell) -> Point {
 
 // A point beyond the map's edge counts as being in the nearest cell.
 pub fn cell_under(grid: Grid, point: Point) -> Cell {
+  spec west = grid.column_of(result) * per_cell
+  spec north = grid.row_of(result) * per_cell
+  claim result < grid.cell_count()
+  claim west <= min(point.x, grid.columns * per_cell - 1) < west + per_cell
+  claim north <= min(point.y, grid.rows * per_cell - 1) < north + per_cell
+
   grid.cell_at(min(point.x / per_cell, grid.columns - 1), min(point.y / per_cell, grid.rows - 1))
 }
 

@@ -26,6 +26,16 @@ pub fn is_complete(grid: Grid, line: [Point]) -> Bool {
 
 // A stroke carries the line on from a loose end if it can, and otherwise redraws a stretch of it.
 pub fn traced(grid: Grid, line: [Point], touched: [Point]) -> List<Point> {
+  claim if touched.is_empty() {
+    result == line
+  } else {
+    result.size > 0 and result[0].y <= result[result.size - 1].y
+  }
+
+  // No stroke reopens a line that has reached both edges.
+  claim if is_complete(grid, line) { is_complete(grid, result) }
+  claim never panics
+
   first = touched.first() else return line
   is_tap = touched.all(point => point.is_within(tap_slack, first))
   stroke = if is_tap { touched[..1] } else { touched }
@@ -66,6 +76,8 @@ fn extension(line: [Point], stroke: [Point]) -> Extension? {
 
 // Replaces the stretch of the line that lies between the stroke's two ends.
 fn spliced(grid: Grid, line: [Point], stroke: [Point]) -> List<Point> {
+  claim if is_complete(grid, line) { is_complete(grid, result) }
+
   start = anchor(grid, line, stroke[0])
   end = anchor(grid, line, stroke[stroke.size - 1])
   if start == end { return line }
@@ -95,6 +107,9 @@ fn nearest(line: [Point], point: Point) -> Int {
 
 // Adds points along each long leg, so that a later stroke can join the line anywhere.
 fn filled_in(line: [Point]) -> List<Point> {
+  require line.size > 0
+  claim result.size > 0 and result[0] == line[0] and result[result.size - 1] == line[line.size - 1]
+
   var filled: List<Point> = [line[0]]
   for i in 1..line.size {
     (from, to) = (line[i - 1], line[i])
