@@ -78,7 +78,8 @@ pub spec fn steepness(terrain: Terrain, flows: [Flow], from: Cell, to: Cell) -> 
 
 // A cell's rank is its place in the order.
 pub spec fn is_ranked(flows: [Flow], order: [Cell]) -> Bool {
-  every cell in 0..flows.size { order.get(flows[cell].rank) == cell }
+  order.size == flows.size
+    and every cell in 0..flows.size { order.get(flows[cell].rank) == cell }
     and every rank, cell in order { cell < flows.size and flows[cell].rank == rank }
 }
 
@@ -93,7 +94,12 @@ pub proof fn order_goes_upstream(drainage: Drainage) {
   }
 }
 
-pub fn Drainage.sea_of(self, cell: Cell) -> Sea { @flows[cell].sea }
+pub fn Drainage.sea_of(self, cell: Cell) -> Sea {
+  require cell < @flows.size
+  claim never panics
+
+  @flows[cell].sea
+}
 
 // How deep the lake on this cell is, which is 0 where there's none.
 pub fn Drainage.depth(self, cell: Cell) -> Int { @flows[cell].level - @terrain.heights[cell] }
@@ -102,6 +108,7 @@ pub fn Drainage.depth(self, cell: Cell) -> Int { @flows[cell].level - @terrain.h
 pub fn Drainage.route(self, start: Cell) -> List<Cell> {
   require start < @flows.size
   claim terminates
+  claim never panics
   claim result.size > 0 and result[0] == start
   claim every cell in result { cell < @flows.size }
   claim every i in 1..result.size {
@@ -116,6 +123,7 @@ pub fn Drainage.route(self, start: Cell) -> List<Cell> {
   while @terrain.is_land(cell) {
     invariant cell < @flows.size and route.size > 0 and route[route.size - 1] == cell
     invariant @flows[cell].level <= @flows[start].level
+    invariant route.size + @flows[cell].rank <= @order.size
     decreases @flows[cell].rank
 
     cell = @flows[cell].next

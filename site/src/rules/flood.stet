@@ -26,6 +26,7 @@ type Flood {
   turns: Int = 0,
 }
   claim @flows.size == @terrain.heights.size and @stages.size == @flows.size
+  claim 0 <= @turns <= @stages.count(stage => stage != :dry)
   // The heap has each cell of the shore once, and none of them is below the tide.
   claim is_heap(@shore.items(), is_sooner)
   claim every cell in 0..@stages.size {
@@ -49,6 +50,7 @@ type Flood {
       @flows[cell].level <= @tide and @order.get(@flows[cell].rank) == cell
     }
   }
+  claim @order.size == @stages.count(stage => stage == :covered)
   claim every rank, cell in @order {
     cell < @stages.size and @stages[cell] == :covered and @flows[cell].rank == rank
   }
@@ -62,6 +64,7 @@ type Flood {
 pub fn drain(terrain: Terrain) -> Drainage {
   claim result.terrain == terrain
   claim terminates
+  claim never panics
 
   var flood = Flood(terrain)
   while flood.rise() {

@@ -10,6 +10,7 @@ data Segment { from: Point, to: Point }
 // The sea that the line gives each cell to.
 pub fn sides(grid: Grid, line: [Point]) -> List<Sea> {
   require line.size > 0
+  claim never panics
   claim result.size == grid.cell_count()
   claim every cell in 0..result.size { result[cell] == side_of(line, center_of(grid, cell)) }
 

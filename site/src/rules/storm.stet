@@ -49,6 +49,7 @@ spec fn land_of(drainage: Drainage) -> [Int] {
 // `falls_at` gives the tick at which each cell's drop lands.
 pub fn Storm.new(drainage: Drainage, guess: [Sea], falls_at: [Int]) -> Storm {
   require guess.size == drainage.flows.size and falls_at.size == guess.size
+  claim never panics
   claim result.drainage == drainage and result.guess == guess and result.tick == 0
   claim every drop in result.drops { drop.falls_at == falls_at[drop.origin] }
 
@@ -63,6 +64,8 @@ pub fn Storm.new(drainage: Drainage, guess: [Sea], falls_at: [Int]) -> Storm {
 }
 
 pub fn Storm.advance(edit self) {
+  require @tick < Int.max_value()
+  claim never panics
   claim @drainage == old @drainage and @guess == old @guess and @tick == old @tick + 1
   claim every i, drop in old @drops {
     is_running = drop.falls_at <= old @tick and @drainage.terrain.is_land(drop.cell)
@@ -87,7 +90,6 @@ pub fn Storm.is_over(self) -> Bool { @drops.all(drop => @sea_reached(drop) is no
 
 // The storm is over just when each drop has had time to run its whole route, so it always ends.
 pub proof fn ends_on_time(storm: Storm) {
-  require every drop in storm.drops { storm.drainage.route(drop.origin) returns _ }
   claim storm.is_over() == every drop in storm.drops {
     storm.tick >= max(drop.falls_at, 0) + storm.drainage.route(drop.origin).size - 1
   }
@@ -97,6 +99,7 @@ pub data Tally { right: Size = 0, wrong: Size = 0 }
 
 // Counts the drops that have reached a sea so far. It ends at exactly the score.
 pub fn Storm.tally(self) -> Tally {
+  claim never panics
   claim if @is_over() { result.right == score(@drainage, @guess) }
   claim if @is_over() { result.right + result.wrong == land_of(@drainage).size }
   claim result.right == @drops.count(

@@ -11,6 +11,7 @@ pub data Verdict {
 
 pub fn judge(drainage: Drainage, sides: [Sea]) -> Verdict {
   require sides.size == drainage.flows.size
+  claim never panics
   claim result.right == score(drainage, sides)
   claim result.ran_west == misplaced(drainage, sides, :east, :west)
   claim result.ran_east == misplaced(drainage, sides, :west, :east)
