@@ -13,7 +13,8 @@ test "the divide runs between the cells whose rain parts" {
 // Joins the divide's strokes into one, which starts in the north.
 pub fn along_the_divide(drainage: Drainage) -> List<Point> {
   var strokes = true_divide(drainage)
-  var stroke: List<Point> = [strokes[0].0]
+  northern_end = strokes.flat_map(((a, b)) => [a, b]).min_by(end => end.y)
+  var stroke: List<Point> = [northern_end else panic("the map has a divide")]
   loop {
     tip = stroke[stroke.size - 1]
     next = strokes.find_where(((a, b)) => a == tip or b == tip) else break
@@ -25,7 +26,11 @@ pub fn along_the_divide(drainage: Drainage) -> List<Point> {
 }
 
 test "tracing the true divide gets every cell right" {
-  drainage = landscape(MapId { country: each(:sierra, :highlands, :lakeland), number: each(1, 2) })
-  line = tracing.traced(sheet, [], along_the_divide(drainage))
+  // On Lakeland's last two, the divide sets off westward between the top two rows.
+  number: atlas.MapNumber = each(1, 2, 37_015, 39_801)
+  drainage = landscape(MapId { country: each(:sierra, :highlands, :lakeland), number })
+  stroke = along_the_divide(drainage)
+  expect stroke.size == true_divide(drainage).size + 1
+  line = tracing.traced(sheet, [], stroke)
   expect guess.score(drainage, guess.sides(sheet, line)) == drainage.terrain.land_count()
 }
