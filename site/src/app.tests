@@ -1,6 +1,7 @@
 import test_tabs { css, wait }
 import ./land/atlas { MapId }
 import ./land/landscape { landscape }
+import ./paint/relief
 import ./player { color_of, drag_through, draw, open_map, pixel_of, tap_at, tint_at }
 
 with test_tabs
@@ -18,6 +19,18 @@ test "the map has a sea on either side, and nothing is claimed at first" {
   expect tab.bounding_box(css("#relief")) == tab.bounding_box(css(".frame"))
   expect tint_at(tab, 60.0, 60.0) == "none"
   expect tab.is_disabled("Undo") and tab.is_disabled("Redo") and tab.is_disabled("Clear")
+}
+
+test "the relief that's shown is the picture of the land that's scored" {
+  set_time_limit(3m)
+  tab = open_map("/?country=highlands&map=777")
+  bytes = relief.pixels(landscape(MapId { country: :highlands, number: 777 }))
+  for i in 0..48 {
+    (x, y) = (i % 8 * 200 + 95, i / 8 * 200 + 105)
+    color = color_of(tab, "#relief", (F64(x) + 0.5) / 10.0, (F64(y) + 0.5) / 10.0)
+    at = (y * 1600 + x) * 4
+    expect [color.r, color.g, color.b] == bytes[at..at + 3].map(byte => Int(byte))
+  }
 }
 
 test "a line tints the land on each side of it, and a stretch can be redrawn" {

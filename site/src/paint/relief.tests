@@ -1,11 +1,17 @@
+import ../land/atlas { MapId }
+import ../land/landscape { landscape }
 import ../rules/flood { drain }
 import ../rules/sketch { sketch }
 
+fn pixel(bytes: [u8], columns: Int, x: Int, y: Int) -> Color {
+  at = (y * columns * pixels_per_cell + x) * 4
+  rgb(F64(bytes[at]), F64(bytes[at + 1]), F64(bytes[at + 2]))
+}
+
 // Reads a pixel in the middle of a one-row map.
 fn seen(row: Str, x: Int) -> Color {
-  bytes = pixels(drain(sketch([row])))
-  at = (bytes.size / 4 / pixels_per_cell * 5 + x) * 4
-  rgb(F64(bytes[at]), F64(bytes[at + 1]), F64(bytes[at + 2]))
+  drainage = drain(sketch([row]))
+  pixel(pixels(drainage), drainage.terrain.grid.columns, x, 5)
 }
 
 fn Color.brightness(self) -> F64 { @red + @green + @blue }
@@ -24,4 +30,36 @@ test "a contour is drawn where the ground passes a multiple of 100 meters" {
 
 test "a hollow is drawn as a lake" {
   expect seen("W 640000 340000 340000 540000 E", 30) == lake_water
+}
+
+test "a slope that faces north is lit, and its contours lie where the ground passes them" {
+  heights = [235, 285, 335, 385, 435, 385, 335, 285]
+  rows = ["W"] + heights.map(meters => "{meters * meter}") + ["E"]
+  bytes = pixels(drain(sketch(rows.map(row => row[..]))))
+  down = List.filled_by(100, y => pixel(bytes, 1, 5, y).brightness())
+  expect down[35] > down[74] + 30.0
+  expect down[27] < down[23] - 30.0 and down[33].is_near(down[37], 10.0)
+}
+
+test "a real map's picture has water just where its seas and lakes are" {
+  set_time_limit(2m)
+  drainage = landscape(MapId { country: :lakeland, number: 1 })
+  (grid, bytes) = (drainage.terrain.grid, pixels(drainage))
+  var lake_cells = 0
+  for cell in 0..grid.cell_count() {
+    color = pixel(bytes, 160, cell % 160 * 10 + 5, cell / 160 * 10 + 5)
+    around = grid.neighbors(cell) + [cell]
+
+    // A shore's ink may cover the cells along it.
+    if around.all(it => not drainage.terrain.is_land(it)) {
+      expect color.blue > color.red + 25.0 and color.blue > 190.0
+    } else if drainage.depth(cell) > 30 * meter and around.all(it => drainage.terrain.is_land(it)) {
+      expect color == lake_water
+      lake_cells += 1
+    } else if around.all(it => drainage.terrain.is_land(it) and drainage.depth(it) == 0) {
+      expect color.blue < color.red + 25.0
+    }
+  }
+
+  expect lake_cells > 100
 }
