@@ -24,30 +24,68 @@ The browser remembers your rounds on the last 30 maps, so a reload doesn't refun
 ## The rules
 
 Rain moves to the steepest of a cell's eight neighbors, and can't leave by the map's top or bottom.
-A cell is on the side of the line where its center is. The brief left both of those open.
+A cell is on the side of the line where its center is. A center that's exactly on the line goes with
+the land to its west, or where the line runs east and west, to its south. Crossing the line always
+changes sides, so a loop belongs to the other side from the land round it. The brief left all of
+those open.
 
-These are **proved** for every terrain and line, in site/src/rules:
+### Proved
+
+These hold for every terrain and line. The claims are in site/src/rules and site/src/land.
 
 - **Every land cell drains to exactly one sea.** Its route goes from neighbor to neighbor, and ends
   in the sea that the cell is scored against. Working out the drainage always ends too.
 - **Hollows spill at their lowest edge.** Any walk from a cell to either sea crosses ground at least
   as high as the highest that the cell's rain crosses.
+- **No neighbor is a steeper way down** than the one that rain takes. A lake counts at its surface,
+  and a diagonal step as 99/70 of a straight one.
 - **Test drops and the storm follow the same routes.** The storm has one drop for each land cell.
-  Once a drop has fallen, each tick takes it one step along the route that a test drop would take.
-- **The score is the exact number of land cells on the correct side.** When every drop has reached
-  a sea, the storm's own count equals it. The score and the mistakes add up to all the land, and
-  the share is only 100% if there are no mistakes.
+  Once a drop has fallen, each tick takes it one step along the route that a test drop would take,
+  and it knows which cell of that route it came from. The storm is over just when every drop has had
+  time to run its route.
+- **The score is the exact number of land cells on the correct side.** The storm counts each drop as
+  it reaches a sea, and its count ends at the score. Every other land cell is one mistake, counted
+  under the sea that it ran to. The share is rounded down to a tenth of a percent, so it's only 100%
+  if there are no mistakes.
+- **The line is the border, however it winds.** Two cells in a row or a column are on different
+  sides just when the line passes between their centers an odd number of times. Land that's west of
+  every point of the line is claimed for the west, and likewise for the east. The definition of a
+  side, in side.stet, shares no geometry with the code that works the sides out.
+- No stroke reopens a line that has reached both edges.
 - A round has at most five test drops. None is spent on the sea or on a cell that's been tested, and
-  after the storm the round's line can't be redrawn.
-- Land that's west of every point of the line is claimed for the west, and likewise for the east.
+  after the storm the round's line can't be redrawn. "Try again" starts a new round.
+- Playing one map never alters the round on another, except to forget it once 30 others have been
+  played since.
+- Each map's name has a fixed seed of its own.
+- The order in which erosion and the rivers visit the cells has each once, after the one that it
+  runs to.
+- Draining, tracing, scoring and the storm's steps never panic, given what they `require`, such as a
+  line that isn't empty.
 
-The proofs are about calls that return, and don't rule out a panic. These are **only tested**:
+The proofs stop at those values. None covers making a landscape, drawing, or the page's handlers,
+which pass the rules their map and line. Any of those could still panic.
 
-- That rain takes the steepest way down, and that a generated map has a fair share for each sea.
-- Which side a cell is on where the line winds past it, and how strokes join the line. On six maps,
-  a test traces the true divide and gets every cell right.
-- All that the page shows and does: the drawings, the figures, the gestures, the keys and saving.
-  The page tests play in Chromium, and read back text and pixels.
+### Checked as it runs
+
+A saved round is checked as it's read, for at most five drops and for a line if the storm has been.
+If one fails, the page starts with no saved rounds. The `require` lines and the limits on types are
+checked at each use where they aren't proved.
+
+### Only tested
+
+- **That a name always gives the same map.** Twelve maps are pinned by a hash of every cell, and
+  the browser's maps are compared with the tests' by their summits, scores and pixels. If a hash
+  changes, shared links and saved rounds have broken, so mend the code and not the hash.
+- That a generated map has a fair share for each sea, and which way rain goes when slopes tie.
+- Where a stroke joins the line. On twelve maps, a test traces the true divide and gets every cell
+  right.
+- **That wrong drops stand out,** large and with a white heart, while right ones are small and
+  plain, and that on land a storm drop is drawn within half a cell of its test drop's curve.
+- That the tint and the marked mistakes agree with the score, on a line that doubles back and
+  crosses itself, and that the relief shows the land that's scored.
+- All else that the page shows and does: the figures, the gestures, the keys and saving. The page
+  tests play in Chromium, and read back text and pixels. They can't see colors that are set by CSS,
+  such as a test drop's.
 
 The checks are `stet prove --thorough` and `stet test --thorough --scripts`.
 
