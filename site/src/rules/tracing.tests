@@ -29,6 +29,11 @@ test "taps are joined by straight legs" {
   expect after(taps) == path([(50, 0), (50, 40), (70, 20), (70, 100)])
 }
 
+test "a tap or a short drag may turn sharply from a loose end" {
+  turn = each(path([(53, 19)]), path([(50, 20), (53, 19)]))
+  expect after([path([(50, 0), (50, 20)]), turn]) == path([(50, 0), (50, 20), (53, 19)])
+}
+
 test "a stroke from a loose end may hook back northward" {
   line = after([path([(50, 0), (50, 50)]), path([(50, 50), (70, 50), (70, 20)])])
   expect line == path([(50, 0), (50, 50), (70, 50), (70, 20)])
