@@ -34,3 +34,15 @@ test "tracing the true divide gets every cell right" {
   line = tracing.traced(sheet, [], stroke)
   expect guess.score(drainage, guess.sides(sheet, line)) == drainage.terrain.land_count()
 }
+
+test "the true divide can be followed by tapping, from either end" {
+  divide = along_the_divide(landscape(MapId { country: :lakeland, number: each(1..=8) }))
+  for way in [divide, divide.reversed()] {
+    var line = List<Point>()
+    for i in 0..way.size by 3 {
+      if tracing.is_complete(sheet, line) { break }
+      line = tracing.traced(sheet, line, [way[i]])
+      expect line.first() == way[i] or line.last() == way[i]
+    }
+  }
+}

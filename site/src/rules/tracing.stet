@@ -34,6 +34,12 @@ pub fn traced(grid: Grid, line: [Point], touched: [Point]) -> List<Point> {
 
   // No stroke reopens a line that has reached both edges.
   claim if is_complete(grid, line) { is_complete(grid, result) }
+
+  // A tap near a ring is never lost, whichever way it turns: the line then ends there.
+  claim if touched.size == 1 and is_near_loose_end(grid, line, touched[0]) {
+    result[0] == touched[0] or result[result.size - 1] == touched[0]
+  }
+
   claim never panics
 
   first = touched.first() else return line
@@ -41,6 +47,13 @@ pub fn traced(grid: Grid, line: [Point], touched: [Point]) -> List<Point> {
   stroke = if is_tap { touched[..1] } else { touched }
   if line.is_empty() or is_complete(grid, southward(stroke)) { return filled_in(southward(stroke)) }
   filled_in(southward(extended(grid, line, stroke) else spliced(grid, line, stroke)))
+}
+
+spec fn is_near_loose_end(grid: Grid, line: [Point], point: Point) -> Bool {
+  if line.is_empty() { return false }
+  (north, south) = (line[0], line[line.size - 1])
+  (not is_at_north(north) and point.is_within(10 * per_cell, north))
+    or (not is_at_south(grid, south) and point.is_within(10 * per_cell, south))
 }
 
 fn southward(line: [Point]) -> List<Point> {

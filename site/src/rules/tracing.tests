@@ -34,6 +34,13 @@ test "a tap or a short drag may turn sharply from a loose end" {
   expect after([path([(50, 0), (50, 20)]), turn]) == path([(50, 0), (50, 20), (53, 19)])
 }
 
+test "a drag from a ring carries the line on, unless it runs back along it" {
+  (edge, across, down) = (each(0, 100), each(-6..=6), each(-6..=6))
+  if across.abs() < 2 or across.abs() < down.abs() { return }
+  line = after([path([(50, edge), (50, 50)]), path([(50, 50), (50 + across, 50 + down)])])
+  expect line == southward(path([(50, edge), (50, 50), (50 + across, 50 + down)]))
+}
+
 test "a stroke from a loose end may hook back northward" {
   line = after([path([(50, 0), (50, 50)]), path([(50, 50), (70, 50), (70, 20)])])
   expect line == path([(50, 0), (50, 50), (70, 50), (70, 20)])
