@@ -77,14 +77,28 @@ fn extended(grid: Grid, line: [Point], stroke: [Point]) -> List<Point>? {
 // line.
 fn extension(line: [Point], stroke: [Point]) -> Extension? {
   tip = line.size - 1
-  (first, last) = (stroke[0], stroke[stroke.size - 1])
-  end = nearest(line, last)
-  if end != tip and last.is_within(join_reach, line[end]) { return none }
+  first = stroke[0]
+  if comes_back(line, stroke) { return none }
 
-  // A tap always adds a straight leg. A longer stroke replaces what it overlaps.
+  // A tap adds a straight leg. A longer stroke replaces what it overlaps.
   start = if stroke.size == 1 { tip } else { nearest(line, first) }
   if start != tip and not first.is_within(resume_reach, line[tip]) { return none }
   Extension { gap: first.distance_squared(line[tip]), line: line[..start + 1] + stroke }
+}
+
+// A stroke that ends near the line rejoins it, unless it's only a sharp turn from the tip.
+fn comes_back(line: [Point], stroke: [Point]) -> Bool {
+  (tip, last) = (line[line.size - 1], stroke[stroke.size - 1])
+  end = nearest(line, last)
+  is_sharp_turn = if stroke.size == 1 {
+    last.is_within(resume_reach, tip)
+  } else {
+    // This one sets out from the tip, at 30 degrees or more from the line.
+    stroke[0].is_within(tap_slack, tip)
+      and 4 * last.distance_squared(line[end]) >= last.distance_squared(tip)
+  }
+
+  end != line.size - 1 and last.is_within(join_reach, line[end]) and not is_sharp_turn
 }
 
 // Replaces the stretch of the line that lies between the stroke's two ends.
