@@ -63,6 +63,21 @@ test "a stretch that's drawn beside the line is joined to it at both ends" {
   expect line == path([(50, 0), (50, 20), (70, 20), (70, 40), (50, 40), (50, 100)])
 }
 
+test "an unfinished line can be drawn again from its start" {
+  again = path([(40, 0), (40, 40)])
+  expect after([path([(50, 0), (50, 30)]), again]) == again
+}
+
+test "a line that stops short of both edges can be drawn again" {
+  again = path([(44, 3), (44, 97)])
+  expect after([path([(50, 3), (50, 97)]), again]) == again
+}
+
+test "an unfinished line can be drawn again from where it took a long wrong turn" {
+  line = after([path([(50, 0), (50, 30), (70, 30)]), path([(50, 30), (45, 70)])])
+  expect line == path([(50, 0), (50, 30), (45, 70)])
+}
+
 test "a stroke to the map's edge replaces that end, and one from edge to edge replaces it all" {
   line = after([straight(), path([(50, 80), (70, 100)])])
   expect line == path([(50, 0), (50, 80), (70, 100)])
