@@ -46,3 +46,20 @@ test "the true divide can be followed by tapping, from either end" {
     }
   }
 }
+
+// The hook on Highlands no. 35 is easily mistaken for a stretch that's being drawn again.
+test "the true divide can be drawn in pieces, from either end" {
+  drainage = landscape(MapId { country: :highlands, number: each(1, 2, 3, 35) })
+  divide = along_the_divide(drainage)
+  for way in [divide, divide.reversed()] {
+    for length in [10, 20, 30, 45] {
+      var line = List<Point>()
+      for i in 0..way.size - 1 by length {
+        if tracing.is_complete(sheet, line) { break }
+        piece = way[i..min(i + length + 1, way.size)]
+        line = tracing.traced(sheet, line, piece)
+        expect way[..i + piece.size].all(point => line.has(point))
+      }
+    }
+  }
+}

@@ -78,6 +78,34 @@ test "an unfinished line can be drawn again from where it took a long wrong turn
   expect line == path([(50, 0), (50, 30), (45, 70)])
 }
 
+fn never_turns_north(line: [Point]) -> Bool {
+  line.map(it => it.y) == line.map(it => it.y).sorted()
+}
+
+// A shorter overlap than this could as well be a hook, and isn't tried.
+test "a stretch that's drawn again takes the old one's place, finished or not" {
+  (top, bottom) = each((0, 100), (0, 50), (50, 100), (3, 97), (35, 65))
+  (from, to) = (each(0, 3, 20, 40, 60), each(40, 60, 80, 97, 100))
+  beside = each(-12, -6, -2, 0, 5, 9)
+  if min(to, bottom) - max(from, top) <= 2 * beside.abs() + 4 { return }
+
+  again = path([(50 + beside, from), (50 + beside, to)])
+  for stroke in [again, again.reversed()] {
+    line = after([path([(50, top), (50, bottom)]), stroke])
+    expect never_turns_north(line) and again.all(point => line.has(point))
+  }
+}
+
+test "a stroke from the line to beyond all of it replaces the loose end, wherever that strayed" {
+  (edge, onward) = each((0, 1), (100, -1))
+  (across, down) = each((-30, 0), (30, 0), (30, -10), (20, 5))
+  fork = (50, 50)
+  wrong = (50 + across, 50 + onward * down)
+  right = (each(10, 45, 55, 90), 50 + onward * each(20, 40))
+  line = after([path([(50, edge), fork, wrong]), path([fork, right])])
+  expect line == southward(path([(50, edge), fork, right]))
+}
+
 test "a stroke to the map's edge replaces that end, and one from edge to edge replaces it all" {
   line = after([straight(), path([(50, 80), (70, 100)])])
   expect line == path([(50, 0), (50, 80), (70, 100)])
