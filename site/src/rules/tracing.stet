@@ -66,19 +66,18 @@ data Extension { gap: Int, line: List<Point> }
 fn extended(grid: Grid, line: [Point], stroke: [Point]) -> List<Point>? {
   var options = List<Extension?>()
   for way in [stroke.list(), stroke.reversed()] {
-    if not is_at_south(grid, line[line.size - 1]) { options.push(extension(line, way)) }
-    if not is_at_north(line[0]) { options.push(extension(line.reversed(), way)) }
+    if not is_at_south(grid, line[line.size - 1]) { options.push(extension(grid, line, way)) }
+    if not is_at_north(line[0]) { options.push(extension(grid, line.reversed(), way)) }
   }
 
   options.filter_map(option => option).min_by(option => option.gap)?.line
 }
 
-// Adds the stroke after the line's last point, unless it starts elsewhere or comes back to the
-// line.
-fn extension(line: [Point], stroke: [Point]) -> Extension? {
+// Adds the stroke after the line's last point, unless it starts elsewhere or redraws a stretch.
+fn extension(grid: Grid, line: [Point], stroke: [Point]) -> Extension? {
   tip = line.size - 1
   first = stroke[0]
-  if comes_back(line, stroke) { return none }
+  if comes_back(line, stroke) or doubles_back(grid, line, stroke) { return none }
 
   // A tap adds a straight leg. A longer stroke replaces what it overlaps.
   start = if stroke.size == 1 { tip } else { nearest(line, first) }
@@ -101,12 +100,28 @@ fn comes_back(line: [Point], stroke: [Point]) -> Bool {
   end != line.size - 1 and last.is_within(join_reach, line[end]) and not is_sharp_turn
 }
 
+// A stroke that runs back beside the line redraws it, and the further back it goes, the wider of
+// the line it may be. One that swings out by more than half of that is a hook in the divide.
+fn doubles_back(grid: Grid, line: [Point], stroke: [Point]) -> Bool {
+  (tail, tip, last) = (line[0], line[line.size - 1], stroke[stroke.size - 1])
+  retreat = if tail.y < tip.y { tip.y - last.y } else { last.y - tip.y }
+  if stroke.size == 1 or retreat <= join_reach { return false }
+
+  ends_beside_line = line.any(point => point.is_within(retreat / 2, last))
+  passes_tail = filled_in(stroke).any(point => point.is_within((tip.y - tail.y).abs() / 2, tail))
+  ends_beside_line or passes_tail or are_at_same_edge(grid, tail, last)
+}
+
+fn are_at_same_edge(grid: Grid, a: Point, b: Point) -> Bool {
+  (is_at_north(a) and is_at_north(b)) or (is_at_south(grid, a) and is_at_south(grid, b))
+}
+
 // Replaces the stretch of the line that lies between the stroke's two ends.
 fn spliced(grid: Grid, line: [Point], stroke: [Point]) -> List<Point> {
   claim if is_complete(grid, line) { is_complete(grid, result) }
 
-  start = anchor(grid, line, stroke[0])
-  end = anchor(grid, line, stroke[stroke.size - 1])
+  (first, last) = (stroke[0], stroke[stroke.size - 1])
+  (start, end) = (anchor(grid, line, first, last), anchor(grid, line, last, first))
   if start == end { return line }
   way: List<Point> = if start < end { stroke } else { stroke.reversed() }
   line[..min(start, end) + 1] + way + line[max(start, end)..]
@@ -114,12 +129,18 @@ fn spliced(grid: Grid, line: [Point], stroke: [Point]) -> List<Point> {
 
 // The index at which a stroke's end joins the line. It's just outside the line if the stroke is to
 // replace that end of it, having reached the map's edge or gone on past a loose end.
-fn anchor(grid: Grid, line: [Point], point: Point) -> Int {
+fn anchor(grid: Grid, line: [Point], point: Point, other_end: Point) -> Int {
   index = nearest(line, point)
   if is_at_north(point) { return -1 }
   if is_at_south(grid, point) { return line.size }
-  if index == 0 and not is_at_north(line[index]) { return -1 }
-  if index == line.size - 1 and not is_at_south(grid, line[index]) { return line.size }
+
+  // A loose end that has strayed sideways can be passed without being the nearest point.
+  is_clear = not point.is_within(join_reach, line[index])
+  is_northmost = is_clear and point.y < other_end.y and line.all(it => point.y < it.y)
+  is_southmost = is_clear and point.y > other_end.y and line.all(it => point.y > it.y)
+  tip = line.size - 1
+  if (index == 0 or is_northmost) and not is_at_north(line[0]) { return -1 }
+  if (index == tip or is_southmost) and not is_at_south(grid, line[tip]) { return line.size }
   index
 }
 
