@@ -2,7 +2,7 @@ import test_tabs { css, wait }
 import ./land/atlas { MapId }
 import ./land/landscape { landscape }
 import ./paint/relief
-import ./player { color_of, drag_through, draw, open_map, pixel_of, tap_at, tint_at }
+import ./player { color_of, drag_through, draw, open_map, pixel_of, point_to, tap_at, tint_at }
 
 with test_tabs
 
@@ -79,6 +79,18 @@ test "a stroke shows as it's drawn, and is dropped if it's interrupted" {
   expect tint_at(tab, 60.0, 60.0) == "west"
   tab.cancel_touch()
   expect tint_at(tab, 60.0, 60.0) == "none" and tab.is_disabled("Undo")
+}
+
+test "a nudge of the mouse doesn't bend the line that a finger is drawing" {
+  set_time_limit(3m)
+  tab = open_map()
+  (x, y) = pixel_of(tab, 80.0, 0.5)
+  tab.finger_down(css("#map"), x, y)
+  tab.finger_move(css("#map"), x, y + 200.0)
+  point_to(tab, 20.0, 38.5)
+  tab.finger_move(css("#map"), x, y + 400.0)
+  tab.finger_up()
+  expect tint_at(tab, 70.0, 38.5) == "west"
 }
 
 test "the highest summit is marked with its height" {
