@@ -1,4 +1,4 @@
-import test_tabs { css, wait }
+import test_tabs { BrowserTab, css, wait }
 import ./land/atlas { MapId }
 import ./land/landscape { landscape }
 import ./paint/relief
@@ -91,6 +91,38 @@ test "a nudge of the mouse doesn't bend the line that a finger is drawing" {
   tab.finger_move(css("#map"), x, y + 400.0)
   tab.finger_up()
   expect tint_at(tab, 70.0, 38.5) == "west"
+}
+
+type Fidget = nothing | hover | leave | right_click | release
+
+// Draws a line with a finger while the mouse fidgets, and returns what was saved.
+fn drawn_despite(tab: BrowserTab, fidget: Fidget) -> Text? {
+  (x, y) = pixel_of(tab, 80.0, 0.5)
+  tab.hover(css("#map-name"))
+  if fidget == :release { tab.pointer_down() }
+  tab.finger_down(css("#map"), x, y)
+  tab.finger_move(css("#map"), x, y + 200.0)
+  if fidget != :nothing { point_to(tab, 20.0, 40.0) }
+  match fidget {
+    :nothing | :hover => {}
+    :leave => tab.hover(css("h1"))
+    :right_click => tab.right_click(css("#map"))
+    :release => tab.pointer_up()
+  }
+
+  tab.finger_move(css("#map"), x + 50.0, y + 400.0)
+  tab.finger_up()
+  saved = tab.stored(:local, "journal")
+  tab.click("Clear")
+  saved
+}
+
+test "a stroke is the same whatever another pointer does, short of pressing on the map" {
+  set_time_limit(3m)
+  tab = open_map()
+  wanted = drawn_despite(tab, :nothing)
+  expect wanted is not none
+  expect Fidget.all.filter(fidget => drawn_despite(tab, fidget) != wanted) == []
 }
 
 test "the highest summit is marked with its height" {
