@@ -11,6 +11,9 @@ import ./weather
 
 var pointers = gestures.Pointers.new()
 
+// The id of the pointer that began the latest stroke.
+var pencil_holder = 0
+
 // The cell under the pointer, while that's over the map.
 pub var hovered: Cell? = none
 
@@ -30,11 +33,13 @@ pub fn press(event: PointerEvent) {
   } else if weather.has_cleared {
     game.follow(cell_of(event))
   } else if game.tool == :pencil {
+    @pencil_holder = event.id
     game.begin_stroke(point_of(event))
   }
 }
 
 pub fn move(event: PointerEvent) {
+  if is_bystander(event) { return }
   @hovered = cell_of(event)
   motion = @pointers.move(event)
   if game.is_drawing {
@@ -47,6 +52,7 @@ pub fn move(event: PointerEvent) {
 }
 
 pub fn lift(event: PointerEvent) {
+  if is_bystander(event) { return }
   is_tap = @pointers.lift(event)
   if game.is_drawing {
     game.finish_stroke()
@@ -58,6 +64,7 @@ pub fn lift(event: PointerEvent) {
 pub fn leave() { @hovered = none }
 
 pub fn cancel(event: PointerEvent) {
+  if is_bystander(event) { return }
   @pointers.cancel(event)
   game.drop_stroke()
 }
@@ -69,5 +76,8 @@ pub fn turn_wheel(event: PointerEvent) {
   event.prevent_default()
   viewport.follow(motion, event.width, event.height)
 }
+
+// A mouse or a pen can cross the map while a finger is drawing.
+fn is_bystander(event: PointerEvent) -> Bool { game.is_drawing and event.id != @pencil_holder }
 
 fn cell_of(event: PointerEvent) -> Cell { cell_under(sheet, point_of(event)) }
