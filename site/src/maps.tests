@@ -88,6 +88,17 @@ test "two tabs share one round, and its five drops" {
   expect first.is_disabled("Undo") and tint_at(second, 85.0, 10.0) == "west"
 }
 
+test "a cleared line can be brought back after playing another map in another tab" {
+  set_time_limit(3m)
+  (first, second) = (open_map(), open_map("/?country=lakeland&map=2"))
+  draw(first, stepped_line)
+  first.click("Clear")
+  tap_at(second, 80.0, 50.0)
+  expect first.is_enabled("Undo")
+  first.click("Undo")
+  expect tint_at(first, 85.0, 30.0) == "west"
+}
+
 test "the game can be played when nothing can be saved" {
   set_time_limit(3m)
   tab = open_map()
