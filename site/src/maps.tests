@@ -85,7 +85,9 @@ test "two tabs share one round, and its five drops" {
   }
 
   expect first.count(css(".test-drop")) == 5 and second.count(css(".test-drop")) == 5
-  expect first.is_disabled("Undo") and tint_at(second, 85.0, 10.0) == "west"
+  expect tint_at(second, 85.0, 10.0) == "west"
+  second.click("Clear")
+  expect first.is_disabled("Undo")
 }
 
 test "a cleared line can be brought back after playing another map in another tab" {
@@ -97,6 +99,26 @@ test "a cleared line can be brought back after playing another map in another ta
   expect first.is_enabled("Undo")
   first.click("Undo")
   expect tint_at(first, 85.0, 30.0) == "west"
+}
+
+type Move = draw | test_drop
+
+test "Undo is lost just when another tab changes this map's line" {
+  set_time_limit(3m)
+  (first, same_map, other_map) = (open_map(), open_map(), open_map("/?map=2"))
+  var losses = List<(Bool, Move)>()
+  for is_same_map in [false, true] {
+    second = if is_same_map { same_map } else { other_map }
+    for move in Move.all {
+      draw(first, stepped_line)
+      first.click("Clear")
+      second.click(if move == :draw { "Pencil" } else { "Test drop" })
+      tap_at(second, 70.5, 50.5)
+      if first.is_disabled("Undo") { losses.push((is_same_map, move)) }
+    }
+  }
+
+  expect losses == [(true, :draw)]
 }
 
 test "the game can be played when nothing can be saved" {
