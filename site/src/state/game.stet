@@ -14,10 +14,14 @@ import ./survey
 
 pub type Tool = pencil | dropper
 
-// Another tab's changes would make this tab's Undo bring back a line that's out of date.
-live saved = storage.slot("journal", Journal {}, on.outside_change: @history.clear())
+// If another tab has changed the line, this tab's Undo would bring back one that's out of date.
+live saved = storage.slot(
+  "journal",
+  Journal {},
+  on.outside_change: if @round.line != @known_line { forget_strokes() },
+)
 
-pub live round = @saved.value.round_on(survey.id)
+pub live round: Round = @saved.value.round_on(survey.id)
 pub var tool = Tool.pencil
 
 // Why the latest test drop wasn't spent, if it wasn't.
@@ -28,6 +32,9 @@ var followed: Cell? = none
 
 var stroke: List<Point> = []
 var history = undo.History<List<Point>>.new(max_steps: 100)
+
+// The line that the history leads up to.
+var known_line: List<Point> = []
 
 pub live is_drawing = not @stroke.is_empty()
 pub live can_undo = @history.can_undo() and not @round.is_over
@@ -92,8 +99,13 @@ task follow_the_map {
 
 fn tidy_up() {
   @followed = none
-  @history.clear()
+  forget_strokes()
   pick_up(:pencil)
+}
+
+fn forget_strokes() {
+  @history.clear()
+  @known_line = @round.line
 }
 
 pub fn begin_stroke(point: Point) {
@@ -127,6 +139,7 @@ pub fn redo_stroke() {
 fn keep_line(points: [Point]) {
   drop_stroke()
   change_round(it => it.redraw(points))
+  @known_line = @round.line
 }
 
 fn change_round(make_change: pure fn(edit Round)) {
