@@ -121,6 +121,18 @@ test "Undo is lost just when another tab changes this map's line" {
   expect losses == [(true, :draw)]
 }
 
+test "a route that was followed after the storm goes when another tab tries again" {
+  set_time_limit(3m)
+  (first, second) = (open_map(), open_map())
+  draw(first, stepped_line)
+  first.click("Call the storm")
+  first.click("Skip to the score")
+  tap_at(first, 60.5, 50.5)
+  expect first.count(css(".followed")) == 1
+  second.click("Try again")
+  expect first.count(css(".followed")) == 0
+}
+
 test "the game can be played when nothing can be saved" {
   set_time_limit(3m)
   tab = open_map()
