@@ -1,4 +1,4 @@
-import test_tabs { css, wait }
+import test_tabs { BrowserTab, css, wait }
 import ./land/atlas { MapId }
 import ./land/labels { summits }
 import ./land/landscape { landscape }
@@ -131,6 +131,29 @@ test "a route that was followed after the storm goes when another tab tries agai
   expect first.count(css(".followed")) == 1
   second.click("Try again")
   expect first.count(css(".followed")) == 0
+}
+
+// The panel's words, the tool, the number of routes on the map, and whether there's an Undo.
+fn looks(tab: BrowserTab) -> (List<Text>, Text?, Int, Bool) {
+  tool = tab.attribute(css("#map"), "class")
+  (tab.texts(css(".panel")), tool, tab.count(css(".stream")), tab.is_enabled("Undo"))
+}
+
+test "a new round looks like the first, whichever tab began it, and even in a storm" {
+  set_time_limit(3m)
+  (first, second) = (open_map(), open_map())
+  first.set_frame_rate(2)
+  fresh = looks(first)
+  for (beginner, is_skipped) in [(first, true), (second, true), (second, false)] {
+    draw(first, stepped_line)
+    first.click("Test drop")
+    tap_at(first, 70.5, 50.5)
+    first.click("Call the storm")
+    if is_skipped { first.click("Skip to the score") }
+    tap_at(first, 60.5, 50.5)
+    beginner.click("Try again")
+    expect looks(first) == fresh and looks(second) == fresh
+  }
 }
 
 test "the game can be played when nothing can be saved" {
