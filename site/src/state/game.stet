@@ -80,24 +80,13 @@ pub fn follow(cell: Cell) {
   if survey.chart?.drainage.terrain.is_land(cell) else false { @followed = cell }
 }
 
-pub fn end_round() {
-  @followed = none
-  drop_stroke()
-  change_round(it => it.call_storm())
-}
+pub fn end_round() { change_round(it => it.call_storm()) }
+pub fn start_over() { change_round(it => it = Round()) }
 
-pub fn start_over() {
-  change_round(it => it = Round())
-  tidy_up()
-}
+// This follows the round and not the buttons, since another tab can end it or start it over.
+task tidy_up {
+  restart on survey.id, @round.is_over
 
-task follow_the_map {
-  restart on survey.id
-
-  tidy_up()
-}
-
-fn tidy_up() {
   @followed = none
   forget_strokes()
   pick_up(:pencil)
