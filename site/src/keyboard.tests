@@ -22,6 +22,14 @@ test "a whole round can be played with the keyboard" {
   expect tab.is_focused(css("#score"))
 }
 
+test "zooming in by the keyboard keeps the crosshair in sight" {
+  set_time_limit(3m)
+  tab = open_map()
+  tab.focus(css("#map"))
+  for key in ["shift+down", "+"] { tab.press(key) }
+  expect tab.bounding_box(css(".crosshair")).overlaps(tab.bounding_box(css("#map")))
+}
+
 test "Undo's key does nothing once the storm has been" {
   set_time_limit(3m)
   tab = open_map()
