@@ -30,6 +30,22 @@ test "zooming in by the keyboard keeps the crosshair in sight" {
   expect tab.bounding_box(css(".crosshair")).overlaps(tab.bounding_box(css("#map")))
 }
 
+test "the crosshair is in sight after every key, all round the map" {
+  set_time_limit(3m)
+  tab = open_map()
+  tab.focus(css("#map"))
+  frame = tab.bounding_box(css("#map"))
+  for (way, presses) in [("left", 16), ("down", 24), ("right", 32), ("up", 12)] {
+    for _ in 0..presses { tab.press("shift+{way}") }
+    for key in ["+", "=", "enter", way, "-", "-"] {
+      tab.press(key)
+      aim = tab.bounding_box(css(".crosshair"))
+      expect 0.0 < aim.x + aim.width / 2.0 - frame.x < frame.width
+      expect 0.0 < aim.y + aim.height / 2.0 - frame.y < frame.height
+    }
+  }
+}
+
 test "Undo's key does nothing once the storm has been" {
   set_time_limit(3m)
   tab = open_map()
