@@ -23,8 +23,8 @@ pub fn press_on_map(event: KeyEvent) {
     "ArrowUp" => move_by(0, -step)
     "ArrowDown" => move_by(0, step)
     "Enter" | " " => if @crosshair is some(cell) { tap(cell) } else { move_by(0, 0) }
-    "+" | "=" => viewport.zoom_by(2.0)
-    "-" => viewport.zoom_by(0.5)
+    "+" | "=" => zoom_by(2.0)
+    "-" => zoom_by(0.5)
     else => return
   }
 
@@ -42,6 +42,11 @@ fn move_by(across: Int, down: Int) {
   @crosshair = to
   viewport.center_on(center_of(sheet, to))
   if weather.has_cleared { game.follow(to) }
+}
+
+fn zoom_by(factor: F64) {
+  viewport.zoom_by(factor)
+  if @crosshair is some(cell) { viewport.center_on(center_of(sheet, cell)) }
 }
 
 fn tap(cell: Cell) {
