@@ -1,5 +1,5 @@
 import test_tabs { BrowserTab, css }
-import ./player { open_map, pixel_of, tap_at }
+import ./player { open_map, pixel_of, point_to, tap_at }
 
 with test_tabs
 
@@ -50,4 +50,15 @@ test "the storm is shown on the whole map" {
   tap_at(tab, 80.0, 60.0)
   tab.click("Call the storm")
   expect zoom_of(tab).is_near(1.0, 0.01)
+}
+
+test "the altimeter follows the map as it's scrolled under the pointer" {
+  set_time_limit(3m)
+  tab = open_map()
+  tab.click("Zoom in")
+  tab.scroll_by(css("#map"), 2000.0, 0.0)
+  point_to(tab, 158.0, 60.0)
+  expect tab.texts(css("#altimeter")) == ["Eastern Sea"]
+  tab.scroll_by(css("#map"), -2000.0, 0.0)
+  expect tab.texts(css("#altimeter")) != ["Eastern Sea"]
 }
