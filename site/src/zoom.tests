@@ -1,5 +1,6 @@
-import test_tabs { BrowserTab, css }
-import ./player { open_map, pixel_of, point_to, tap_at }
+import test_tabs { BrowserTab, css, wait }
+import ./land/journey { describe_spot }
+import ./player { first_map, open_map, pixel_of, point_to, tap_at }
 
 with test_tabs
 
@@ -61,4 +62,34 @@ test "the altimeter follows the map as it's scrolled under the pointer" {
   expect tab.texts(css("#altimeter")) == ["Eastern Sea"]
   tab.scroll_by(css("#map"), -2000.0, 0.0)
   expect tab.texts(css("#altimeter")) != ["Eastern Sea"]
+}
+
+test "the altimeter describes what's drawn under the pointer, however the map came to be there" {
+  set_time_limit(3m)
+  drainage = first_map()
+  tab = open_map()
+  tab.click("Lakeland")
+  wait(1s)
+  tab.press_in(css("#map"), "down")
+  tab.back()
+  wait(1s)
+
+  // The pointer rests in the frame's middle, a little off the corner of a cell.
+  (x, y) = pixel_of(tab, 80.4, 60.4)
+  var wrong = List<Text>()
+  for move in ["back", "+", "wheel", "+", "wheel", "-", "-"] {
+    match move {
+      "back" => tab.point_at(css("#map"), x, y)
+      "wheel" => tab.scroll_by(css("#map"), 131.0, -77.0)
+      else => tab.press_in(css("#map"), move)
+    }
+
+    (frame, relief) = (tab.bounding_box(css("#map")), tab.bounding_box(css("#relief")))
+    column = ((frame.x + x - relief.x) / relief.width * 160.0).floor().to_int_clamped()
+    row = ((frame.y + y - relief.y) / relief.height * 120.0).floor().to_int_clamped()
+    spot = describe_spot(drainage, row * 160 + column)
+    if tab.texts(css("#altimeter")) != [spot] { wrong.push(move) }
+  }
+
+  expect wrong == []
 }
