@@ -4,6 +4,7 @@ import ../land/atlas { sheet }
 import ../rules/grid { Cell }
 import ../rules/point { center_of }
 import ./game
+import ./survey
 import ./viewport
 import ./weather
 
@@ -13,6 +14,13 @@ const long_step = 5
 pub var crosshair: Cell? = none
 
 pub fn put_away() { @crosshair = none }
+
+// The last map is removed without hearing that it has lost the focus.
+task follow_the_map {
+  restart on survey.id
+
+  put_away()
+}
 
 pub fn press_on_map(event: KeyEvent) {
   if event.ctrl or event.meta or event.alt { return }

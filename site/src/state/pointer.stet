@@ -14,8 +14,9 @@ var pointers = gestures.Pointers.new()
 // The id of the pointer that began the latest stroke.
 var pencil_holder = 0
 
-// The cell under the pointer, while that's over the map.
-pub var hovered: Cell? = none
+// Where the pointer is in the frame, while it's there. The map can move under it.
+var latest_move: PointerEvent? = none
+pub live hovered = @latest_move.map(event => cell_of(event))
 
 // A finger that was on the last map is never reported as lifted.
 task follow_the_map {
@@ -40,7 +41,7 @@ pub fn press(event: PointerEvent) {
 
 pub fn move(event: PointerEvent) {
   if is_bystander(event) { return }
-  @hovered = cell_of(event)
+  @latest_move = event
   motion = @pointers.move(event)
   if game.is_drawing {
     game.continue_stroke(point_of(event))
@@ -61,7 +62,7 @@ pub fn lift(event: PointerEvent) {
   }
 }
 
-pub fn leave() { @hovered = none }
+pub fn leave() { @latest_move = none }
 
 pub fn cancel(event: PointerEvent) {
   if is_bystander(event) { return }
