@@ -32,6 +32,14 @@ test "a test drop shows its route from where it was put to its sea" {
   expect tab.attribute(css(".test-drop.east .stream"), "d") == "M1768 1288 {curves.join(" ")}"
 }
 
+test "a test drop by the northern edge shows its number" {
+  set_time_limit(3m)
+  tab = open_map()
+  tab.click("Test drop")
+  tap_at(tab, 60.5, 1.5)
+  expect tab.bounding_box(css(".pin text")).y >= tab.bounding_box(css("#map")).y
+}
+
 test "no drop is spent on the sea, on a tested cell or by a drag" {
   set_time_limit(3m)
   tab = open_map()
