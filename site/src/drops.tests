@@ -40,6 +40,24 @@ test "a test drop by the northern edge shows its number" {
   expect tab.bounding_box(css(".pin text")).y >= tab.bounding_box(css("#map")).y
 }
 
+test "every pin is wholly on the map with its number inside it, on a wide screen or a phone" {
+  set_time_limit(3m)
+  rows = each([0.5, 4.5, 5.5, 8.5, 9.5], [10.5, 11.5, 60.5, 115.5, 119.5])
+  tab = open_map()
+  tab.click("Test drop")
+  for row in rows { tap_at(tab, 70.5, row) }
+  for width in [1280, 360] {
+    tab.resize(width, 800)
+    frame = tab.bounding_box(css("#map"))
+    (pins, numbers) = (tab.bounding_boxes(css(".pin path")), tab.bounding_boxes(css(".pin text")))
+    expect pins.size == 5
+    for i, pin in pins {
+      expect frame.y <= pin.y and pin.y + pin.height <= frame.y + frame.height
+      expect pin.y < numbers[i].y and numbers[i].y + numbers[i].height < pin.y + pin.height
+    }
+  }
+}
+
 test "no drop is spent on the sea, on a tested cell or by a drag" {
   set_time_limit(3m)
   tab = open_map()
