@@ -6,6 +6,9 @@ import ../rules/point { center_of }
 import ../state/game
 import ../state/keyboard
 
+// A pin is this tall on a phone. Any nearer the top of the map, it hangs below its drop.
+const tallest_pin = 160
+
 pub view Routes() {
   <svg viewBox="0 0 {map_width} {map_height}" aria-hidden="true">
     for i, tested in game.test_journeys key i { <TestDrop journey={tested} number={i + 1}/> }
@@ -25,13 +28,17 @@ pub view Routes() {
 
 view TestDrop(journey: Journey, number: Int) {
   live start = center_of(sheet, journey.start().cell)
+  live is_hanging = @start.y < tallest_pin
 
   <g class="test-drop {journey.sea.name}">
     <Stream journey={journey}/>
     <g transform="translate({@start.x} {@start.y})">
       <g class="pin">
-        <path d="M0 0 C-14 -22 -30 -34 -30 -56 a30 30 0 0 1 60 0 C30 -34 14 -22 0 0Z"/>
-        <text y="-42">{number}</text>
+        <path
+          d="M0 0 C-14 -22 -30 -34 -30 -56 a30 30 0 0 1 60 0 C30 -34 14 -22 0 0Z"
+          transform="rotate({if @is_hanging { 180 } else { 0 }})"
+        />
+        <text y={if @is_hanging { 70 } else { -42 }}>{number}</text>
       </g>
     </g>
   </g>
