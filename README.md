@@ -8,6 +8,20 @@ divide: the line from which rain drains in opposite directions. Then a storm che
 
 It's written in Stet, whose web pages are experimental. It has only been tried in Chromium.
 
+## Questions for the owner
+
+The brief leaves these open. Each says what the page does today.
+
+- **Should "Try again" keep the line?** It erases the line and the score at one press, with no Undo.
+  It could leave the line to be improved, or ask first.
+- **Should a second touch throw away the stroke in hand?** It's taken for a pinch, so a resting palm
+  loses a stroke however long it is. A long one could be kept.
+- **Should the keyboard be able to redraw a stretch?** Enter does nothing to a finished line, so the
+  way there is Undo, or after a reload, Clear. A key could hold the pencil down.
+- **Should the fifth drop hand back the pencil at once?** It does, so a double click on it also adds
+  a point to an unfinished line, which Undo takes off.
+- **Is 30 maps enough to remember?** The oldest round is forgotten without a word.
+
 ## How to play
 
 1. **Trace the divide** by dragging or tapping from the top of the map to the bottom. To change a
@@ -28,6 +42,14 @@ A cell is on the side of the line where its center is. A center that's exactly o
 the land to its west, or where the line runs east and west, to its south. Crossing the line always
 changes sides, so a loop belongs to the other side from the land round it. The brief left all of
 those open.
+
+A line has reached an edge once it's within two cells of it. Until then, that end has a ring. A tap
+adds a leg from the nearer ring, unless it's beside the line and over ten cells from a ring. A drag
+that runs back beside the line redraws that stretch. To be a hook instead, it has to swing out by
+more than half as far as it goes back, so tap out a narrower hook, or draw it without lifting.
+
+Tabs share their rounds. Undo is forgotten at a reload or a change of map, or if another tab changes
+the same line.
 
 ### Proved
 
@@ -51,7 +73,8 @@ These hold for every terrain and line. The claims are in site/src/rules and site
   sides just when the line passes between their centers an odd number of times. Land that's west of
   every point of the line is claimed for the west, and likewise for the east. The definition of a
   side, in side.stet, shares no geometry with the code that works the sides out.
-- No stroke reopens a line that has reached both edges.
+- No stroke reopens a line that has reached both edges, and a tap within ten cells of a ring always
+  becomes an end of the line. What else a stroke does to the line is only tested.
 - A round has at most five test drops. None is spent on the sea or on a cell that's been tested, and
   after the storm the round's line can't be redrawn. "Try again" starts a new round.
 - Playing one map never alters the round on another, except to forget it once 30 others have been
@@ -77,8 +100,9 @@ checked at each use where they aren't proved.
   the browser's maps are compared with the tests' by their summits, scores and pixels. If a hash
   changes, shared links and saved rounds have broken, so mend the code and not the hash.
 - That a generated map has a fair share for each sea, and which way rain goes when slopes tie.
-- Where a stroke joins the line. On twelve maps, a test traces the true divide and gets every cell
-  right.
+- Where a stroke joins the line, and that a stretch which is drawn again replaces the old one. On
+  twelve maps, a test traces the true divide and gets every cell right. Others follow it by taps,
+  and in pieces.
 - **That wrong drops stand out,** large and with a white heart, while right ones are small and
   plain, and that on land a storm drop is drawn within half a cell of its test drop's curve.
 - That the tint and the marked mistakes agree with the score, on a line that doubles back and
