@@ -38,7 +38,9 @@ view TestDrop(journey: Journey, number: Int) {
           d="M0 0 C-14 -22 -30 -34 -30 -56 a30 30 0 0 1 60 0 C30 -34 14 -22 0 0Z"
           transform="rotate({if @is_hanging { 180 } else { 0 }})"
         />
-        <text y={if @is_hanging { 70 } else { -42 }}>{number}</text>
+        <text y={if @is_hanging { 70 } else { -42 }}>
+          {number}
+        </text>
       </g>
     </g>
   </g>
