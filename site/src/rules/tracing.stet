@@ -36,7 +36,8 @@ pub fn traced(grid: Grid, line: [Point], touched: [Point]) -> List<Point> {
   claim if is_complete(grid, line) { is_complete(grid, result) }
 
   // A tap near a ring is never lost, whichever way it turns: the line then ends there.
-  claim if touched.size == 1 and is_near_loose_end(grid, line, touched[0]) {
+  spec is_a_tap = touched.size > 0 and every it in touched { it.is_within(per_cell, touched[0]) }
+  claim if is_a_tap and is_near_loose_end(grid, line, touched[0]) {
     result[0] == touched[0] or result[result.size - 1] == touched[0]
   }
 
