@@ -55,3 +55,26 @@ pub fn is_marked_wrong(color: TestColor) -> Bool {
 
 // A line with a step in it, which gives the west 90 columns in the top half and 60 in the bottom.
 pub const stepped_line = [(90.0, 0.5), (90.0, 60.0), (60.0, 60.0), (60.0, 119.5)]
+
+pub const down_column_80 = [(80.0, 0.5), (80.0, 119.5)]
+
+pub fn touch_at(tab: BrowserTab, column: F64, row: F64, finger: Int = 1) {
+  (x, y) = pixel_of(tab, column, row)
+  tab.finger_down(css("#map"), x, y, finger: finger)
+}
+
+pub fn slide_to(tab: BrowserTab, column: F64, row: F64, finger: Int = 1) {
+  (x, y) = pixel_of(tab, column, row)
+  tab.finger_move(css("#map"), x, y, finger: finger)
+}
+
+pub fn zoom_of(tab: BrowserTab) -> F64 {
+  tab.bounding_box(css("#relief")).width / tab.bounding_box(css("#map")).width
+}
+
+// Calls the storm, and reads the score.
+pub fn storm_score(tab: BrowserTab) -> Text {
+  tab.click("Call the storm")
+  tab.click("Skip to the score")
+  tab.texts(css(".score")).join(" ")
+}

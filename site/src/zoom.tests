@@ -1,12 +1,8 @@
-import test_tabs { BrowserTab, css, wait }
+import test_tabs { css, wait }
 import ./land/journey { describe_spot }
-import ./player { first_map, open_map, pixel_of, point_to, tap_at }
+import ./player { first_map, open_map, pixel_of, point_to, tap_at, zoom_of }
 
 with test_tabs
-
-fn zoom_of(tab: BrowserTab) -> F64 {
-  tab.bounding_box(css("#relief")).width / tab.bounding_box(css("#map")).width
-}
 
 test "a drop lands under the pointer when the map is zoomed and moved" {
   set_time_limit(3m)
