@@ -1,7 +1,7 @@
 // What a second touch does to the stroke that's being drawn.
-import test_tabs { css }
+import test_tabs { BrowserTab, css }
 import ./app
-import ./player { open_map, pixel_of, slide_to, storm_score, touch_at, zoom_of }
+import ./player { open_map, pixel_of, point_to, slide_to, storm_score, touch_at, zoom_of }
 
 with test_tabs
 
@@ -36,4 +36,108 @@ test "a second finger turns a stroke that has hardly begun into a pinch" {
   tab.finger_up()
   tab.finger_up(finger: 2)
   expect zoom_of(tab) > 1.5 and tab.is_disabled("Clear") and tab.is_disabled("Undo")
+}
+
+test "a stroke carries on just when it has been over 40 pixels from its start, at any zoom" {
+  set_time_limit(3m)
+  tab = open_map()
+  for is_zoomed in [false, true] {
+    var kept = List<(F64, F64)>()
+    for (across, down) in [(0.0, 39.0), (0.0, 41.0), (-27.0, 27.0), (-30.0, 30.0)] {
+      if is_zoomed { tab.click("Zoom in") }
+      tab.finger_down(css("#map"), 400.0, 300.0)
+      tab.finger_move(css("#map"), 400.0 + across, 300.0 + down)
+      tab.finger_move(css("#map"), 400.0, 310.0)
+      tab.finger_down(css("#map"), 600.0, 300.0, finger: 2)
+      tab.finger_up(finger: 2)
+      tab.finger_up()
+      if tab.is_enabled("Clear") {
+        kept.push((across, down))
+        tab.click("Clear")
+      }
+
+      if is_zoomed { tab.click("Show all") }
+    }
+
+    expect kept == [(0.0, 41.0), (-30.0, 30.0)]
+  }
+}
+
+// `other` is the mouse if a finger is drawing, and a finger if the mouse is.
+type Intrusion = nothing | brush | palm_that_stays | two_fingers | other
+
+fn move_to(tab: BrowserTab, is_mouse: Bool, column: F64, row: F64) {
+  if is_mouse { point_to(tab, column, row) } else { slide_to(tab, column, row) }
+}
+
+fn press_at(tab: BrowserTab, is_mouse: Bool, column: F64, row: F64) {
+  if not is_mouse { return touch_at(tab, column, row) }
+  point_to(tab, column, row)
+  tab.pointer_down()
+}
+
+fn let_go(tab: BrowserTab, is_mouse: Bool) {
+  if is_mouse { tab.pointer_up() } else { tab.finger_up() }
+}
+
+// Draws a line in two strokes, and returns what was saved and where the map was left.
+fn drawn_despite(tab: BrowserTab, is_mouse: Bool, intrusion: Intrusion) -> (Text?, Text?) {
+  press_at(tab, is_mouse, 80.0, 0.5)
+  move_to(tab, is_mouse, 80.0, 40.0)
+  fingers: List<Int> = match intrusion {
+    :nothing | :other => []
+    :brush | :palm_that_stays => [2]
+    :two_fingers => [2, 3]
+  }
+
+  for finger in fingers { touch_at(tab, 40.0 * F64(finger), 100.0, finger: finger) }
+  for finger in fingers { slide_to(tab, 45.0 * F64(finger), 80.0, finger: finger) }
+  if intrusion != :palm_that_stays {
+    for finger in fingers { tab.finger_up(finger: finger) }
+  }
+
+  if intrusion == :other {
+    press_at(tab, not is_mouse, 20.0, 20.0)
+    move_to(tab, not is_mouse, 30.0, 30.0)
+    let_go(tab, not is_mouse)
+  }
+
+  move_to(tab, is_mouse, 90.0, 60.0)
+  let_go(tab, is_mouse)
+  if intrusion == :palm_that_stays { slide_to(tab, 130.0, 60.0, finger: 2) }
+  press_at(tab, is_mouse, 90.0, 60.0)
+  move_to(tab, is_mouse, 70.0, 119.5)
+  let_go(tab, is_mouse)
+  if intrusion == :palm_that_stays { tab.finger_up(finger: 2) }
+
+  outcome = (tab.stored(:local, "journal"), tab.attribute(css(".sheet"), "style"))
+  if tab.is_enabled("Clear") { tab.click("Clear") }
+  outcome
+}
+
+test "a long stroke and the next are the same whatever else presses on the map" {
+  set_time_limit(3m)
+  is_mouse = each(false, true)
+  tab = open_map()
+  tab.click("Zoom in")
+  wanted = drawn_despite(tab, is_mouse, :nothing)
+  expect wanted.0 is not none and wanted.1 is not none
+  expect Intrusion.all.filter(it => drawn_despite(tab, is_mouse, it) != wanted) == []
+}
+
+test "a palm that outstays its stroke spends no drop, and doesn't move the altimeter" {
+  set_time_limit(3m)
+  tab = open_map()
+  touch_at(tab, 80.0, 0.5)
+  slide_to(tab, 80.0, 119.5)
+  for finger in [2, 3] { touch_at(tab, 40.0 * F64(finger), 60.0, finger: finger) }
+  tab.finger_up()
+  tab.press("t")
+  point_to(tab, 158.5, 40.5)
+  slide_to(tab, 100.0, 30.0, finger: 3)
+  for finger in [2, 3] { tab.finger_up(finger: finger) }
+  expect tab.texts(css("#altimeter")) == ["Eastern Sea"] and tab.is_visible("5 left")
+  touch_at(tab, 80.0, 60.0, finger: 2)
+  tab.finger_up(finger: 2)
+  expect tab.is_visible("4 left")
 }
