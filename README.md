@@ -14,8 +14,6 @@ The brief leaves these open. Each says what the page does today.
 
 - **Should "Try again" keep the line?** It erases the line and the score at one press, with no Undo.
   It could leave the line to be improved, or ask first.
-- **Should a second touch throw away the stroke in hand?** It's taken for a pinch, so a resting palm
-  loses a stroke however long it is. A long one could be kept.
 - **Should the keyboard be able to redraw a stretch?** Enter does nothing to a finished line, so the
   way there is Undo, or after a reload, Clear. A key could hold the pencil down.
 - **Should the fifth drop hand back the pencil at once?** It does, so a double click on it also adds
@@ -47,6 +45,10 @@ A line has reached an edge once it's within two cells of it. Until then, that en
 adds a leg from the nearer ring, unless it's beside the line and over ten cells from a ring. A drag
 that runs back beside the line redraws that stretch. To be a hook instead, it has to swing out by
 more than half as far as it goes back, so tap out a narrower hook, or draw it without lifting.
+
+Once a stroke has been more than 40 screen pixels from where it began, it carries on, and other
+touches on the map do nothing, even after it ends, until they're lifted. Before then, a second touch
+drops the stroke and starts a pinch.
 
 Tabs share their rounds. Undo is forgotten at a reload or a change of map, or if another tab changes
 the same line.

@@ -9,10 +9,17 @@ import ./survey
 import ./viewport { point_of }
 import ./weather
 
+// Once a stroke has been this many screen pixels from its start, it can't turn into a pinch.
+const pinch_reach = 40.0
+
 var pointers = gestures.Pointers.new()
 
-// The id of the pointer that began the latest stroke.
-var pencil_holder = 0
+// The press that began the latest stroke, and whether that has been beyond `pinch_reach`.
+var stroke_start = PointerEvent {}
+var has_gone_far = false
+
+// The ids of the pointers that came down during such a stroke. They do nothing until they're lifted.
+var palms = Set<Int>()
 
 // Where the pointer is in the frame, while it's there. The map can move under it.
 var latest_move: PointerEvent? = none
@@ -23,10 +30,17 @@ task follow_the_map {
   restart on survey.id
 
   @pointers = gestures.Pointers.new()
+  @palms = Set()
 }
 
 pub fn press(event: PointerEvent) {
   if event.button != 0 { return }
+  @palms.swap_remove(event.id)  // A mouse's release can go unheard.
+  if is_bystander(event) and @has_gone_far {
+    @palms.add(event.id)
+    return
+  }
+
   keyboard.put_away()
   @pointers.press(event)
   if @pointers.count() > 1 {
@@ -34,7 +48,8 @@ pub fn press(event: PointerEvent) {
   } else if weather.has_cleared {
     game.follow(cell_of(event))
   } else if game.tool == :pencil {
-    @pencil_holder = event.id
+    @stroke_start = event
+    @has_gone_far = false
     game.begin_stroke(point_of(event))
   }
 }
@@ -44,6 +59,7 @@ pub fn move(event: PointerEvent) {
   @latest_move = event
   motion = @pointers.move(event)
   if game.is_drawing {
+    if pixels_between(@stroke_start, event) > pinch_reach { @has_gone_far = true }
     game.continue_stroke(point_of(event))
   } else if motion is some(drag) and (viewport.scale > 1.0 or drag.pointer_count > 1) {
     viewport.follow(drag, event.width, event.height)
@@ -53,7 +69,7 @@ pub fn move(event: PointerEvent) {
 }
 
 pub fn lift(event: PointerEvent) {
-  if is_bystander(event) { return }
+  if @palms.swap_remove(event.id) or is_bystander(event) { return }
   is_tap = @pointers.lift(event)
   if game.is_drawing {
     game.finish_stroke()
@@ -62,10 +78,12 @@ pub fn lift(event: PointerEvent) {
   }
 }
 
-pub fn leave() { @latest_move = none }
+pub fn leave(event: PointerEvent) {
+  if @latest_move?.id == event.id { @latest_move = none }
+}
 
 pub fn cancel(event: PointerEvent) {
-  if is_bystander(event) { return }
+  if @palms.swap_remove(event.id) or is_bystander(event) { return }
   @pointers.cancel(event)
   game.drop_stroke()
 }
@@ -79,6 +97,12 @@ pub fn turn_wheel(event: PointerEvent) {
 }
 
 // A mouse or a pen can cross the map while a finger is drawing.
-fn is_bystander(event: PointerEvent) -> Bool { game.is_drawing and event.id != @pencil_holder }
+fn is_bystander(event: PointerEvent) -> Bool {
+  @palms.has(event.id) or (game.is_drawing and event.id != @stroke_start.id)
+}
+
+fn pixels_between(a: PointerEvent, b: PointerEvent) -> F64 {
+  (a.client_x - b.client_x).hypot(a.client_y - b.client_y)
+}
 
 fn cell_of(event: PointerEvent) -> Cell { cell_under(sheet, point_of(event)) }

@@ -48,7 +48,7 @@ view Layers(chart: Chart) {
     on.pointermove={pointer.move(event)}
     on.pointerup={pointer.lift(event)}
     on.pointercancel={pointer.cancel(event)}
-    on.pointerleave={pointer.leave()}
+    on.pointerleave={pointer.leave(event)}
     on.keydown={keyboard.press_on_map(event)}
     on.blur={keyboard.put_away()}
     on.wheel={pointer.turn_wheel(event)}
