@@ -1,0 +1,32 @@
+// Slips of the hand that mustn't bend the line.
+import test_tabs { css }
+import ./app
+import ./player { down_column_80, draw, open_map, storm_score, tint_at }
+
+with test_tabs
+
+const slip = [(30.0, 60.0), (32.0, 63.0)]
+
+test "a slip far from a finished line changes nothing, and the hint says why" {
+  set_time_limit(3m)
+  tab = open_map()
+  draw(tab, down_column_80)
+  saved = tab.stored(:local, "journal")
+  draw(tab, slip)
+  expect tab.stored(:local, "journal") == saved
+  expect tab.has_text(css("#line-hint"), "Draw nearer the line")
+  tab.click("Undo")
+  expect tab.is_disabled("Undo")
+  tab.click("Redo")
+  expect storm_score(tab) == "12,900"
+}
+
+test "a drag that's longer than its distance from the line redraws that stretch" {
+  set_time_limit(3m)
+  tab = open_map()
+  draw(tab, down_column_80)
+  draw(tab, slip)
+  draw(tab, [(95.0, 30.0), (95.0, 90.0)])
+  expect tint_at(tab, 90.0, 60.0) == "west"
+  expect tab.has_text(css("#line-hint"), "To change a stretch")
+}
