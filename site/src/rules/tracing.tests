@@ -120,3 +120,70 @@ test "no stroke reopens a finished line" (corners: List<(u8, u8)>) {
   stroke = corners.map(((x, y)) => Point { x: Int(x) * 1600 / 255, y: Int(y) * 1600 / 255 })
   expect is_complete(sheet, after([straight(), stroke]))
 }
+
+// Nothing here reaches the map's top or bottom, and each drag goes two rows or more.
+test "a drag beside a finished line is lost just when it's over ten cells off, and shorter than that" {
+  (side, gap, rows) = (each(-1, 1), each(1, 9, 10, 11, 12, 30, 49), each(2, 10, 11, 29, 30, 48, 60))
+  drag = path([(50 + side * gap, 20), (50 + side * gap, 20 + rows)])
+  for stroke in [drag, drag.reversed(), [drag[0], drag[drag.size - 1]]] {
+    line = after([straight(), stroke])
+    if gap > 10 and rows < gap {
+      expect line == straight()
+    } else {
+      expect drag.all(point => line.has(point))
+    }
+  }
+}
+
+type Offset = Int where -12 * per_cell <= it <= 12 * per_cell
+type Scribble = List<(Offset, Offset)> where 1 <= it.size <= 4
+
+fn span(a: Point, b: Point) -> F64 { F64(a.x - b.x).hypot(F64(a.y - b.y)) }
+
+test "no scribble pulls a finished line further than ten cells or its own length" (
+  x: u8,
+  y: u8,
+  scribble: Scribble,
+) {
+  before = path([(50, 0), (50, 40), (70, 60), (30, 60), (30, 100)])
+  stroke = scribble.map(((across, down)) => Point {
+    x: (Int(x) * 1600 / 255 + across).clamp(0, 1600),
+    y: (Int(y) * 1600 / 255 + down).clamp(0, 1600),
+  })
+
+  length = List.filled_by(stroke.size - 1, i => span(stroke[i], stroke[i + 1])).sum()
+
+  // The points are up to a cell and a half apart, so this gap can be a little too wide.
+  gap = filled_in(stroke).flat_map(a => before.map(b => span(a, b))).min() else 0.0
+  if gap > max(length, F64(10 * per_cell)) + 1.5 * F64(per_cell) {
+    expect after([before, stroke]) == before
+  }
+}
+
+test "a drag's length is measured along it, and its distance from where it's nearest" {
+  expect after([straight(), path([(20, 50), (20, 70), (22, 52)])]) != straight()
+  expect after([straight(), path([(20, 50), (38, 52)])]) != straight()
+
+  // This passes just ten cells off, between two of the line's points.
+  beside = [Point { x: 60 * per_cell, y: 808 }, Point { x: 62 * per_cell, y: 840 }]
+  expect after([straight(), beside]) != straight()
+
+  // Only the middle of this one comes within ten cells of the line's corner.
+  cornered = path([(50, 0), (70, 50), (50, 100)])
+  passing = [
+    Point { x: 80 * per_cell, y: 45 * per_cell },
+    Point { x: 80 * per_cell, y: 55 * per_cell },
+  ]
+  expect after([cornered, passing]) != cornered
+}
+
+test "a drag from edge to edge replaces a line that's further off than the map is tall" {
+  wide = Grid { columns: 160, rows: 100 }
+  again = path([(155, 0), (155, 100)])
+  expect traced(wide, path([(5, 0), (5, 100)]), again) == again
+}
+
+test "a short drag far from an unfinished line still joins it" {
+  line = after([path([(50, 0), (50, 20)]), path([(20, 60), (22, 63)])])
+  expect line == path([(50, 0), (50, 20), (20, 60), (22, 63)])
+}
