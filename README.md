@@ -46,6 +46,11 @@ adds a leg from the nearer ring, unless it's beside the line and over ten cells 
 that runs back beside the line redraws that stretch. To be a hook instead, it has to swing out by
 more than half as far as it goes back, so tap out a narrower hook, or draw it without lifting.
 
+A drag that stays over ten cells from a finished line, and is shorter than its distance from it, is
+a slip. It changes nothing and adds no step to Undo, and the hint says to draw nearer the line. Its
+length is measured along its path, and it doesn't show until it's long enough to count. A drag from
+edge to edge always replaces the line.
+
 Once a stroke has been more than 40 screen pixels from where it began, it carries on, and other
 touches on the map do nothing, even after it ends, until they're lifted. Before then, a second touch
 drops the stroke and starts a pinch.

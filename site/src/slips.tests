@@ -21,6 +21,19 @@ test "a slip far from a finished line changes nothing, and the hint says why" {
   expect storm_score(tab) == "12,900"
 }
 
+test "the hint about a slip goes when the line changes, by any means" {
+  set_time_limit(3m)
+  (tab, other) = (open_map(), open_map())
+  draw(tab, down_column_80)
+  draw(tab, [(85.0, 30.0), (85.0, 50.0)])
+  for button in ["Undo", "Redo", "another tab"] {
+    draw(tab, slip)
+    expect tab.has_text(css("#line-hint"), "Draw nearer the line")
+    if button == "another tab" { draw(other, down_column_80) } else { tab.click(button) }
+    expect tab.has_text(css("#line-hint"), "To change a stretch")
+  }
+}
+
 test "a drag that's longer than its distance from the line redraws that stretch" {
   set_time_limit(3m)
   tab = open_map()

@@ -1,5 +1,6 @@
 // Places on the map. They're whole numbers, so that a cell's side of a line is never in doubt.
 import json { Json }
+import vectors { Vec2 }
 import ./grid { Cell, Grid }
 
 pub const per_cell = 16
@@ -15,6 +16,20 @@ pub fn Point.distance_squared(self, other: Point) -> Int {
 
 pub fn Point.is_within(self, distance: Int, other: Point) -> Bool {
   @distance_squared(other) <= distance * distance
+}
+
+pub fn Point.distance(self, other: Point) -> F64 { F64(@distance_squared(other)).sqrt() }
+
+// The distance to the nearest place on a straight leg, which may be between its ends.
+pub fn Point.distance_to_leg(self, from: Point, to: Point) -> F64 {
+  if from == to { return @distance(from) }
+  (leg, offset) = (from.way_to(to), from.way_to(self))
+  share = (offset.dot(leg) / leg.length_squared()).clamp(0.0, 1.0)
+  (offset - leg * share).length()
+}
+
+fn Point.way_to(self, other: Point) -> Vec2<F64> {
+  Vec2 { x: F64(other.x - @x), y: F64(other.y - @y) }
 }
 
 pub fn center_of(grid: Grid, cell: Cell) -> Point {

@@ -8,6 +8,9 @@ const join_reach = 4 * per_cell
 // A stroke that starts this near a loose end is meant to carry on from there.
 const resume_reach = 10 * per_cell
 
+// A drag that comes this near a finished line is meant for it, however short the drag is.
+const redraw_reach = 10 * per_cell
+
 // A line that gets this near the map's edge has reached it.
 const edge_reach = 2 * per_cell
 
@@ -43,11 +46,39 @@ pub fn traced(grid: Grid, line: [Point], touched: [Point]) -> List<Point> {
 
   claim never panics
 
-  first = touched.first() else return line
-  is_tap = touched.all(point => point.is_within(tap_slack, first))
-  stroke = if is_tap { touched[..1] } else { touched }
+  if touched.is_empty() { return line }
+  if is_slip(grid, line, touched) { return southward(line) }
+  stroke = if is_tap(touched) { touched[..1] } else { touched }
   if line.is_empty() or is_complete(grid, southward(stroke)) { return filled_in(southward(stroke)) }
   filled_in(southward(extended(grid, line, stroke) else spliced(grid, line, stroke)))
+}
+
+fn is_tap(touched: [Point]) -> Bool { touched.all(point => point.is_within(tap_slack, touched[0])) }
+
+// A short drag that's far from a finished line would only pull a spike out of it.
+pub fn is_slip(grid: Grid, line: [Point], touched: [Point]) -> Bool {
+  if not is_complete(grid, line) or is_tap(touched) or is_complete(grid, southward(touched)) {
+    return false
+  }
+
+  // Two paths that don't cross are nearest at a corner of one. If they do, the drag's own length
+  // reaches the line.
+  reach = max(F64(redraw_reach), length_of(touched))
+  not has_corner_near(touched, line, reach) and not has_corner_near(line, touched, reach)
+}
+
+fn length_of(path: [Point]) -> F64 {
+  var length = 0.0
+  for i in 1..path.size { length += path[i - 1].distance(path[i]) }
+  length
+}
+
+fn has_corner_near(path: [Point], other: [Point], reach: F64) -> Bool {
+  for i in 1..other.size {
+    if path.any(corner => corner.distance_to_leg(other[i - 1], other[i]) <= reach) { return true }
+  }
+
+  false
 }
 
 spec fn is_near_loose_end(grid: Grid, line: [Point], point: Point) -> Bool {

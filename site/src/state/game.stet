@@ -27,6 +27,9 @@ pub var tool = Tool.pencil
 // Why the latest test drop wasn't spent, if it wasn't.
 pub var refusal: Refusal? = none
 
+// Whether the latest stroke was too far from the line to change it.
+pub var has_slipped = false
+
 // After the storm, any cell's route can be followed for free.
 var followed: Cell? = none
 
@@ -94,6 +97,7 @@ task tidy_up {
 
 fn forget_strokes() {
   @history.clear()
+  @has_slipped = false
   @known_line = @round.line
 }
 
@@ -106,7 +110,12 @@ pub fn continue_stroke(point: Point) {
   if not point.is_within(per_cell / 2, last) { @stroke.push(point) }
 }
 
-pub fn finish_stroke() { replace_line(@line) }
+pub fn finish_stroke() {
+  is_slip = tracing.is_slip(sheet, @round.line, @stroke)
+  replace_line(@line)
+  @has_slipped = is_slip
+}
+
 pub fn drop_stroke() { @stroke = [] }
 pub fn clear_line() { replace_line([]) }
 
@@ -127,6 +136,7 @@ pub fn redo_stroke() {
 
 fn keep_line(points: [Point]) {
   drop_stroke()
+  @has_slipped = false
   change_round(it => it.redraw(points))
   @known_line = @round.line
 }

@@ -14,10 +14,13 @@ pub view Steps() {
   <ol class="steps">
     <li class.done={@is_complete}>
       <h2>"Trace the divide"</h2>
-      <p id="line-hint">
+      <p id="line-hint" aria-live="polite">
         if game.round.line.is_empty() {
           "Drag from the top of the map to the bottom, along the ridge that parts the rain. It "
           "never crosses a stream."
+        } else if game.has_slipped {
+          "That stroke was too far off, so nothing changed. Draw nearer the line to change a "
+          "stretch."
         } else if @is_complete {
           "Blue land is your guess for west, and orange for east. To change a stretch, draw it "
           "again."
