@@ -1,7 +1,7 @@
 // Slips of the hand that mustn't bend the line.
 import test_tabs { BrowserTab, css, wait }
 import ./app
-import ./player { down_column_80, draw, open_map, point_to, storm_score, tap_at, tint_at }
+import ./player { down_column_80, draw, open_map, pixel_of, point_to, storm_score, tap_at, tint_at }
 
 with test_tabs
 
@@ -62,4 +62,86 @@ test "a double click on the fifth drop doesn't also draw" {
   wait(1s)
   tap_at(tab, 50.5, 90.5)
   expect tint_at(tab, 65.0, 100.0) == "east"
+}
+
+type Device = mouse | finger | keys
+
+// Presses this many pixels east of the center of the cell at 50, 90, and doesn't let go.
+fn press_by(tab: BrowserTab, device: Device, pixels: F64) {
+  (x, y) = pixel_of(tab, 50.5, 90.5)
+  match device {
+    :mouse => {
+      tab.point_at(css("#map"), x + pixels, y)
+      tab.pointer_down()
+    }
+    :finger => tab.finger_down(css("#map"), x + pixels, y)
+    :keys => {
+      if pixels > 20.0 { tab.press("shift+right") }
+      tab.key_down("enter")
+    }
+  }
+}
+
+fn let_go(tab: BrowserTab, device: Device) {
+  match device {
+    :mouse => tab.pointer_up()
+    :finger => tab.finger_up()
+    :keys => tab.key_up("enter")
+  }
+}
+
+fn spend_fifth_drop(tab: BrowserTab, device: Device) {
+  if device == :keys {
+    tab.focus(css("#map"))
+    for _ in 0..6 { tab.press("shift+left") }
+    for _ in 0..18 { tab.press("shift+down") }
+  }
+
+  press_by(tab, device, 0.0)
+  let_go(tab, device)
+  expect tab.is_visible("0 left")
+}
+
+test "a tap after the fifth drop draws just when it's elsewhere or over half a second later" {
+  set_time_limit(3m)
+  device: Device = each(:mouse, :finger, :keys)
+  tab = open_with_one_drop_left()
+  spend_fifth_drop(tab, device)
+  var drew = List<Bool>()
+  for (pause, pixels) in [(0ms, 0.0), (200ms, 8.0), (250ms, 0.0), (0ms, 30.0)] {
+    wait(pause)
+    press_by(tab, device, pixels)
+    is_shown = tint_at(tab, 65.0, 100.0) == "east"
+    let_go(tab, device)
+    drew.push(is_shown or tint_at(tab, 65.0, 100.0) == "east")
+  }
+
+  expect drew == [false, false, false, true]
+  tab.press("ctrl+z")
+  if device == :keys { tab.press("shift+left") }
+  wait(100ms)
+  expect tint_at(tab, 65.0, 100.0) == "west"
+  press_by(tab, device, 0.0)
+  let_go(tab, device)
+  expect tint_at(tab, 65.0, 100.0) == "east"
+}
+
+test "a drag from the fifth drop draws from there at once" {
+  set_time_limit(3m)
+  tab = open_with_one_drop_left()
+  spend_fifth_drop(tab, :mouse)
+  draw(tab, [(50.5, 90.5), (100.0, 119.5)])
+  expect tint_at(tab, 56.0, 90.5) == "east" and tint_at(tab, 65.0, 110.0) == "west"
+}
+
+test "Enter doesn't draw if it's held down on the fifth drop" {
+  set_time_limit(3m)
+  tab = open_with_one_drop_left()
+  tab.press_in(css("#map"), "shift+left")
+  for _ in 0..12 { tab.press("shift+down") }
+  tab.key_down("enter")
+  wait(600ms)
+  tab.key_repeat("enter")
+  tab.key_up("enter")
+  expect tab.is_visible("0 left") and tint_at(tab, 78.0, 100.0) == "west"
 }
