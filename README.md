@@ -16,8 +16,6 @@ The brief leaves these open. Each says what the page does today.
   It could leave the line to be improved, or ask first.
 - **Should the keyboard be able to redraw a stretch?** Enter does nothing to a finished line, so the
   way there is Undo, or after a reload, Clear. A key could hold the pencil down.
-- **Should the fifth drop hand back the pencil at once?** It does, so a double click on it also adds
-  a point to an unfinished line, which Undo takes off.
 - **Is 30 maps enough to remember?** The oldest round is forgotten without a word.
 
 ## How to play
@@ -54,6 +52,10 @@ edge to edge always replaces the line.
 Once a stroke has been more than 40 screen pixels from where it began, it carries on, and other
 touches on the map do nothing, even after it ends, until they're lifted. Before then, a second touch
 drops the stroke and starts a pinch.
+
+The fifth test drop hands back the pencil, but a second click or tap on the same spot within half a
+second does nothing. The same spot is within 20 screen pixels, or for Enter, the same cell. A drag
+from there draws at once. Holding Enter down counts as one tap.
 
 Tabs share their rounds. Undo is forgotten at a reload or a change of map, or if another tab changes
 the same line.

@@ -14,6 +14,9 @@ import ./survey
 
 pub type Tool = pencil | dropper
 
+// The fifth drop hands back the pencil, but a second tap there this soon isn't meant to draw.
+pub const double_tap_ms = 500.0
+
 // If another tab has changed the line, this tab's Undo would bring back one that's out of date.
 live saved = storage.slot(
   "journal",

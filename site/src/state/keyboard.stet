@@ -13,6 +13,9 @@ const long_step = 5
 // This is none until a key is pressed on the map.
 pub var crosshair: Cell? = none
 
+// Where and when Enter spent the fifth drop.
+var fifth_drop: (Cell, F64)? = none
+
 pub fn put_away() { @crosshair = none }
 
 // The last map is removed without hearing that it has lost the focus.
@@ -30,7 +33,7 @@ pub fn press_on_map(event: KeyEvent) {
     "ArrowRight" => move_by(step, 0)
     "ArrowUp" => move_by(0, -step)
     "ArrowDown" => move_by(0, step)
-    "Enter" | " " => if @crosshair is some(cell) { tap(cell) } else { move_by(0, 0) }
+    "Enter" | " " => if not event.repeat { tap(event.time_stamp) }
     "+" | "=" => zoom_by(2.0)
     "-" => zoom_by(0.5)
     else => return
@@ -57,15 +60,24 @@ fn zoom_by(factor: F64) {
   if @crosshair is some(cell) { viewport.center_on(center_of(sheet, cell)) }
 }
 
-fn tap(cell: Cell) {
-  if game.round.is_over { return }
+fn tap(time: F64) {
+  cell = @crosshair else return move_by(0, 0)
+  if game.round.is_over or repeats_fifth_drop(cell, time) { return }
   match game.tool {
-    :dropper => game.test_drop(cell)
+    :dropper => {
+      game.test_drop(cell)
+      if game.tool == :pencil { @fifth_drop = (cell, time) }
+    }
     :pencil => {
       game.begin_stroke(center_of(sheet, cell))
       game.finish_stroke()
     }
   }
+}
+
+fn repeats_fifth_drop(cell: Cell, time: F64) -> Bool {
+  (dropped_on, dropped_at) = @fifth_drop else return false
+  cell == dropped_on and time - dropped_at <= game.double_tap_ms
 }
 
 pub type Shortcut = pencil | dropper | undo | redo

@@ -12,6 +12,9 @@ import ./weather
 // Once a stroke has been this many screen pixels from its start, it can't turn into a pinch.
 const pinch_reach = 40.0
 
+// The two taps of a double tap can be this many screen pixels apart.
+const double_tap_reach = 20.0
+
 var pointers = gestures.Pointers.new()
 
 // The press that began the latest stroke, and whether that has been beyond `pinch_reach`.
@@ -20,6 +23,10 @@ var has_gone_far = false
 
 // The ids of the pointers that came down during such a stroke. They do nothing until they're lifted.
 var palms = Set<Int>()
+
+// The tap that spent the fifth drop, and a press that will be its double unless it turns into a drag.
+var fifth_drop: PointerEvent? = none
+var held_back: PointerEvent? = none
 
 // Where the pointer is in the frame, while it's there. The map can move under it.
 var latest_move: PointerEvent? = none
@@ -42,22 +49,35 @@ pub fn press(event: PointerEvent) {
   }
 
   keyboard.put_away()
+  @held_back = none
   @pointers.press(event)
   if @pointers.count() > 1 {
     game.drop_stroke()
   } else if weather.has_cleared {
     game.follow(cell_of(event))
   } else if game.tool == :pencil {
-    @stroke_start = event
-    @has_gone_far = false
-    game.begin_stroke(point_of(event))
+    if repeats_fifth_drop(event) { @held_back = event } else { begin_stroke(event) }
   }
+}
+
+fn begin_stroke(start: PointerEvent) {
+  @held_back = none
+  @stroke_start = start
+  @has_gone_far = false
+  game.begin_stroke(point_of(start))
+}
+
+fn repeats_fifth_drop(event: PointerEvent) -> Bool {
+  first = @fifth_drop else return false
+  event.time_stamp - first.time_stamp <= game.double_tap_ms
+    and pixels_between(first, event) <= double_tap_reach
 }
 
 pub fn move(event: PointerEvent) {
   if is_bystander(event) { return }
   @latest_move = event
   motion = @pointers.move(event)
+  if motion is not none and @held_back is some(start) { begin_stroke(start) }
   if game.is_drawing {
     if pixels_between(@stroke_start, event) > pinch_reach { @has_gone_far = true }
     game.continue_stroke(point_of(event))
@@ -75,6 +95,7 @@ pub fn lift(event: PointerEvent) {
     game.finish_stroke()
   } else if is_tap and game.tool == :dropper {
     game.test_drop(cell_of(event))
+    if game.tool == :pencil { @fifth_drop = event }
   }
 }
 
