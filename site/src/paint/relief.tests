@@ -1,4 +1,5 @@
 import ../land/atlas { MapId }
+import ../land/journey { describe_spot }
 import ../land/landscape { landscape }
 import ../rules/flood { drain }
 import ../rules/sketch { sketch }
@@ -62,4 +63,31 @@ test "a real map's picture has water just where its seas and lakes are" {
   }
 
   expect lake_cells > 100
+}
+
+test "water is painted as a lake just when it's over five meters deep, and is then called one" {
+  depth = each(0, 1, 4600, 5000, 5001, 6000, 30_000)
+  beside = each(0, 3000, 200_000)
+  row = "W 640000 {540_000 - depth} {540_000 - beside} 540000 E"
+  expect (seen(row, 25) == lake_water) == (depth > 5000)
+  expect describe_spot(drain(sketch([row])), 2).starts_with("Lake") == (depth > 5000)
+}
+
+test "a real map's land is painted as a lake just where it's called one" {
+  set_time_limit(2m)
+  drainage = landscape(MapId { country: :lakeland, number: each(12, 23) })
+  (grid, bytes) = (drainage.terrain.grid, pixels(drainage))
+
+  // The coast's ink may cover the cells along it.
+  inland = drainage.order.filter(cell => {
+    (grid.neighbors(cell) + [cell]).all(it => drainage.terrain.is_land(it))
+  })
+
+  expect inland.count(cell => 0 < drainage.depth(cell) <= 5 * meter) > 10
+  miscolored = inland.filter(cell => {
+    color = pixel(bytes, 160, cell % 160 * 10 + 5, cell / 160 * 10 + 5)
+    (color.blue > color.red + 45.0) != describe_spot(drainage, cell).starts_with("Lake")
+  })
+
+  expect miscolored.size == 0
 }
