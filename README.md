@@ -39,6 +39,9 @@ the land to its west, or where the line runs east and west, to its south. Crossi
 changes sides, so a loop belongs to the other side from the land round it. The brief left all of
 those open.
 
+Water that's no deeper than 5 m isn't called a lake, and is painted as land, on the map and in a
+drop's profile. Its rain still spills as a lake's does.
+
 A line has reached an edge once it's within two cells of it. Until then, that end has a ring. A tap
 adds a leg from the nearer ring, unless it's beside the line and over ten cells from a ring. A drag
 that runs back beside the line redraws that stretch. To be a hook instead, it has to swing out by

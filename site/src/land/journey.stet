@@ -4,7 +4,7 @@ import ../rules/grid { Cell }
 import ../rules/terrain { Sea, meter }
 import ./atlas { cell_meters }
 
-// Water that's no deeper than this hardly shows on the map, so it isn't called a lake.
+// Water that's no deeper than this isn't called a lake, and is shown as land.
 const puddle_meters = 5.0
 
 // Heights are in meters. `water` is above `ground` where the route crosses a lake.
@@ -25,13 +25,9 @@ pub fn Journey.new(drainage: Drainage, start: Cell) -> Journey {
       kilometers += cells * F64(cell_meters) / 1000.0
     }
 
-    ground = above_sea(drainage.terrain.heights[cell])
-    waypoints.push(Waypoint {
-      cell,
-      kilometers,
-      ground,
-      water: above_sea(drainage.flows[cell].level),
-    })
+    water = above_sea(drainage.flows[cell].level)
+    ground = if is_lake(drainage, cell) { above_sea(drainage.terrain.heights[cell]) } else { water }
+    waypoints.push(Waypoint { cell, kilometers, ground, water })
   }
 
   Journey { sea: drainage.sea_of(start), waypoints }
@@ -44,7 +40,7 @@ pub fn Journey.kilometers(self) -> F64 { @waypoints[@waypoints.size - 1].kilomet
 
 // A lake's cells all have the same level, and each lake is lower than the one before.
 fn Journey.lake_count(self) -> Size {
-  levels = @waypoints.filter(it => it.water > it.ground + puddle_meters).map(it => it.water.bits())
+  levels = @waypoints.filter(it => it.water > it.ground).map(it => it.water.bits())
   Set.of(levels).size
 }
 

@@ -1,5 +1,6 @@
 // Paints the printed map, a pixel at a time: tinted heights, hill shading, contours and water.
 import ../land/atlas { cell_meters }
+import ../land/journey { is_lake }
 import ../rules/drainage { Drainage }
 import ../rules/terrain { meter }
 import ./surface { Surface }
@@ -61,8 +62,7 @@ fn byte(value: F64) -> u8 { u8(value.to_int_clamped(0, 255)) }
 // This is above 0 in a lake and below it elsewhere. A shallow lake reaches less far past its cells.
 fn wetness(drainage: Drainage) -> List<F64> {
   List.filled_by(drainage.flows.size, cell => {
-    depth = in_meters(drainage.depth(cell))
-    if depth > 0.0 { min(depth, 30.0) } else { -12.0 }
+    if is_lake(drainage, cell) { min(in_meters(drainage.depth(cell)), 30.0) } else { -12.0 }
   })
 }
 

@@ -2,7 +2,7 @@ import ../rules/flood { drain }
 import ../rules/sketch { sketch }
 
 test "the water stays level over a hollow, while the ground dips" {
-  route = Journey(drain(sketch(["W 2000 1000 3000 4000 9000 E"])), 4)
+  route = Journey(drain(sketch(["W 20000 10000 30000 40000 90000 E"])), 4)
   expect skyline(route, it => it.water) == "0.0,0.0 65.0,12.0 130.0,24.0 195.0,24.0 260.0,48.0"
   expect skyline(route, it => it.ground) == "0.0,0.0 65.0,12.0 130.0,36.0 195.0,24.0 260.0,48.0"
 }
