@@ -12,11 +12,8 @@ It's written in Stet, whose web pages are experimental. It has only been tried i
 
 The brief leaves these open. Each says what the page does today.
 
-- **Should "Try again" keep the line?** It erases the line and the score at one press, with no Undo.
-  It could leave the line to be improved, or ask first.
 - **Should the keyboard be able to redraw a stretch?** Enter does nothing to a finished line, so the
   way there is Undo, or after a reload, Clear. A key could hold the pencil down.
-- **Is 30 maps enough to remember?** The oldest round is forgotten without a word.
 
 ## How to play
 
@@ -60,8 +57,12 @@ The fifth test drop hands back the pencil, but a second click or tap on the same
 second does nothing. The same spot is within 20 screen pixels, or for Enter, the same cell. A drag
 from there draws at once. Holding Enter down counts as one tap.
 
-Tabs share their rounds. Undo is forgotten at a reload or a change of map, or if another tab changes
-the same line.
+"Try again" keeps the line, so that it can be improved. It hides the answer, the score and the old
+test drops, and gives five fresh ones. Clear gives a blank map, and can be undone.
+
+Thirty maps are remembered, and playing another forgets the one that was left longest, without a
+word. Tabs share their rounds. Undo is forgotten at a reload, a storm or a change of map, or if
+another tab changes the same line.
 
 ### Proved
 
@@ -88,7 +89,8 @@ These hold for every terrain and line. The claims are in site/src/rules and site
 - No stroke reopens a line that has reached both edges, and a tap within ten cells of a ring always
   becomes an end of the line. What else a stroke does to the line is only tested.
 - A round has at most five test drops. None is spent on the sea or on a cell that's been tested, and
-  after the storm the round's line can't be redrawn. "Try again" starts a new round.
+  after the storm the round's line can't be redrawn. Trying again starts a new round, with five
+  drops and the very same line.
 - Playing one map never alters the round on another, except to forget it once 30 others have been
   played since.
 - Each map's name has a fixed seed of its own.

@@ -139,13 +139,13 @@ fn looks(tab: BrowserTab) -> (List<Text>, Text?, Int, Bool) {
   (tab.texts(css(".panel")), tool, tab.count(css(".stream")), tab.is_enabled("Undo"))
 }
 
-test "a new round looks like the first, whichever tab began it, and even in a storm" {
+test "a new round looks like the first with its line, whichever tab began it, even in a storm" {
   set_time_limit(3m)
   (first, second) = (open_map(), open_map())
   first.set_frame_rate(2)
-  fresh = looks(first)
+  draw(first, stepped_line)
+  (fresh, saved) = (looks(second), first.stored(:local, "journal"))
   for (beginner, is_skipped) in [(first, true), (second, true), (second, false)] {
-    draw(first, stepped_line)
     first.click("Test drop")
     tap_at(first, 70.5, 50.5)
     first.click("Call the storm")
@@ -153,6 +153,7 @@ test "a new round looks like the first, whichever tab began it, and even in a st
     tap_at(first, 60.5, 50.5)
     beginner.click("Try again")
     expect looks(first) == fresh and looks(second) == fresh
+    expect first.stored(:local, "journal") == saved
   }
 }
 

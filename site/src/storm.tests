@@ -2,7 +2,8 @@ import test_tabs { BrowserTab, becomes_true, css, wait }
 import ./land/journey { Journey }
 import ./land/landscape { catchments }
 import ./player {
-  color_of, draw, first_map, is_marked_wrong, open_map, point_to, stepped_line, tint_at,
+  color_of, down_column_80, draw, first_map, is_marked_wrong, open_map, point_to, stepped_line,
+  storm_score, tap_at, tint_at,
 }
 import ./rules/drainage { Drainage }
 import ./rules/terrain { Sea }
@@ -124,7 +125,33 @@ test "the line can't be changed after the storm, until the player tries again" {
   expect tab.texts(css(".score")) == score
 
   tab.click("Try again")
-  expect tint_at(tab, 60.0, 30.0) == "none" and tab.is_disabled("Undo") and tab.is_visible("5 left")
+  expect tint_at(tab, 85.0, 30.0) == "west" and tab.is_disabled("Undo") and tab.is_visible("5 left")
+  draw(tab, [(40.0, 0.5), (40.0, 119.5)])
+  expect tint_at(tab, 85.0, 30.0) == "east"
+}
+
+test "trying again keeps the line, hides the answer and gives five fresh drops" {
+  set_time_limit(3m)
+  tab = open_map()
+  draw(tab, down_column_80)
+  tab.click("Test drop")
+  for row in [50.5, 80.5] { tap_at(tab, 60.5, row) }
+  expect storm_score(tab) == "12,900" and tab.count(css(".pin")) == 2
+  expect is_marked_wrong(color_of(tab, "#marks", 77.5, 12.5))
+  tab.click("Try again")
+  for is_reloaded in [false, true] {
+    if is_reloaded { tab.reload() }
+    wait(1s)
+    expect tint_at(tab, 77.5, 12.5) == "west" and tint_at(tab, 82.0, 12.5) == "east"
+    expect not is_marked_wrong(color_of(tab, "#marks", 77.5, 12.5))
+    expect tab.count(css(".pin")) == 0 and tab.count(css(".score")) == 0
+    expect tab.is_visible("5 left")
+  }
+
+  tab.click("Clear")
+  expect tint_at(tab, 77.5, 12.5) == "none"
+  tab.click("Undo")
+  expect storm_score(tab) == "12,900"
 }
 
 test "after the storm, the map marks the misplaced cells and the true divide" {

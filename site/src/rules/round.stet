@@ -55,3 +55,12 @@ pub fn Round.call_storm(edit self) {
 
   @is_over = not @line.is_empty()
 }
+
+// The line is kept, so that the player can improve it.
+pub fn Round.try_again(edit self) {
+  claim @line == old @line
+  claim not @is_over and @drops_left() == 5
+
+  @test_drops = []
+  @is_over = false
+}

@@ -26,3 +26,10 @@ test "the storm needs a line, and ends the round" {
   round.spend_drop(strip(), 1)
   expect round == Round { line: [Point { x: 5, y: 5 }], is_over: true }
 }
+
+test "trying again keeps the line, and a cell can be tested afresh" {
+  var round = Round { line: [Point { x: 5, y: 5 }], test_drops: [1, 2, 3, 4, 5], is_over: true }
+  round.try_again()
+  round.spend_drop(strip(), 1)
+  expect round == Round { line: [Point { x: 5, y: 5 }], test_drops: [1] }
+}

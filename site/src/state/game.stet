@@ -87,9 +87,9 @@ pub fn follow(cell: Cell) {
 }
 
 pub fn end_round() { change_round(it => it.call_storm()) }
-pub fn start_over() { change_round(it => it = Round()) }
+pub fn try_again() { change_round(it => it.try_again()) }
 
-// This follows the round and not the buttons, since another tab can end it or start it over.
+// This follows the round and not the buttons, since another tab can end it or try again.
 task tidy_up {
   restart on survey.id, @round.is_over
 

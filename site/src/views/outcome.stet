@@ -42,7 +42,7 @@ pub view Outcome(verdict: Verdict) {
     </dl>
     <div class="actions">
       <button on.click={weather.start()}><Icon name={icons.cloud_rain}/>"Replay"</button>
-      <button on.click={game.start_over()}><Icon name={icons.rotate_ccw}/>"Try again"</button>
+      <button on.click={game.try_again()}><Icon name={icons.rotate_ccw}/>"Try again"</button>
     </div>
     <div>
       <p id="followed" class="muted">
