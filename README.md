@@ -8,13 +8,6 @@ divide: the line from which rain drains in opposite directions. Then a storm che
 
 It's written in Stet, whose web pages are experimental. It has only been tried in Chromium.
 
-## Questions for the owner
-
-The brief leaves these open. Each says what the page does today.
-
-- **Should the keyboard be able to redraw a stretch?** Enter does nothing to a finished line, so the
-  way there is Undo, or after a reload, Clear. A key could hold the pencil down.
-
 ## How to play
 
 1. **Trace the divide** by dragging or tapping from the top of the map to the bottom. To change a
@@ -49,9 +42,15 @@ a slip. It changes nothing and adds no step to Undo, and the hint says to draw n
 length is measured along its path, and it doesn't show until it's long enough to count. A drag from
 edge to edge always replaces the line.
 
+With the pencil in hand, D on the map puts it down at the crosshair, which gets a dot at its center.
+The arrows then draw. D, Enter or Space lifts the pencil, with just the result of a drag along the
+same path, as one step of Undo. Escape, or leaving the map, abandons the stroke. D does nothing with
+Test drop in hand or after the storm, and neither D nor Enter draws during a drag.
+
 Once a stroke has been more than 40 screen pixels from where it began, it carries on, and other
 touches on the map do nothing, even after it ends, until they're lifted. Before then, a second touch
-drops the stroke and starts a pinch.
+drops the stroke and starts a pinch. The same limit decides whether a click or a touch takes the
+pencil from the keys.
 
 The fifth test drop hands back the pencil, but a second click or tap on the same spot within half a
 second does nothing. The same spot is within 20 screen pixels, or for Enter, the same cell. A drag

@@ -70,6 +70,7 @@ test "the help opens and closes" {
   tab = open_map()
   tab.click("How to tell")
   expect tab.has_text(role(:dialog), "A lake fills until it spills")
+  expect tab.has_text(role(:dialog), "D puts the pencil down")
   tab.click("Back to the map")
   expect tab.count(role(:dialog)) == 0
 }

@@ -13,6 +13,7 @@ import ../rules/verdict { Verdict, judge }
 import ./survey
 
 pub type Tool = pencil | dropper
+pub type Hand = pointer | keys
 
 // The fifth drop hands back the pencil, but a second tap there this soon isn't meant to draw.
 pub const double_tap_ms = 500.0
@@ -37,12 +38,15 @@ pub var has_slipped = false
 var followed: Cell? = none
 
 var stroke: List<Point> = []
+var stroke_hand = Hand.pointer
 var history = undo.History<List<Point>>.new(max_steps: 100)
 
 // The line that the history leads up to.
 var known_line: List<Point> = []
 
-pub live is_drawing = not @stroke.is_empty()
+// What's holding the pencil down, if anything is.
+pub live hand: Hand? = if @stroke.is_empty() { none } else { @stroke_hand }
+
 pub live can_undo = @history.can_undo() and not @round.is_over
 pub live can_redo = @history.can_redo() and not @round.is_over
 
@@ -104,14 +108,19 @@ fn forget_strokes() {
   @known_line = @round.line
 }
 
-pub fn begin_stroke(point: Point) {
-  if not @round.is_over { @stroke = [point] }
+pub fn begin_stroke(point: Point, drawn_by: Hand) {
+  if @round.is_over { return }
+  @stroke = [point]
+  @stroke_hand = drawn_by
 }
 
 pub fn continue_stroke(point: Point) {
   last = @stroke.last() else return
   if not point.is_within(per_cell / 2, last) { @stroke.push(point) }
 }
+
+// How far the stroke has been from where it began.
+pub fn stroke_reach() -> F64 { @stroke.map(point => point.distance(@stroke[0])).max() else 0.0 }
 
 pub fn finish_stroke() {
   is_slip = tracing.is_slip(sheet, @round.line, @stroke)

@@ -1,4 +1,5 @@
-// Playing without a pointer: the arrow keys move a crosshair, and Enter taps where it is.
+// Playing without a pointer: the arrow keys move a crosshair, Enter taps where it is, and D
+// holds the pencil down there.
 import widgets/shortcuts { Command }
 import ../land/atlas { sheet }
 import ../rules/grid { Cell }
@@ -16,7 +17,12 @@ pub var crosshair: Cell? = none
 // Where and when Enter spent the fifth drop.
 var fifth_drop: (Cell, F64)? = none
 
-pub fn put_away() { @crosshair = none }
+pub live is_pencil_down = game.hand == :keys
+
+pub fn put_away() {
+  @crosshair = none
+  if @is_pencil_down { game.drop_stroke() }
+}
 
 // The last map is removed without hearing that it has lost the focus.
 task follow_the_map {
@@ -33,7 +39,11 @@ pub fn press_on_map(event: KeyEvent) {
     "ArrowRight" => move_by(step, 0)
     "ArrowUp" => move_by(0, -step)
     "ArrowDown" => move_by(0, step)
-    "Enter" | " " => if not event.repeat { tap(event.time_stamp) }
+    "Enter" | " " | "d" | "D" if event.repeat => {}
+    "Enter" | " " | "d" | "D" if @is_pencil_down => game.finish_stroke()
+    "Enter" | " " => tap(event.time_stamp)
+    "d" | "D" => put_pencil_down()
+    "Escape" if @is_pencil_down => game.drop_stroke()
     "+" | "=" => zoom_by(2.0)
     "-" => zoom_by(0.5)
     else => return
@@ -52,6 +62,7 @@ fn move_by(across: Int, down: Int) {
 
   @crosshair = to
   viewport.center_on(center_of(sheet, to))
+  if @is_pencil_down { game.continue_stroke(center_of(sheet, to)) }
   if weather.has_cleared { game.follow(to) }
 }
 
@@ -60,16 +71,22 @@ fn zoom_by(factor: F64) {
   if @crosshair is some(cell) { viewport.center_on(center_of(sheet, cell)) }
 }
 
+fn put_pencil_down() {
+  if game.round.is_over or game.tool != :pencil or game.hand == :pointer { return }
+  move_by(0, 0)  // This brings the crosshair out, and into sight.
+  if @crosshair is some(cell) { game.begin_stroke(center_of(sheet, cell), :keys) }
+}
+
 fn tap(time: F64) {
   cell = @crosshair else return move_by(0, 0)
-  if game.round.is_over or repeats_fifth_drop(cell, time) { return }
+  if game.round.is_over or game.hand == :pointer or repeats_fifth_drop(cell, time) { return }
   match game.tool {
     :dropper => {
       game.test_drop(cell)
       if game.tool == :pencil { @fifth_drop = (cell, time) }
     }
     :pencil => {
-      game.begin_stroke(center_of(sheet, cell))
+      game.begin_stroke(center_of(sheet, cell), :keys)
       game.finish_stroke()
     }
   }

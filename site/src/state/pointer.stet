@@ -17,7 +17,7 @@ const double_tap_reach = 20.0
 
 var pointers = gestures.Pointers.new()
 
-// The press that began the latest stroke, and whether that has been beyond `pinch_reach`.
+// The press that began a pointer's latest stroke, and whether that has been beyond `pinch_reach`.
 var stroke_start = PointerEvent {}
 var has_gone_far = false
 
@@ -43,7 +43,7 @@ task follow_the_map {
 pub fn press(event: PointerEvent) {
   if event.button != 0 { return }
   @palms.swap_remove(event.id)  // A mouse's release can go unheard.
-  if is_bystander(event) and @has_gone_far {
+  if is_bystander(event) and stroke_carries_on(event.width) {
     @palms.add(event.id)
     return
   }
@@ -64,7 +64,12 @@ fn begin_stroke(start: PointerEvent) {
   @held_back = none
   @stroke_start = start
   @has_gone_far = false
-  game.begin_stroke(point_of(start))
+  game.begin_stroke(point_of(start), :pointer)
+}
+
+fn stroke_carries_on(frame_width: F64) -> Bool {
+  if game.hand == :pointer { return @has_gone_far }
+  viewport.in_pixels(game.stroke_reach(), frame_width) > pinch_reach
 }
 
 fn repeats_fifth_drop(event: PointerEvent) -> Bool {
@@ -78,7 +83,7 @@ pub fn move(event: PointerEvent) {
   @latest_move = event
   motion = @pointers.move(event)
   if motion is not none and @held_back is some(start) { begin_stroke(start) }
-  if game.is_drawing {
+  if game.hand == :pointer {
     if pixels_between(@stroke_start, event) > pinch_reach { @has_gone_far = true }
     game.continue_stroke(point_of(event))
   } else if motion is some(drag) and (viewport.scale > 1.0 or drag.pointer_count > 1) {
@@ -89,9 +94,10 @@ pub fn move(event: PointerEvent) {
 }
 
 pub fn lift(event: PointerEvent) {
-  if @palms.swap_remove(event.id) or is_bystander(event) { return }
+  if @palms.swap_remove(event.id) { return }
   is_tap = @pointers.lift(event)
-  if game.is_drawing {
+  if is_bystander(event) { return }
+  if game.hand == :pointer {
     game.finish_stroke()
   } else if is_tap and game.tool == :dropper {
     game.test_drop(cell_of(event))
@@ -104,9 +110,9 @@ pub fn leave(event: PointerEvent) {
 }
 
 pub fn cancel(event: PointerEvent) {
-  if @palms.swap_remove(event.id) or is_bystander(event) { return }
+  if @palms.swap_remove(event.id) { return }
   @pointers.cancel(event)
-  game.drop_stroke()
+  if not is_bystander(event) { game.drop_stroke() }
 }
 
 // While the whole map shows, a plain turn of the wheel is left to scroll the page.
@@ -117,9 +123,11 @@ pub fn turn_wheel(event: PointerEvent) {
   viewport.follow(motion, event.width, event.height)
 }
 
-// A mouse or a pen can cross the map while a finger is drawing.
+// A mouse or a pen can cross the map while a finger or the keys are drawing.
 fn is_bystander(event: PointerEvent) -> Bool {
-  @palms.has(event.id) or (game.is_drawing and event.id != @stroke_start.id)
+  @palms.has(event.id)
+    or game.hand == :keys
+    or (game.hand == :pointer and event.id != @stroke_start.id)
 }
 
 fn pixels_between(a: PointerEvent, b: PointerEvent) -> F64 {

@@ -39,6 +39,9 @@ pub fn center_on(point: Point) {
   zoom_by(1.0)  // This pulls the view back inside the map's edges.
 }
 
+// How many screen pixels a distance on the map takes up, in a frame of this width.
+pub fn in_pixels(distance: F64, width: F64) -> F64 { distance / F64(map_width) * width * @scale }
+
 // A stroke that runs off the map follows its edge.
 pub fn point_of(event: PointerEvent) -> Point {
   across = point_at(event.x, @shown.x, @shown.scale, fitted(event.width))

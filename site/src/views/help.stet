@@ -30,6 +30,10 @@ pub view Help(on.close) {
         "On the map, the arrows move a crosshair, and go faster with Shift. Enter adds to the line "
         "or spends a drop there, and + and - zoom."
       </p>
+      <p>
+        "D puts the pencil down at the crosshair, and the arrows then draw, so you can redraw a "
+        "stretch. D or Enter lifts it, and Escape abandons the stroke."
+      </p>
       <shortcuts.Sheet commands={keyboard.commands}/>
       <button class="primary" on.click={on.close()}>"Back to the map"</button>
     </div>

@@ -42,7 +42,7 @@ view Layers(chart: Chart) {
     id="map"
     class="with-{game.tool.name}"
     role="application"
-    aria-label="Map. The arrow keys move a crosshair, and Enter taps there."
+    aria-label="Map. The arrow keys move a crosshair, Enter taps there, and D puts the pencil down or lifts it."
     tabindex="0"
     on.pointerdown={pointer.press(event)}
     on.pointermove={pointer.move(event)}

@@ -9,6 +9,8 @@
 .pin text { fill: white; font-size: 38px; font-weight: 700; text-anchor: middle }
 
 .crosshair { fill: none; stroke: var(--ink); stroke-width: 8; filter: drop-shadow(0 0 4px white) drop-shadow(0 0 4px white) }
+.crosshair.down { stroke-width: 13 }
+.nib { fill: var(--ink) }
 
 @media (max-width: 560px) { .pin { scale: 1.8 } }
 

@@ -21,7 +21,12 @@ pub view Routes() {
     }
     if keyboard.crosshair is some(cell) {
       aim = center_of(sheet, cell)
-      <path class="crosshair" d="M{aim.x} {aim.y} m-50 0h36 m28 0h36 m-50 -50v36 m0 28v36"/>
+      <path
+        class="crosshair"
+        class.down={keyboard.is_pencil_down}
+        d="M{aim.x} {aim.y} m-50 0h36 m28 0h36 m-50 -50v36 m0 28v36"
+      />
+      if keyboard.is_pencil_down { <circle class="nib" cx={aim.x} cy={aim.y} r="20"/> }
     }
   </svg>
 }
