@@ -1,9 +1,14 @@
 // Drawing by the keys, with the pencil held down.
+import json
 import test_tabs { BrowserTab, css }
 import ./app
+import ./land/atlas { sheet }
+import ./land/journal { Journal }
 import ./player {
   down_column_80, drag_through, draw, open_map, point_to, slide_to, storm_score, tint_at, touch_at,
 }
+import ./rules/guess
+import ./rules/terrain { Sea }
 
 with test_tabs
 
@@ -96,4 +101,62 @@ test "the mouse takes the pencil from keys that have hardly moved it, and they c
   point_to(tab, 80.0, 119.5)
   tab.pointer_up()
   expect storm_score(tab) == "12,900"
+}
+
+type Device = mouse | finger | keys
+
+// Goes through the centers of these cells. Each is in a row or a column with the one before.
+fn draw_by(tab: BrowserTab, device: Device, cells: [(Int, Int)]) {
+  centers = cells.map(((column, row)) => (F64(column) + 0.5, F64(row) + 0.5))
+  match device {
+    :mouse => draw(tab, centers)
+    :finger => {
+      touch_at(tab, centers[0].0, centers[0].1)
+      for (column, row) in centers[1..] { slide_to(tab, column, row) }
+      tab.finger_up()
+    }
+    :keys => {
+      tab.focus(css("#map"))
+      for i, (column, row) in cells {
+        (from_column, from_row) = if i == 0 { (80, 0) } else { cells[i - 1] }
+        go(tab, if column < from_column { "left" } else { "right" }, (column - from_column).abs())
+        go(tab, if row < from_row { "up" } else { "down" }, (row - from_row).abs())
+        if i == 0 { tab.press("d") }
+      }
+
+      tab.press("d")
+    }
+  }
+}
+
+fn saved_sides(tab: BrowserTab) -> List<Sea> {
+  journal = json.decode<Journal>(tab.stored(:local, "journal") else "")
+  guess.sides(sheet, journal.entries[0].round.line)
+}
+
+test "a stroke has the same result by the mouse, a finger or the keys" {
+  set_time_limit(3m)
+
+  // These are a detour, a slip, a new end, a hook from a loose end, and a stretch drawn again.
+  (bottom, cells, is_change): (Int, List<(Int, Int)>, Bool) = each(
+    (119, [(83, 40), (63, 40), (63, 18), (78, 18)], true),
+    (119, [(60, 10), (60, 18), (52, 18)], false),
+    (119, [(80, 20), (96, 20), (96, 0)], true),
+    (30, [(80, 30), (104, 30), (104, 14)], true),
+    (30, [(86, 34), (86, 2)], true),
+  )
+
+  tab = open_map()
+  draw_by(tab, :mouse, [(80, 0), (80, bottom)])
+  before = saved_sides(tab)
+  outcomes = Device.all.map(device => {
+    draw_by(tab, device, cells)
+    outcome = (saved_sides(tab), tab.texts(css("#line-hint")))
+    if is_change { tab.click("Undo") }
+    expect saved_sides(tab) == before
+    outcome
+  })
+
+  expect (outcomes[0].0 != before) == is_change
+  expect outcomes.map(outcome => outcome == outcomes[0]) == [true, true, true]
 }

@@ -187,3 +187,24 @@ test "a short drag far from an unfinished line still joins it" {
   line = after([path([(50, 0), (50, 20)]), path([(20, 60), (22, 63)])])
   expect line == path([(50, 0), (50, 20), (20, 60), (22, 63)])
 }
+
+type Place = Int where 0 <= it <= 100
+type Places = List<Place> where 2 <= it.size <= 6
+
+// A quick drag reports little more than its corners, and the arrow keys report every cell.
+test "a stroke does the same however many points it has between its corners" (
+  places: Places,
+  top: Place,
+  bottom: Place,
+) {
+  var corners: List<(Int, Int)> = [(places[0], places[1])]
+  for i, place in places[2..] {
+    (x, y) = corners[i]
+    corners.push(if i % 2 == 0 { (place, y) } else { (x, place) })
+  }
+
+  sparse = corners.map(((x, y)) => Point { x: x * per_cell, y: y * per_cell })
+  for line in [straight(), path([(50, top), (50, bottom)])] {
+    expect after([line, sparse]) == after([line, path(corners)])
+  }
+}
