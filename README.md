@@ -120,9 +120,10 @@ checked at each use where they aren't proved.
   plain, and that on land a storm drop is drawn within half a cell of its test drop's curve.
 - That the tint and the marked mistakes agree with the score, on a line that doubles back and
   crosses itself, and that the relief shows the land that's scored.
+- That a drop's route, pin, badge and profile are blue for the west and orange for the east.
 - All else that the page shows and does: the figures, the gestures, the keys and saving. The page
-  tests play in Chromium, and read back text and pixels. They can't see colors that are set by CSS,
-  such as a test drop's.
+  tests play in Chromium, and read back text, attributes and pixels. They can't see colors that are
+  set by CSS, so a drop's are set in the markup, from `drop_color`. Keep them out of the style sheets.
 
 The checks are `stet prove --thorough` and `stet test --thorough --scripts`.
 

@@ -8,8 +8,6 @@
   --paper: light-dark(#f5f0e4, #171b1d);
   --rule: light-dark(#d9d0bb, #343b3e);
   --ink: #1b1f2a;
-  --west: #146eeb;
-  --east: #e2630a;
   --west-text: light-dark(#0f5bc4, #7db8ff);
   --east-text: light-dark(#a94500, #ffab66);
 }

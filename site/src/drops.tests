@@ -1,9 +1,10 @@
-import test_tabs { css, role }
+import colors
+import test_tabs { BrowserTab, css, role }
 import ./app
 import ./land/atlas { MapId }
 import ./land/journey { Journey }
 import ./land/landscape { landscape }
-import ./player { draw, open_map, tap_at, tint_at }
+import ./player { down_column_80, draw, open_map, point_to, storm_score, tap_at, tint_at }
 
 with test_tabs
 
@@ -30,6 +31,44 @@ test "a test drop shows its route from where it was put to its sea" {
   })
 
   expect tab.attribute(css(".test-drop.east .stream"), "d") == "M1768 1288 {curves.join(" ")}"
+}
+
+// Names the color in an attribute, such as stroke="#146eeb" or style="background-color: blue;".
+fn hue_of(tab: BrowserTab, selector: Str, attribute: Str) -> Text {
+  written = tab.attribute(css(selector), attribute) else return "none"
+  color = colors.parse(written.replace("background-color:", "").replace(";", "").trim())
+    else return written
+  match (color.red(), color.green(), color.blue(), color.alpha()) {
+    (0..=60, 80..=150, 200..=255, 255) => "blue"
+    (200..=255, 80..=150, 0..=60, 255) => "orange"
+    else => written
+  }
+}
+
+test "a drop's route, pin, badge and profile are blue for the west, and orange for the east" {
+  set_time_limit(3m)
+  tab = open_map()
+  drops = [(1, 60.5, 50.5, "Western", "blue"), (2, 110.5, 80.5, "Eastern", "orange")]
+  tab.click("Test drop")
+  for (number, column, row, sea, hue) in drops {
+    tap_at(tab, column, row)
+    expect tab.has_text(css("#drop-news"), "{sea} Sea")
+    expect hue_of(tab, ".test-drop:nth-of-type({number}) .stream", "stroke") == hue
+    expect hue_of(tab, ".test-drop:nth-of-type({number}) .pin path", "fill") == hue
+    expect hue_of(tab, ".drop:nth-of-type({number})", "style") == hue
+    expect hue_of(tab, ".profile .water", "stroke") == hue
+  }
+
+  // So is the rain that's followed after the storm.
+  tab.click("Pencil")
+  draw(tab, down_column_80)
+  expect storm_score(tab) == "12,900"
+  for (_, column, row, _, hue) in drops {
+    point_to(tab, column, row)
+    expect hue_of(tab, ".followed .stream", "stroke") == hue
+    expect hue_of(tab, ".followed circle", "fill") == hue
+    expect hue_of(tab, ".profile .water", "stroke") == hue
+  }
 }
 
 test "a test drop by the northern edge shows its number" {

@@ -19,10 +19,17 @@ pub fn pen_for(canvas: HTMLCanvasElement) -> Pen? {
   pen
 }
 
-// Blue and orange can be told apart by people who are color blind. style.css has the same two.
+// Blue and orange can be told apart by people who are color blind.
 pub table wash_color(sea: Sea) -> [u8; 3] {
   :west => [20, 110, 235]
   :east => [245, 115, 10]
+}
+
+// A single drop's route, pin, badge and profile. The markup sets this, since a page test can read it
+// there, and couldn't in a style sheet.
+pub table drop_color(sea: Sea) -> Literal {
+  :west => "#146eeb"
+  :east => "#e2630a"
 }
 
 // Spreads a color for each cell over the map, blending one into the next.

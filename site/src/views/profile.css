@@ -2,5 +2,3 @@
 .lakes { fill: #8fc3de }
 .ground { fill: light-dark(#d9cba6, #4d4a3c) }
 .water { fill: none; stroke-width: 2; stroke-linejoin: round }
-.west .water { stroke: var(--west) }
-.east .water { stroke: var(--east) }

@@ -1,5 +1,6 @@
 // A slice through the ground along a drop's route, in which lakes show as level water.
 import ../land/journey { Journey, Waypoint }
+import ../paint/pen { drop_color }
 
 const width = 260.0
 const height = 48.0
@@ -13,7 +14,11 @@ pub view Profile(journey: Journey) {
   >
     <polygon class="lakes" points="0,{height} {skyline(journey, it => it.water)}"/>
     <polygon class="ground" points="0,{height} {skyline(journey, it => it.ground)}"/>
-    <polyline class="water" points={skyline(journey, it => it.water)}/>
+    <polyline
+      class="water"
+      points={skyline(journey, it => it.water)}
+      stroke={drop_color(journey.sea)}
+    />
   </svg>
 }
 

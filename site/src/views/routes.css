@@ -1,11 +1,8 @@
-.west { --color: var(--west) }
-.east { --color: var(--east) }
-
 .bank, .stream { fill: none; stroke-linecap: round; stroke-linejoin: round }
 .bank { stroke: white; stroke-width: 17 }
-.stream { stroke: var(--color); stroke-width: 9 }
+.stream { stroke-width: 9 }
 
-.pin path, circle { fill: var(--color); stroke: white; stroke-width: 5 }
+.pin path, circle { stroke: white; stroke-width: 5 }
 .pin text { fill: white; font-size: 38px; font-weight: 700; text-anchor: middle }
 
 .crosshair { fill: none; stroke: var(--ink); stroke-width: 8; filter: drop-shadow(0 0 4px white) drop-shadow(0 0 4px white) }

@@ -1,7 +1,7 @@
 // The routes of single drops, and the keyboard's crosshair, over the map.
 import ../land/atlas { sheet }
 import ../land/journey { Journey }
-import ../paint/pen { map_height, map_width }
+import ../paint/pen { drop_color, map_height, map_width }
 import ../rules/point { center_of }
 import ../state/game
 import ../state/keyboard
@@ -16,7 +16,7 @@ pub view Routes() {
       start = center_of(sheet, followed.start().cell)
       <g class="followed {followed.sea.name}">
         <Stream journey={followed}/>
-        <circle cx={start.x} cy={start.y} r="14"/>
+        <circle cx={start.x} cy={start.y} r="14" fill={drop_color(followed.sea)}/>
       </g>
     }
     if keyboard.crosshair is some(cell) {
@@ -41,6 +41,7 @@ view TestDrop(journey: Journey, number: Int) {
       <g class="pin">
         <path
           d="M0 0 C-14 -22 -30 -34 -30 -56 a30 30 0 0 1 60 0 C30 -34 14 -22 0 0Z"
+          fill={drop_color(journey.sea)}
           transform="rotate({if @is_hanging { 180 } else { 0 }})"
         />
         <text y={if @is_hanging { 70 } else { -42 }}>
@@ -55,7 +56,7 @@ view Stream(journey: Journey) {
   live outline = course(journey)
 
   <path class="bank" d={@outline} pathLength="1"/>
-  <path class="stream" d={@outline} pathLength="1"/>
+  <path class="stream" d={@outline} stroke={drop_color(journey.sea)} pathLength="1"/>
 }
 
 // A curve that rounds off each turn from one cell to the next.

@@ -39,5 +39,4 @@ p { margin: 0; color: var(--muted-foreground); font-size: 0.9rem }
   font-weight: 700;
 }
 
-.drop.west { border: 0; background: var(--west) }
-.drop.east { border: 0; background: var(--east) }
+.drop:is(.west, .east) { border: 0 }

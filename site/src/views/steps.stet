@@ -1,6 +1,7 @@
 // The panel that leads the player through a round.
 import icons { Icon }
 import ../land/atlas { sheet }
+import ../paint/pen { drop_color }
 import ../rules/round { Refusal, test_drop_limit }
 import ../rules/tracing
 import ../state/game
@@ -70,6 +71,7 @@ view DropsLeft() {
       if game.test_journeys.get(i) is some(spent) {
         <span
           class="drop {spent.sea.name}"
+          style.background-color={drop_color(spent.sea)}
           role="img"
           aria-label="Drop {i + 1} ran {spent.sea.name}"
         >
