@@ -1,7 +1,9 @@
 // Slips of the hand that mustn't bend the line.
 import test_tabs { BrowserTab, css, wait }
 import ./app
-import ./player { down_column_80, draw, open_map, pixel_of, point_to, storm_score, tap_at, tint_at }
+import ./player {
+  down_column_80, drag_through, draw, open_map, pixel_of, point_to, storm_score, tap_at, tint_at,
+}
 
 with test_tabs
 
@@ -39,7 +41,9 @@ test "a drag that's longer than its distance from the line redraws that stretch"
   tab = open_map()
   draw(tab, down_column_80)
   draw(tab, slip)
-  draw(tab, [(95.0, 30.0), (95.0, 90.0)])
+  drag_through(tab, [(95.0, 30.0), (95.0, 90.0)])
+  expect tab.has_text(css("#line-hint"), "To change a stretch")
+  tab.pointer_up()
   expect tint_at(tab, 90.0, 60.0) == "west"
   expect tab.has_text(css("#line-hint"), "To change a stretch")
 }

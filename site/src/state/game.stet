@@ -112,6 +112,7 @@ pub fn begin_stroke(point: Point, drawn_by: Hand) {
   if @round.is_over { return }
   @stroke = [point]
   @stroke_hand = drawn_by
+  @has_slipped = false
 }
 
 pub fn continue_stroke(point: Point) {
