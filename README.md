@@ -44,8 +44,9 @@ edge to edge always replaces the line.
 
 With the pencil in hand, D on the map puts it down at the crosshair, which gets a dot at its center.
 The arrows then draw. D, Enter or Space lifts the pencil, with just the result of a drag along the
-same path, as one step of Undo. Escape, or leaving the map, abandons the stroke. D does nothing with
-Test drop in hand or after the storm, and neither D nor Enter draws during a drag.
+same path, as one step of Undo. Escape, or leaving the map, abandons the stroke. So does choosing a
+tool, or undoing or redoing a step, as in a drag. D does nothing with Test drop in hand or after the
+storm, and neither D nor Enter draws during a drag.
 
 Once a stroke has been more than 40 screen pixels from where it began, it carries on, and other
 touches on the map do nothing, even after it ends, until they're lifted. Before then, a second touch
@@ -116,6 +117,8 @@ checked at each use where they aren't proved.
 - Where a stroke joins the line, and that a stretch which is drawn again replaces the old one. On
   twelve maps, a test traces the true divide and gets every cell right. Others follow it by taps,
   and in pieces.
+- Which drags are slips, and that a stroke does the same by the mouse, a finger or the keys.
+- That the relief and a drop's profile show a lake just where the words have one.
 - **That wrong drops stand out,** large and with a white heart, while right ones are small and
   plain, and that on land a storm drop is drawn within half a cell of its test drop's curve.
 - That the tint and the marked mistakes agree with the score, on a line that doubles back and
@@ -123,7 +126,7 @@ checked at each use where they aren't proved.
 - That a drop's route, pin, badge and profile are blue for the west and orange for the east.
 - All else that the page shows and does: the figures, the gestures, the keys and saving. The page
   tests play in Chromium, and read back text, attributes and pixels. They can't see colors that are
-  set by CSS, so a drop's are set in the markup, from `drop_color`. Keep them out of the style sheets.
+  set by CSS, so a drop's are set in the markup, from `drop_color`. Keep them out of the CSS.
 
 The checks are `stet prove --thorough` and `stet test --thorough --scripts`.
 

@@ -25,8 +25,8 @@ pub table wash_color(sea: Sea) -> [u8; 3] {
   :east => [245, 115, 10]
 }
 
-// A single drop's route, pin, badge and profile. The markup sets this, since a page test can read it
-// there, and couldn't in a style sheet.
+// A single drop's route, pin, badge and profile. The markup sets this, since a page test can read
+// it there, and couldn't in a style sheet.
 pub table drop_color(sea: Sea) -> Literal {
   :west => "#146eeb"
   :east => "#e2630a"

@@ -122,7 +122,7 @@ test "no stroke reopens a finished line" (corners: List<(u8, u8)>) {
 }
 
 // Nothing here reaches the map's top or bottom, and each drag goes two rows or more.
-test "a drag beside a finished line is lost just when it's over ten cells off, and shorter than that" {
+test "a drag is a slip just when it's over ten cells from a finished line, and shorter than that" {
   (side, gap, rows) = (each(-1, 1), each(1, 9, 10, 11, 12, 30, 49), each(2, 10, 11, 29, 30, 48, 60))
   drag = path([(50 + side * gap, 20), (50 + side * gap, 20 + rows)])
   for stroke in [drag, drag.reversed(), [drag[0], drag[drag.size - 1]]] {

@@ -121,7 +121,9 @@ pub fn continue_stroke(point: Point) {
 }
 
 // How far the stroke has been from where it began.
-pub fn stroke_reach() -> F64 { @stroke.map(point => point.distance(@stroke[0])).max() else 0.0 }
+pub fn stroke_reach() -> F64 {
+  @stroke.map(point => point.distance(@stroke[0])).max() else 0.0
+}
 
 pub fn finish_stroke() {
   is_slip = tracing.is_slip(sheet, @round.line, @stroke)

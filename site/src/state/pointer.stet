@@ -21,10 +21,10 @@ var pointers = gestures.Pointers.new()
 var stroke_start = PointerEvent {}
 var has_gone_far = false
 
-// The ids of the pointers that came down during such a stroke. They do nothing until they're lifted.
+// The ids of the pointers that came down too late for a pinch. They do nothing until they lift.
 var palms = Set<Int>()
 
-// The tap that spent the fifth drop, and a press that will be its double unless it turns into a drag.
+// The tap that spent the fifth drop, and a press that's its double unless it turns into a drag.
 var fifth_drop: PointerEvent? = none
 var held_back: PointerEvent? = none
 
