@@ -16,6 +16,8 @@ It's written in Stet, whose web pages are experimental. It has only been tried i
 3. **Call the storm.** A drop falls on each of some 14,000 cells, in the color of your guess. The
    wrong ones are larger, and run into the other sea. Afterward the map shows the true divide and
    your mistakes, and you can point anywhere to follow its rain.
+4. **Read the debrief.** It lists the largest patches of land that you misplaced. Choose one to see
+   what decided it.
 
 Sierra maps are gentle, Highlands are tricky and Lakeland is hard. A map's address can be shared.
 The browser remembers your rounds on the last 30 maps, so a reload doesn't refund a drop, though
@@ -63,6 +65,35 @@ test drops, and gives five fresh ones. Clear gives a blank map, and can be undon
 Thirty maps are remembered, and playing another forgets the one that was left longest, without a
 word. Tabs share their rounds. Undo is forgotten at a reload, a storm or a change of map, or if
 another tab changes the same line.
+
+### The rank and the debrief
+
+The rank compares your misplaced cells with those of a straight line down the middle. The first that
+fits applies: Flawless for none, Master surveyor for at most a tenth as many, Mountain guide for a
+quarter, Ridge walker for half, Day hiker for fewer, and otherwise Lost in the clouds.
+
+A patch is all the misplaced land cells that drain to one sea and are joined by sides or corners.
+Every misplaced cell is in exactly one, and no other cell is in any. The five largest are lettered A
+to E, and one line counts the rest. An entry names each test drop whose route has a cell in the
+patch. Heights are the altimeter's, compared unrounded. Every tie goes to the northernmost cell and
+then the westernmost, whether it's between patches, places or the two cells of a pair.
+
+- **The outlet** is the patch's cell from which the most of its cells' rain first leaves it.
+- **The pass** is the lowest of the higher cells of all pairs of neighbors that have one cell in the
+  patch, and one on land that drains to the other sea. With no such pair, there's no pass.
+- **The spill point** is the first cell with no water at all over it that the most of the patch's
+  lake cells reach. It may be outside the patch. With no lake cells, there's none.
+
+Choosing an entry explains it, fits the map to the patch and its places, and marks them. A tap or
+Enter on a lettered patch, or a tap on its letter, chooses it without zooming or moving the map, and
+never clears the choice. Either way, the page scrolls just far enough to show the map and the
+explanation. Escape, or the same entry again, clears the choice and shows the whole map. So do
+Replay, "Try again" in any tab, a reload and a change of map. Nothing of the debrief shows before
+the score does, or during a replay.
+
+Summits' labels, pins, drops' routes and the debrief's marks keep their size at any zoom, and
+summits' and places' labels are at least 10 pixels high. A misplaced lake stays blue, with pink
+dots. The seas' names are lit during the storm.
 
 ### Proved
 
