@@ -58,6 +58,12 @@ pub const stepped_line = [(90.0, 0.5), (90.0, 60.0), (60.0, 60.0), (60.0, 119.5)
 
 pub const down_column_80 = [(80.0, 0.5), (80.0, 119.5)]
 
+// This follows Sierra no. 1's divide roughly, and leaves eleven patches.
+pub const rough_line = [
+  (80.0, 0.5), (80.0, 30.0), (100.0, 30.0), (100.0, 58.0),
+  (80.0, 58.0), (80.0, 82.0), (65.0, 82.0), (65.0, 119.5),
+]
+
 pub fn touch_at(tab: BrowserTab, column: F64, row: F64, finger: Int = 1) {
   (x, y) = pixel_of(tab, column, row)
   tab.finger_down(css("#map"), x, y, finger: finger)

@@ -2,8 +2,8 @@ import test_tabs { BrowserTab, becomes_true, css, wait }
 import ./land/journey { Journey }
 import ./land/landscape { catchments }
 import ./player {
-  color_of, down_column_80, draw, first_map, is_marked_wrong, open_map, point_to, stepped_line,
-  storm_score, tap_at, tint_at,
+  color_of, down_column_80, draw, first_map, is_marked_wrong, open_map, point_to, rough_line,
+  stepped_line, storm_score, tap_at, tint_at,
 }
 import ./rules/drainage { Drainage }
 import ./rules/terrain { Sea }
@@ -52,6 +52,22 @@ test "the score is the number of cells on the correct side" {
   expect tab.has_text(css("#score"), "of {land.with_commas()} cells on the correct side ({share}%)")
   expect tab.texts(css(".outcome dt"))[..2] == ["Claimed west, ran east", "Claimed east, ran west"]
   expect figures(tab) == [count(drainage, :west, :east), count(drainage, :east, :west), ruler]
+}
+
+test "the rank compares the misplaced cells with a straight line's, and both are shown" {
+  set_time_limit(3m)
+  tab = open_map()
+  draw(tab, rough_line)
+  expect storm_score(tab) == "13,706" and tab.texts(css("#score h2")) == ["Ridge walker"]
+  expect tab.texts(css("#mistakes")) == ["You misplaced 541, and a straight line 1,347."]
+}
+
+test "one tap in the middle earns no rank, however well it scores" {
+  set_time_limit(3m)
+  tab = open_map("/?country=highlands&map=6961")
+  tap_at(tab, 80.0, 60.0)
+  expect storm_score(tab) == "13,793" and tab.texts(css("#score h2")) == ["Lost in the clouds"]
+  expect tab.texts(css("#mistakes")) == ["You misplaced 540, and a straight line 540."]
 }
 
 test "the storm's own count ends at the score, and then the score is shown" {

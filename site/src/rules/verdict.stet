@@ -39,6 +39,7 @@ spec fn misplaced(drainage: Drainage, sides: [Sea], claimed: Sea, reached: Sea) 
 }
 
 pub fn Verdict.land(self) -> Int { @right + @ran_west + @ran_east }
+pub fn Verdict.mistakes(self) -> Int { @ran_west + @ran_east }
 
 // This rounds down, so that only a perfect line is shown as 100%.
 pub fn Verdict.per_thousand(self) -> Int {
@@ -51,11 +52,30 @@ pub fn Verdict.per_thousand(self) -> Int {
 
 pub fn Verdict.percent(self) -> Text { "{@per_thousand() / 10}.{@per_thousand() % 10}%" }
 
-pub table rank(per_thousand: Int) -> Str {
-  1000      => "Flawless"
-  990..=999 => "Master surveyor"
-  975..=989 => "Mountain guide"
-  950..=974 => "Ridge walker"
-  900..=949 => "Day hiker"
-  else      => "Lost in the clouds"
+pub table Rank    | title: Str {
+  flawless        | "Flawless"
+  master_surveyor | "Master surveyor"
+  mountain_guide  | "Mountain guide"
+  ridge_walker    | "Ridge walker"
+  day_hiker       | "Day hiker"
+  lost            | "Lost in the clouds"
+}
+
+// Most cells are easy, so a line is ranked against the mistakes of a straight one down the middle.
+pub fn rank(mistakes: Size, ruler_mistakes: Size) -> Rank {
+  claim (result == :flawless) == (mistakes == 0)
+
+  // No rank is earned by an imperfect line that does no better than the ruler.
+  claim (result == :lost) == (mistakes > 0 and mistakes >= ruler_mistakes)
+
+  if mistakes == 0 { return :flawless }
+  if 10 * mistakes <= ruler_mistakes { return :master_surveyor }
+  if 4 * mistakes <= ruler_mistakes { return :mountain_guide }
+  if 2 * mistakes <= ruler_mistakes { return :ridge_walker }
+  if mistakes < ruler_mistakes { :day_hiker } else { :lost }
+}
+
+pub proof fn fewer_mistakes_never_rank_lower(fewer: Size, more: Size, ruler_mistakes: Size) {
+  require fewer <= more
+  claim Int(rank(fewer, ruler_mistakes)) <= Int(rank(more, ruler_mistakes))
 }

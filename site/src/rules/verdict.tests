@@ -9,7 +9,7 @@ test "each cell of land is right, or ran one way against its claim" {
 
 test "one wrong cell in thousands isn't rounded up to a perfect score" {
   verdict = Verdict { right: 13_999, ran_west: 1, ran_east: 0 }
-  expect verdict.percent() == "99.9%" and rank(verdict.per_thousand()) == "Master surveyor"
+  expect verdict.percent() == "99.9%" and rank(verdict.mistakes(), 1347) == :master_surveyor
 }
 
 test Verdict.percent {
@@ -20,15 +20,23 @@ test Verdict.percent {
   Verdict { right: 7, ran_west: 0, ran_east: 0 }   => "100.0%"
 }
 
-test rank {
-  1000 => "Flawless"
-  999  => "Master surveyor"
-  990  => "Master surveyor"
-  989  => "Mountain guide"
-  975  => "Mountain guide"
-  974  => "Ridge walker"
-  950  => "Ridge walker"
-  949  => "Day hiker"
-  900  => "Day hiker"
-  899  => "Lost in the clouds"
+fn title(mistakes: Size, ruler_mistakes: Size) -> Text { rank(mistakes, ruler_mistakes).title }
+
+// The straight line misplaces 1,347 cells of Sierra no. 1. With 100, each share is met exactly.
+test title {
+  0, 1347    => "Flawless"
+  1, 1347    => "Master surveyor"
+  134, 1347  => "Master surveyor"
+  135, 1347  => "Mountain guide"
+  336, 1347  => "Mountain guide"
+  337, 1347  => "Ridge walker"
+  673, 1347  => "Ridge walker"
+  674, 1347  => "Day hiker"
+  1346, 1347 => "Day hiker"
+  1347, 1347 => "Lost in the clouds"
+  10, 100    => "Master surveyor"
+  25, 100    => "Mountain guide"
+  50, 100    => "Ridge walker"
+  0, 0       => "Flawless"
+  1, 0       => "Lost in the clouds"
 }

@@ -59,7 +59,7 @@ pub live followed_journey = @followed.map(cell => journeys_from([cell]))?.first(
 pub live verdict = if @round.is_over { verdict_on(@round.line) } else { none }
 
 // Most cells are easy, so this gives the player's score something to be measured against.
-pub live ruler_score = verdict_on([Point { x: sheet.columns * per_cell / 2, y: 0 }])?.right else 0
+pub live ruler_verdict = verdict_on([Point { x: sheet.columns * per_cell / 2, y: 0 }])
 
 fn verdict_on(points: [Point]) -> Verdict? {
   chart = try survey.chart

@@ -29,16 +29,22 @@ pub view StormWatch(land: Int) {
 }
 
 pub view Outcome(verdict: Verdict) {
+  ruler = game.ruler_verdict else return
+
   <div class="outcome">
     <div id="score" tabindex="-1" autofocus>
-      <h2>{rank(verdict.per_thousand())}</h2>
+      <h2>{rank(verdict.mistakes(), ruler.mistakes()).title}</h2>
       <p class="score">{verdict.right.with_commas()}</p>
       <p>"of {verdict.land().with_commas()} cells on the correct side ({verdict.percent()})"</p>
+      <p id="mistakes">
+        "You misplaced {verdict.mistakes().with_commas()}, and a straight line "
+        "{ruler.mistakes().with_commas()}."
+      </p>
     </div>
     <dl>
       <Figure label="Claimed west, ran east" count={verdict.ran_east}/>
       <Figure label="Claimed east, ran west" count={verdict.ran_west}/>
-      <Figure label="A straight line down the middle scores" count={game.ruler_score}/>
+      <Figure label="A straight line down the middle scores" count={ruler.right}/>
     </dl>
     <div class="actions">
       <button on.click={weather.start()}><Icon name={icons.cloud_rain}/>"Replay"</button>
