@@ -6,7 +6,8 @@ import ../state/keyboard
 pub view Help(on.close) {
   <Dialog aria-label="How to find a divide" on.close={on.close()}>
     <div class="help">
-      <h2>"How to find a divide"</h2>
+      // Otherwise the focus would go to the button, and scroll a small screen to the bottom.
+      <h2 tabindex="-1" autofocus>"How to find a divide"</h2>
       <ul>
         <li>
           <strong>"Rain crosses contours at right angles. "</strong>
