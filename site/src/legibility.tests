@@ -1,7 +1,7 @@
 // That the map and the help can be read: at any zoom, in the storm and on a phone.
 import test_tabs { css, role }
 import ./app
-import ./player { open_map }
+import ./player { color_of, down_column_80, draw, is_marked_wrong, open_map, storm_score }
 
 with test_tabs
 
@@ -16,4 +16,18 @@ test "on a small phone, the help opens at its top" {
     tab.press("escape")
     expect tab.count(css("dialog")) == 0 and tab.is_focused("How to tell")
   }
+}
+
+test "a misplaced lake still looks like a lake, with pink dots" {
+  set_time_limit(3m)
+  tab = open_map("/?country=lakeland&map=1")
+  draw(tab, down_column_80)
+  expect storm_score(tab) == "11,635"
+  water = color_of(tab, "#relief", 90.5, 37.5)
+  expect water.b > water.r + 50 and color_of(tab, "#marks", 90.5, 37.5).a == 0
+  expect is_marked_wrong(color_of(tab, "#marks", 95.5, 37.5))
+
+  // This is the same pink, with no side's tint under it.
+  dot = color_of(tab, "#marks", 90.15, 37.15)
+  expect dot.a == 140 and dot.g < 50 and dot.r > 150
 }

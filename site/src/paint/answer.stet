@@ -1,6 +1,7 @@
 // Paints what the storm found: each sea's rivers, the cells that were misplaced, and the divide.
 import browser
 import ../land/divide { true_divide }
+import ../land/journey { is_lake }
 import ../land/landscape { catchments }
 import ../rules/drainage { Drainage }
 import ../rules/guess
@@ -11,6 +12,8 @@ import ./pen { Pen, map_height, map_width, wash_color }
 // A stream is drawn once it drains this many cells.
 const smallest_stream = 14
 
+const lake_dot = per_cell / 3
+
 pub fn paint_answer(pen: Pen, drainage: Drainage, line: [Point]) {
   pen.clear_rect(0, 0, map_width, map_height)
   marks.tint_sides(pen, drainage, drainage.flows.map(flow => flow.sea))
@@ -20,12 +23,14 @@ pub fn paint_answer(pen: Pen, drainage: Drainage, line: [Point]) {
   paint_divide(pen, drainage)
 }
 
+// A lake would vanish under the pink, so each of its cells only gets a dot in the corner.
 fn paint_mistakes(pen: Pen, drainage: Drainage, line: [Point]) {
   grid = drainage.terrain.grid
   pen.begin_path()
   for cell, side in guess.sides(grid, line) {
     if drainage.terrain.is_land(cell) and side != drainage.sea_of(cell) {
-      pen.rect(grid.column_of(cell) * per_cell, grid.row_of(cell) * per_cell, per_cell, per_cell)
+      size = if is_lake(drainage, cell) { lake_dot } else { per_cell }
+      pen.rect(grid.column_of(cell) * per_cell, grid.row_of(cell) * per_cell, size, size)
     }
   }
 
