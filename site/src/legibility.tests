@@ -1,5 +1,6 @@
 // That the map and the help can be read: at any zoom, in the storm and on a phone.
-import test_tabs { css, role }
+import colors
+import test_tabs { BrowserTab, css, role }
 import ./app
 import ./player { color_of, down_column_80, draw, is_marked_wrong, open_map, storm_score }
 
@@ -30,4 +31,23 @@ test "a misplaced lake still looks like a lake, with pink dots" {
   // This is the same pink, with no side's tint under it.
   dot = color_of(tab, "#marks", 90.15, 37.15)
   expect dot.a == 140 and dot.g < 50 and dot.r > 150
+}
+
+fn name_brightness(tab: BrowserTab, selector: Str) -> Int {
+  color = colors.parse(tab.attribute(css(selector), "fill") else "") else panic("it has a color")
+  (Int(color.red()) + Int(color.green()) + Int(color.blue())) / 3
+}
+
+test "the seas' names are light and lie over the storm, and are dark again after it" {
+  set_time_limit(3m)
+  tab = open_map()
+  tab.set_frame_rate(2)
+  draw(tab, down_column_80)
+  tab.click("Call the storm")
+  for sea in ["west", "east"] {
+    expect name_brightness(tab, ".night ~ #rain ~ svg .{sea}") > 190
+  }
+
+  tab.click("Skip to the score")
+  for sea in ["west", "east"] { expect name_brightness(tab, "text.{sea}") < 90 }
 }

@@ -25,12 +25,29 @@ pub view Lettering(drainage: Frozen<Drainage>) {
         <text x="20">{((drainage.terrain.heights[peak] + meter / 2) / meter).with_commas()}</text>
       </g>
     }
+  </svg>
+}
+
+// These lie over the storm, and are lit while it lasts.
+pub view SeaNames(drainage: Frozen<Drainage>, is_lit: Bool) {
+  <svg class.lit={is_lit} viewBox="0 0 {map_width} {map_height}" aria-hidden="true">
     for sea in Sea.all {
       (x, turn) = if sea == :west { (4 * per_cell, -90) } else { (map_width - 4 * per_cell, 90) }
       y = roomiest_row(drainage.terrain, sea) * per_cell
-      <text class="sea {sea.name}" transform="translate({x} {y}) rotate({turn})">
+      <text
+        class="sea {sea.name}"
+        transform="translate({x} {y}) rotate({turn})"
+        fill={name_color(sea, is_lit)}
+      >
         {sea_name(sea)}
       </text>
     }
   </svg>
+}
+
+table name_color(sea: Sea, is_lit: Bool) -> Literal {
+  :west | false => "#0d4ba0"
+  :east | false => "#9c3d00"
+  :west | true  => "#a8d8ff"
+  :east | true  => "#ffcb91"
 }

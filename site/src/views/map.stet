@@ -12,7 +12,7 @@ import ../state/pointer
 import ../state/survey { Chart }
 import ../state/viewport
 import ../state/weather
-import ./lettering { Lettering }
+import ./lettering { Lettering, SeaNames }
 import ./routes { Routes }
 
 const canvas_width = sheet.columns * pixels_per_cell
@@ -81,6 +81,7 @@ view Layers(chart: Chart) {
           on.mount={await weather.play(pen_for(element) else return, chart.drainage)}
         ></canvas>
       }
+      <SeaNames drainage={chart.drainage} is_lit={weather.is_raining}/>
     </div>
   </div>
 }
