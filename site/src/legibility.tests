@@ -2,7 +2,9 @@
 import colors
 import test_tabs { BrowserTab, css, role }
 import ./app
-import ./player { color_of, down_column_80, draw, is_marked_wrong, open_map, storm_score }
+import ./player {
+  color_of, down_column_80, draw, is_marked_wrong, open_map, point_to, storm_score, tap_at, zoom_of,
+}
 
 with test_tabs
 
@@ -50,4 +52,36 @@ test "the seas' names are light and lie over the storm, and are dark again after
 
   tab.click("Skip to the score")
   for sea in ["west", "east"] { expect name_brightness(tab, "text.{sea}") < 90 }
+}
+
+// The heights of the summits' labels, the pin and the followed drop, and their routes' widths.
+fn mark_sizes(tab: BrowserTab) -> List<F64> {
+  pixels_per_unit = tab.bounding_box(css("#relief")).width / 2560.0
+  heights =
+    tab.bounding_boxes(css(".summit text, .pin path, .followed circle")).map(it => it.height)
+  heights + [".test-drop .bank", ".test-drop .stream", ".followed .stream"].map(route => {
+    (tab.attribute(css(route), "stroke-width")?.to_float() else 0.0) * pixels_per_unit
+  })
+}
+
+test "summits' labels, pins and routes keep their size at any zoom, and the labels can be read" {
+  set_time_limit(3m)
+  tab = open_map()
+  draw(tab, down_column_80)
+  tab.click("Test drop")
+  tap_at(tab, 80.5, 60.5)
+  expect storm_score(tab) == "12,900"
+  point_to(tab, 75.5, 55.5)
+  for (width, height) in [(1280, 800), (900, 500), (600, 900), (375, 667), (320, 568)] {
+    tab.resize(width, height)
+    whole = mark_sizes(tab)
+    expect whole.size == 13 and whole.all(size => size > 1.0) and whole[..8].all(it => it > 11.9)
+    for zoom in [2.0, 4.0] {
+      tab.click("Zoom in")
+      expect zoom_of(tab).is_near(zoom, 0.01)
+      for i, size in mark_sizes(tab) { expect size.is_near(whole[i], 0.1) }
+    }
+
+    tab.click("Show all")
+  }
 }

@@ -1,4 +1,5 @@
 // Which part of the map is in the frame.
+import browser
 import extra/gestures { Motion }
 import extra/zoomable/zoom { Extent, Zoom, drawn_at, point_at }
 import ../paint/pen { map_height, map_width }
@@ -11,6 +12,9 @@ var shown = Zoom()
 
 pub live scale = @shown.scale
 
+// In screen pixels. This is a guess until the frame has been measured.
+pub var frame_width = 800.0
+
 // Where the map's top left corner is, in percent of the frame.
 pub live left = drawn_at(0.0, @shown.x, @shown.scale, fitted(100.0))
 pub live top = drawn_at(0.0, @shown.y, @shown.scale, fitted(100.0))
@@ -19,6 +23,10 @@ task follow_the_map {
   restart on survey.id
 
   show_all()
+}
+
+pub fn measure(frame: HTMLElement) {
+  ResizeObserver(_ => @frame_width = max(frame.get_bounding_client_rect().width, 1.0)).observe(frame)
 }
 
 pub fn show_all() { @shown = Zoom() }

@@ -44,6 +44,7 @@ view Layers(chart: Chart) {
     role="application"
     aria-label="Map. The arrow keys move a crosshair, Enter taps there, and D puts the pencil down or lifts it."
     tabindex="0"
+    on.mount={viewport.measure(element)}
     on.pointerdown={pointer.press(event)}
     on.pointermove={pointer.move(event)}
     on.pointerup={pointer.lift(event)}

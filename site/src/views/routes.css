@@ -1,8 +1,7 @@
 .bank, .stream { fill: none; stroke-linecap: round; stroke-linejoin: round }
-.bank { stroke: white; stroke-width: 17 }
-.stream { stroke-width: 9 }
+.bank { stroke: white }
 
-.pin path, circle { stroke: white; stroke-width: 5 }
+.pin path, circle { stroke: white }
 .pin text { fill: white; font-size: 38px; font-weight: 700; text-anchor: middle }
 
 .crosshair { fill: none; stroke: var(--ink); stroke-width: 8; filter: drop-shadow(0 0 4px white) drop-shadow(0 0 4px white) }

@@ -5,9 +5,13 @@ import ../paint/pen { drop_color, map_height, map_width }
 import ../rules/point { center_of }
 import ../state/game
 import ../state/keyboard
+import ../state/viewport
 
 // A pin is this tall on a phone. Any nearer the top of the map, it hangs below its drop.
 const tallest_pin = 160
+
+// Routes and pins are drawn this much smaller, so that they keep their size on screen.
+live shrink = 1.0 / viewport.scale
 
 pub view Routes() {
   <svg viewBox="0 0 {map_width} {map_height}" aria-hidden="true">
@@ -16,7 +20,7 @@ pub view Routes() {
       start = center_of(sheet, followed.start().cell)
       <g class="followed {followed.sea.name}">
         <Stream journey={followed}/>
-        <circle cx={start.x} cy={start.y} r="14" fill={drop_color(followed.sea)}/>
+        <circle cx={start.x} cy={start.y} r={14.0 * @shrink} stroke-width={5.0 * @shrink} fill={drop_color(followed.sea)}/>
       </g>
     }
     if keyboard.crosshair is some(cell) {
@@ -26,7 +30,7 @@ pub view Routes() {
         class.down={keyboard.is_pencil_down}
         d="M{aim.x} {aim.y} m-50 0h36 m28 0h36 m-50 -50v36 m0 28v36"
       />
-      if keyboard.is_pencil_down { <circle class="nib" cx={aim.x} cy={aim.y} r="20"/> }
+      if keyboard.is_pencil_down { <circle class="nib" cx={aim.x} cy={aim.y} r="20" stroke-width="5"/> }
     }
   </svg>
 }
@@ -37,11 +41,12 @@ view TestDrop(journey: Journey, number: Int) {
 
   <g class="test-drop {journey.sea.name}">
     <Stream journey={journey}/>
-    <g transform="translate({@start.x} {@start.y})">
+    <g transform="translate({@start.x} {@start.y}) scale({@shrink})">
       <g class="pin">
         <path
           d="M0 0 C-14 -22 -30 -34 -30 -56 a30 30 0 0 1 60 0 C30 -34 14 -22 0 0Z"
           fill={drop_color(journey.sea)}
+          stroke-width="5"
           transform="rotate({if @is_hanging { 180 } else { 0 }})"
         />
         <text y={if @is_hanging { 70 } else { -42 }}>
@@ -55,8 +60,8 @@ view TestDrop(journey: Journey, number: Int) {
 view Stream(journey: Journey) {
   live outline = course(journey)
 
-  <path class="bank" d={@outline} pathLength="1"/>
-  <path class="stream" d={@outline} stroke={drop_color(journey.sea)} pathLength="1"/>
+  <path class="bank" d={@outline} stroke-width={17.0 * @shrink} pathLength="1"/>
+  <path class="stream" d={@outline} stroke={drop_color(journey.sea)} stroke-width={9.0 * @shrink} pathLength="1"/>
 }
 
 // A curve that rounds off each turn from one cell to the next.
