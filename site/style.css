@@ -8,6 +8,7 @@
   --paper: light-dark(#f5f0e4, #171b1d);
   --rule: light-dark(#d9d0bb, #343b3e);
   --ink: #1b1f2a;
+  --patch: #8c0a48;
   --west-text: light-dark(#0f5bc4, #7db8ff);
   --east-text: light-dark(#a94500, #ffab66);
 }

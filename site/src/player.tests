@@ -64,6 +64,12 @@ pub const rough_line = [
   (80.0, 58.0), (80.0, 82.0), (65.0, 82.0), (65.0, 119.5),
 ]
 
+// This runs down column 80, but loops round 100 cells in the far west.
+pub const looped_line = [
+  (80.0, 0.5), (80.0, 40.0), (40.0, 40.0), (40.0, 30.0),
+  (50.0, 30.0), (50.0, 40.0), (80.0, 40.0), (80.0, 119.5),
+]
+
 pub fn touch_at(tab: BrowserTab, column: F64, row: F64, finger: Int = 1) {
   (x, y) = pixel_of(tab, column, row)
   tab.finger_down(css("#map"), x, y, finger: finger)

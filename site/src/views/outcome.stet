@@ -3,6 +3,7 @@ import icons { Icon }
 import ../rules/verdict { Verdict, rank }
 import ../state/game
 import ../state/weather
+import ./debrief { Debrief }
 import ./profile { Profile }
 
 pub view StormWatch(land: Int) {
@@ -59,6 +60,7 @@ pub view Outcome(verdict: Verdict) {
       </p>
       if game.followed_journey is some(followed) { <Profile journey={followed}/> }
     </div>
+    <Debrief/>
   </div>
 }
 
