@@ -3,6 +3,7 @@ import widgets/toasts
 import ./state/game
 import ./state/keyboard
 import ./state/weather
+import ./views/debrief { Explanation }
 import ./views/help { Help }
 import ./views/legend { Legend }
 import ./views/map { MapFrame }
@@ -33,6 +34,7 @@ view Page() {
         some(verdict) => <Outcome verdict={verdict}/>
         none => if not game.round.is_over { <Steps/> }
       }
+      <Explanation/>
     </section>
     <Picker/>
     if @shows_help { <Help on.close={@shows_help = false}/> }

@@ -84,9 +84,22 @@ pub fn zoom_of(tab: BrowserTab) -> F64 {
   tab.bounding_box(css("#relief")).width / tab.bounding_box(css("#map")).width
 }
 
+// A letter's entry in the debrief.
+pub fn entry(letter: Str) -> Text {
+  css("#debrief li:nth-child({letter[0] - 'A' + 1}) button")
+}
+
 // Calls the storm, and reads the score.
 pub fn storm_score(tab: BrowserTab) -> Text {
   tab.click("Call the storm")
   tab.click("Skip to the score")
   tab.texts(css(".score")).join(" ")
+}
+
+// Opens a map, draws a line, and waits for the debrief.
+pub fn open_debrief(address: Str, line: [(F64, F64)]) -> BrowserTab {
+  tab = open_map(address)
+  draw(tab, line)
+  _ = storm_score(tab)
+  tab
 }

@@ -60,8 +60,13 @@ pub fn is_lake(drainage: Drainage, cell: Cell) -> Bool {
 
 pub fn describe_spot(drainage: Drainage, cell: Cell) -> Text {
   if drainage.terrain.seas[cell] is some(sea) { return sea_name(sea) }
-  height = in_meters(above_sea(drainage.flows[cell].level))
+  height = altitude(drainage, cell)
   if is_lake(drainage, cell) { "Lake at {height}" } else { height }
+}
+
+// A lake counts at its surface.
+pub fn altitude(drainage: Drainage, cell: Cell) -> Text {
+  in_meters(above_sea(drainage.flows[cell].level))
 }
 
 fn in_meters(height: F64) -> Text { "{height.round().to_int_clamped().with_commas()} m" }

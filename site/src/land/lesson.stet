@@ -1,6 +1,9 @@
 // What the debrief says about the patches.
+import ../rules/drainage { Drainage }
 import ../rules/patch { Patch }
-import ./journey { Journey, sea_name }
+import ../rules/terrain { Sea }
+import ./journey { Journey, altitude, sea_name }
+import ./places { Places }
 
 // Only as many patches are listed as there are letters.
 pub table Letter | text: Str {
@@ -40,4 +43,49 @@ pub fn others(largest_first: [Patch]) -> Text? {
   rest = largest_first[Letter.all.size..]
   cells = rest.sum(patch => patch.cells.size).with_noun("cell")
   "{rest.size.with_noun("other patch has", "other patches have")} {cells}."
+}
+
+// An entry that's been chosen, with what decided it.
+pub data Lesson { letter: Letter, patch: Patch, places: Places }
+
+pub fn Lesson.new(drainage: Drainage, entry: Entry) -> Lesson {
+  Lesson { letter: entry.letter, patch: entry.patch, places: Places(drainage, entry.patch) }
+}
+
+pub fn Lesson.title(self) -> Text { "Why {@letter.text} ran {@patch.sea.name}" }
+
+// A short paragraph for each place.
+pub fn Lesson.explanation(self, drainage: Drainage) -> List<Text> {
+  [some(@about_outlet(drainage)), @about_pass(drainage), @about_spill_point(drainage)]
+    .filter_map(paragraph => paragraph)
+}
+
+fn Lesson.about_outlet(self, drainage: Drainage) -> Text {
+  size = @patch.cells.size
+  share = if size == 1 {
+    "its one cell"
+  } else {
+    "{@places.outflow.with_commas()} of its {size.with_commas()} cells"
+  }
+
+  "Its outlet is at {altitude(drainage, @places.outlet)}. The rain from {share} leaves there, for "
+    + "the {sea_name(@patch.sea)}."
+}
+
+fn Lesson.about_pass(self, drainage: Drainage) -> Text {
+  pass = @places.pass else return "It doesn't reach the divide, so it has no pass."
+  other_sea = if @patch.sea == :west { Sea.east } else { :west }
+  moral = if drainage.flows[pass].level < drainage.flows[@places.outlet].level {
+    "That's below the outlet, but rain just takes the steepest way down from where it is."
+  } else {
+    "Only beyond it does rain run {other_sea.name}."
+  }
+
+  "Its pass, the lowest way over the true divide, is at {altitude(drainage, pass)}. {moral}"
+}
+
+fn Lesson.about_spill_point(self, drainage: Drainage) -> Text? {
+  spill_point = try @places.spill_point
+  aside = if @patch.cells.has(spill_point) { "" } else { ", outside the patch" }
+  "Its spill point, where its lake water overflows, is at {altitude(drainage, spill_point)}{aside}."
 }

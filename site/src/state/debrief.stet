@@ -1,10 +1,11 @@
 // The debrief, which only exists while the score is showing.
 import ../land/atlas { sheet }
-import ../land/lesson
+import ../land/lesson { Lesson, Letter }
 import ../rules/guess
 import ../rules/patch { Patch }
 import ./game
 import ./survey
+import ./viewport
 import ./weather
 
 pub live patches: List<Patch> = match survey.chart {
@@ -14,3 +15,30 @@ pub live patches: List<Patch> = match survey.chart {
 }
 
 pub live entries = lesson.entries(@patches)
+
+var choice: Letter? = none
+
+pub live chosen = lesson_for(@choice)
+
+fn lesson_for(letter: Letter?) -> Lesson? {
+  chart = try survey.chart
+  Lesson(chart.drainage, try @entries.first_where(entry => entry.letter == letter))
+}
+
+// This follows the round and not the buttons, since another tab can try again.
+task follow_the_round {
+  restart on survey.id, weather.has_cleared, game.round.line
+
+  clear_choice()
+}
+
+pub fn clear_choice() {
+  if @choice is none { return }
+  @choice = none
+  viewport.show_all()
+}
+
+pub fn press_entry(letter: Letter) {
+  if @choice == letter { return clear_choice() }
+  @choice = letter
+}

@@ -4,6 +4,7 @@ import widgets/shortcuts { Command }
 import ../land/atlas { sheet }
 import ../rules/grid { Cell }
 import ../rules/point { center_of }
+import ./debrief
 import ./game
 import ./survey
 import ./viewport
@@ -109,6 +110,7 @@ pub const commands: List<Command<Shortcut>> = [
 var listener = shortcuts.Listener()
 
 pub fn press_anywhere(event: KeyEvent) {
+  if event.key == "Escape" { debrief.clear_choice() }
   shortcut = @listener.press(event, commands) else return
   if game.round.is_over { return }
   match shortcut {

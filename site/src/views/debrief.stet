@@ -1,7 +1,8 @@
-// The list of what was misplaced, under the score.
-import ../land/lesson
+// The list of what was misplaced, under the score, and the explanation of the entry that's chosen.
+import ../land/lesson { Entry }
 import ../state/debrief
 import ../state/game
+import ../state/survey
 
 pub view Debrief() {
   <section id="debrief" aria-label="Debrief">
@@ -10,18 +11,36 @@ pub view Debrief() {
     } else {
       <h3>"Where you went wrong"</h3>
       <ol>
-        for entry in debrief.entries {
-          <li>
-            <span class="letter">{entry.letter.text}</span>
-            " "
-            <span>
-              {entry.summary()}
-              if entry.warning(game.test_journeys) is some(warning) { " " <small>{warning}</small> }
-            </span>
-          </li>
-        }
+        for entry in debrief.entries { <li><EntryButton entry={entry}/></li> }
       </ol>
       if lesson.others(debrief.patches) is some(others) { <p id="others" class="muted">{others}</p> }
     }
   </section>
+}
+
+view EntryButton(entry: Entry) {
+  <button
+    aria-pressed={debrief.chosen?.letter == entry.letter}
+    aria-controls="explanation"
+    on.click={debrief.press_entry(entry.letter)}
+  >
+    <span class="letter">{entry.letter.text}</span>
+    " "
+    <span>
+      {entry.summary()}
+      if entry.warning(game.test_journeys) is some(warning) { " " <small>{warning}</small> }
+    </span>
+  </button>
+}
+
+// The outer element is always there, so that a screen reader hears what appears in it.
+pub view Explanation() {
+  <div id="explanation" aria-live="polite">
+    if debrief.chosen is some(chosen) and survey.chart is some(chart) {
+      <div class="lesson">
+        <h3>{chosen.title()}</h3>
+        for paragraph in chosen.explanation(chart.drainage) { <p>{paragraph}</p> }
+      </div>
+    }
+  </div>
 }
