@@ -15,6 +15,9 @@
 
 html, body { background: var(--paper) }
 
+/* An explanation can make the page scroll, and the scroll bar mustn't move the map. */
+html { scrollbar-gutter: stable }
+
 /* The map is as large as the window's height allows, with the panel beside it. */
 main {
   display: grid;
@@ -33,6 +36,9 @@ main > header { grid-area: title }
 main > header p { margin: 0.4rem 0 0; color: var(--muted-foreground) }
 .table { grid-area: table; display: flex; flex-direction: column; gap: 0.6rem }
 .panel { grid-area: panel }
+
+/* The debrief makes the panel taller than the window, so the map stays in sight as it scrolls. */
+main:has(#debrief) .table { position: sticky; top: 1rem; align-self: start }
 
 h1 { margin: 0; font-size: 2.6rem; font-weight: 700; line-height: 1; letter-spacing: -0.02em }
 h1 small { display: block; font-size: 1.25rem; font-style: italic; font-weight: 400; letter-spacing: 0 }
@@ -53,4 +59,27 @@ h2 { margin: 0; font: 700 1.25rem / 1.6rem var(--font-heading) }
 
   h1 { font-size: 1.7rem }
   h1 small { display: inline }
+}
+
+/* In one column, the explanation comes straight after the map, so that both can be in sight. */
+@media (max-width: 860px) and (orientation: portrait) {
+  main:has(#debrief) .table { position: static }
+
+  main:has(.lesson) {
+    grid-template: "title" auto "table" auto "why" auto "panel" auto "picker" 1fr / minmax(0, 1fr);
+  }
+
+  main:has(.lesson) .panel { display: contents }
+  .panel > .outcome { grid-area: panel }
+  #explanation { grid-area: why }
+}
+
+/* On its side, a phone has no room under the map, so the debrief goes beside it. */
+@media (max-width: 860px) and (orientation: landscape) {
+  main:has(#debrief) {
+    grid-template: "title table" auto "panel table" 1fr "picker table" auto / minmax(0, 4fr) minmax(0, 5fr);
+    column-gap: 1rem;
+  }
+
+  main:has(#debrief) .table { top: 0.75rem; width: min(100%, (100dvh - 6rem) * 4 / 3) }
 }

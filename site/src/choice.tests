@@ -1,7 +1,14 @@
 // Choosing a patch, and what clears the choice.
-import test_tabs { BrowserTab, css, wait }
+import test_tabs { BoundingBox, BrowserTab, css, wait }
 import ./app
-import ./player { down_column_80, entry, looped_line, open_debrief, open_map, point_to, zoom_of }
+import ./land/atlas { sheet }
+import ./rules/guess
+import ./rules/patch { patches }
+import ./rules/point { Point }
+import ./player {
+  down_column_80, entry, first_map, is_inside, spot_of, looped_line, open_debrief, open_map,
+  point_to, zoom_of,
+}
 
 with test_tabs
 
@@ -54,6 +61,55 @@ test "a loop's patch doesn't reach the divide" {
     "Its outlet is at 99 m. The rain from 74 of its 100 cells leaves there, for the Western Sea.",
     "It doesn't reach the divide, so it has no pass.",
   ]
+}
+
+fn is_in_view(tab: BrowserTab, column: Int, row: Int) -> Bool {
+  (x, y) = spot_of(tab, column, row)
+  is_inside(
+    BoundingBox { x: x - 4.0, y: y - 4.0, width: 8.0, height: 8.0 },
+    tab.bounding_box(css("#map")),
+  )
+}
+
+test "the map zooms in on the whole of the chosen patch" {
+  set_time_limit(3m)
+  tab = open_debrief("/", down_column_80)
+  found = patches(first_map(), guess.sides(sheet, [Point { x: 80 * 16, y: 0 }]))
+  for i, letter in ["A", "B", "C", "D"] {
+    tab.click(entry(letter))
+    expect 1.5 < zoom_of(tab) < 4.01
+    (frame, relief) = (tab.bounding_box(css("#map")), tab.bounding_box(css("#relief")))
+    size = relief.width / 160.0
+    expect found[i].cells.all(cell => {
+      (x, y) = (relief.x + F64(cell % 160) * size, relief.y + F64(cell / 160) * size)
+      is_inside(BoundingBox { x, y, width: size, height: size }, frame)
+    })
+  }
+}
+
+test "a spill point that's outside the patch is in view too" {
+  set_time_limit(3m)
+  tab = open_debrief("/?country=lakeland&map=1", down_column_80)
+  tab.click(entry("B"))
+  expect zoom_of(tab) > 1.5 and is_in_view(tab, 100, 87)
+}
+
+test "the map and the explanation are both brought into sight, in any window" {
+  set_time_limit(3m)
+  (address, letter) = each(("/?country=highlands&map=6961", "E"), ("/?country=lakeland&map=1", "B"))
+  tab = open_debrief(address, down_column_80)
+  for (width, height) in [
+    (375, 667), (320, 568), (667, 375), (768, 1024), (900, 500), (1280, 800),
+  ] {
+    tab.resize(width, height)
+    tab.click(entry(letter))
+    window = BoundingBox { x: 0.0, y: 0.0, width: F64(width), height: F64(height) }
+    (map, words) = (tab.bounding_box(css("#map")), tab.bounding_box(css("#explanation")))
+    expect is_inside(map, window) and is_inside(words, window) and not map.overlaps(words)
+    expect not tab.overflows_horizontally(css("html"))
+    if letter == "E" { expect zoom_of(tab).is_near(4.0, 0.01) }
+    tab.press("escape")
+  }
 }
 
 test "the list works by keyboard, and pointing leaves the choice alone" {

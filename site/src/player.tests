@@ -1,5 +1,5 @@
 // Helpers with which the page tests play. They give places in cells from the north-west corner.
-import test_tabs { BrowserTab, TestColor, css, open_tab, wait }
+import test_tabs { BoundingBox, BrowserTab, TestColor, css, open_tab, wait }
 import ./land/atlas { MapId }
 import ./land/landscape { landscape }
 import ./rules/drainage { Drainage }
@@ -82,6 +82,19 @@ pub fn slide_to(tab: BrowserTab, column: F64, row: F64, finger: Int = 1) {
 
 pub fn zoom_of(tab: BrowserTab) -> F64 {
   tab.bounding_box(css("#relief")).width / tab.bounding_box(css("#map")).width
+}
+
+// Where the center of a cell is in the window, at any zoom.
+pub fn spot_of(tab: BrowserTab, column: Int, row: Int) -> (F64, F64) {
+  box = tab.bounding_box(css("#relief"))
+  (box.x + (F64(column) + 0.5) / 160.0 * box.width, box.y + (F64(row) + 0.5) / 120.0 * box.height)
+}
+
+pub fn is_inside(inner: BoundingBox, outer: BoundingBox) -> Bool {
+  inner.x >= outer.x - 1.0
+    and inner.y >= outer.y - 1.0
+    and inner.x + inner.width <= outer.x + outer.width + 1.0
+    and inner.y + inner.height <= outer.y + outer.height + 1.0
 }
 
 // A letter's entry in the debrief.

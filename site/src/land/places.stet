@@ -24,6 +24,14 @@ pub fn Places.new(drainage: Drainage, patch: Patch) -> Places {
   }
 }
 
+// Each place that the patch has, with its name.
+pub fn Places.named(self) -> List<(Text, Cell)> {
+  var named: List<(Text, Cell)> = [("Outlet", @outlet)]
+  if @pass is some(cell) { named.push(("Pass", cell)) }
+  if @spill_point is some(cell) { named.push(("Spill point", cell)) }
+  named
+}
+
 // The last cell that a drop is on before it first leaves the patch. It may come back in later.
 fn exit_from(drainage: Drainage, members: Set<Cell>, start: Cell) -> Cell {
   route = drainage.route(start)

@@ -43,6 +43,17 @@ pub fn center_of(grid: Grid, cell: Cell) -> Point {
   }
 }
 
+// The north-west and south-east corners of the smallest box that holds these cells.
+pub fn bounds(grid: Grid, cells: [Cell]) -> (Point, Point) {
+  columns = cells.map(cell => grid.column_of(cell)).sorted()
+  rows = cells.map(cell => grid.row_of(cell)).sorted()
+  last = cells.size - 1
+  (
+    Point { x: columns[0] * per_cell, y: rows[0] * per_cell },
+    Point { x: (columns[last] + 1) * per_cell, y: (rows[last] + 1) * per_cell },
+  )
+}
+
 // A point beyond the map's edge counts as being in the nearest cell.
 pub fn cell_under(grid: Grid, point: Point) -> Cell {
   spec west = grid.column_of(result) * per_cell

@@ -40,5 +40,12 @@ pub fn clear_choice() {
 
 pub fn press_entry(letter: Letter) {
   if @choice == letter { return clear_choice() }
+  choose(letter)
+  if @chosen is some(it) { viewport.fit(it.patch.cells + it.places.named().map(place => place.1)) }
+}
+
+fn choose(letter: Letter) {
   @choice = letter
+  Window.scroll_into_view("explanation")
+  Window.scroll_into_view("map")
 }

@@ -2,11 +2,16 @@
 import browser
 import extra/gestures { Motion }
 import extra/zoomable/zoom { Extent, Zoom, drawn_at, point_at }
+import ../land/atlas { sheet }
 import ../paint/pen { map_height, map_width }
-import ../rules/point { Point }
+import ../rules/grid { Cell }
+import ../rules/point { Point, bounds }
 import ./survey
 
 pub const most_zoom = 4.0
+
+// What's fitted fills at most this share of the frame, which leaves room for its labels.
+const fitted_share = 0.8
 
 var shown = Zoom()
 
@@ -45,6 +50,14 @@ pub fn zoom_by(factor: F64) {
 pub fn center_on(point: Point) {
   @shown = Zoom(@shown.scale, F64(point.x) / F64(map_width), F64(point.y) / F64(map_height))
   zoom_by(1.0)  // This pulls the view back inside the map's edges.
+}
+
+// Zooms and moves to fit these cells, as far as the zoom allows.
+pub fn fit(cells: [Cell]) {
+  (from, to) = bounds(sheet, cells)
+  room = min(F64(map_width) / F64(to.x - from.x), F64(map_height) / F64(to.y - from.y))
+  @shown = Zoom((fitted_share * room).clamp(1.0, most_zoom))
+  center_on(Point { x: (from.x + to.x) / 2, y: (from.y + to.y) / 2 })
 }
 
 // How many screen pixels a distance on the map takes up, in a frame of this width.
