@@ -148,7 +148,9 @@ type Ending =
   | try_again
   | other_tab
 
-fn traces(tab: BrowserTab) -> Int { tab.count(css("#debrief, #explanation *")) }
+fn traces(tab: BrowserTab) -> Int {
+  tab.count(css("#debrief, #explanation *, .outline, .outlet-route"))
+}
 
 test "whatever clears the choice shows the whole map, and no debrief shows without the score" {
   set_time_limit(3m)

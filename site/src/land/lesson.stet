@@ -46,10 +46,12 @@ pub fn others(largest_first: [Patch]) -> Text? {
 }
 
 // An entry that's been chosen, with what decided it.
-pub data Lesson { letter: Letter, patch: Patch, places: Places }
+pub data Lesson { letter: Letter, patch: Patch, places: Places, outlet_journey: Journey }
 
 pub fn Lesson.new(drainage: Drainage, entry: Entry) -> Lesson {
-  Lesson { letter: entry.letter, patch: entry.patch, places: Places(drainage, entry.patch) }
+  places = Places(drainage, entry.patch)
+  outlet_journey = Journey(drainage, places.outlet)
+  Lesson { letter: entry.letter, patch: entry.patch, places, outlet_journey }
 }
 
 pub fn Lesson.title(self) -> Text { "Why {@letter.text} ran {@patch.sea.name}" }

@@ -12,6 +12,7 @@ import ../state/pointer
 import ../state/survey { Chart }
 import ../state/viewport
 import ../state/weather
+import ./chosen { ChosenPatch }
 import ./lettering { Lettering, SeaNames }
 import ./routes { Routes }
 
@@ -70,6 +71,7 @@ view Layers(chart: Chart) {
         on.mount={element.get_context("2d")?.put_image_data(chart.picture, 0, 0)}
       ></canvas>
       <Marks chart={chart}/>
+      <ChosenPatch/>
       <Lettering drainage={chart.drainage}/>
       <Routes/>
       <div class="night" class.fallen={weather.is_raining}></div>

@@ -19,7 +19,7 @@ pub view Routes() {
     if game.followed_journey is some(followed) {
       start = center_of(sheet, followed.start().cell)
       <g class="followed {followed.sea.name}">
-        <Stream journey={followed}/>
+        <Stream journey={followed} scale={@shrink}/>
         <circle cx={start.x} cy={start.y} r={14.0 * @shrink} stroke-width={5.0 * @shrink} fill={drop_color(followed.sea)}/>
       </g>
     }
@@ -40,7 +40,7 @@ view TestDrop(journey: Journey, number: Int) {
   live is_hanging = @start.y < tallest_pin
 
   <g class="test-drop {journey.sea.name}">
-    <Stream journey={journey}/>
+    <Stream journey={journey} scale={@shrink}/>
     <g transform="translate({@start.x} {@start.y}) scale({@shrink})">
       <g class="pin">
         <path
@@ -57,11 +57,11 @@ view TestDrop(journey: Journey, number: Int) {
   </g>
 }
 
-view Stream(journey: Journey) {
+pub view Stream(journey: Journey, scale: F64) {
   live outline = course(journey)
 
-  <path class="bank" d={@outline} stroke-width={17.0 * @shrink} pathLength="1"/>
-  <path class="stream" d={@outline} stroke={drop_color(journey.sea)} stroke-width={9.0 * @shrink} pathLength="1"/>
+  <path class="bank" d={@outline} stroke-width={17.0 * scale} pathLength="1"/>
+  <path class="stream" d={@outline} stroke={drop_color(journey.sea)} stroke-width={9.0 * scale} pathLength="1"/>
 }
 
 // A curve that rounds off each turn from one cell to the next.
