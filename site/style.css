@@ -15,8 +15,8 @@
 
 html, body { background: var(--paper) }
 
-/* An explanation can make the page scroll, and the scroll bar mustn't move the map. */
-html { scrollbar-gutter: stable }
+/* An explanation can make the page scroll, and a scroll bar that came only then would move the map. */
+html:has(#debrief) { overflow-y: scroll }
 
 /* The map is as large as the window's height allows, with the panel beside it. */
 main {

@@ -23,7 +23,7 @@ test "an entry is explained by its outlet and its pass" {
   expect explained(tab) == [
     "Why A ran west",
     "Its outlet is at 793 m. The rain from 527 of its 686 cells leaves there, for the Western Sea.",
-    "Its pass, the lowest way over the true divide, is at 2,506 m. Only beyond it does rain run east.",
+    "Its pass, the lowest way over the true divide, is at 2,506 m. Beyond it, rain runs east.",
   ]
 
   tab.click(entry("B"))
@@ -31,7 +31,7 @@ test "an entry is explained by its outlet and its pass" {
   expect explained(tab) == [
     "Why B ran east",
     "Its outlet is at 941 m. The rain from 403 of its 516 cells leaves there, for the Eastern Sea.",
-    "Its pass, the lowest way over the true divide, is at 2,542 m. Only beyond it does rain run west.",
+    "Its pass, the lowest way over the true divide, is at 2,542 m. Beyond it, rain runs west.",
   ]
 }
 
@@ -41,14 +41,14 @@ test "a patch with a lake has a spill point, which may be outside it" {
   tab.click(entry("A"))
   expect explained(tab)[1..] == [
     "Its outlet is at 146 m. The rain from 797 of its 1,725 cells leaves there, for the Western Sea.",
-    "Its pass, the lowest way over the true divide, is at 713 m. Only beyond it does rain run east.",
+    "Its pass, the lowest way over the true divide, is at 713 m. Beyond it, rain runs east.",
     "Its spill point, where its lake water overflows, is at 216 m.",
   ]
 
   tab.click(entry("B"))
   expect explained(tab)[1..] == [
     "Its outlet is at 462 m. The rain from 259 of its 628 cells leaves there, for the Eastern Sea.",
-    "Its pass, the lowest way over the true divide, is at 587 m. Only beyond it does rain run west.",
+    "Its pass, the lowest way over the true divide, is at 587 m. Beyond it, rain runs west.",
     "Its spill point, where its lake water overflows, is at 462 m, outside the patch.",
   ]
 }
@@ -149,7 +149,7 @@ type Ending =
   | other_tab
 
 fn traces(tab: BrowserTab) -> Int {
-  tab.count(css("#debrief, #explanation *, .outline, .outlet-route"))
+  tab.count(css("#debrief, #explanation *, .outline, .outlet-route, .callouts *"))
 }
 
 test "whatever clears the choice shows the whole map, and no debrief shows without the score" {

@@ -88,7 +88,7 @@ test "the true divide is flawless, and has no list" {
   saved.change(MapId { country: :sierra, number: 1 }, round => round.redraw(line))
   tab = open_saved(json.encode(saved))
   expect storm_score(tab) == "14,247" and tab.texts(css("#score h2")) == ["Flawless"]
-  expect listed(tab) == ["Every valley was right."]
+  expect listed(tab) == ["Every valley was right."] and tab.count(css(".patch-letter")) == 0
 }
 
 test "a round that was saved before there was a debrief has one" {

@@ -1,8 +1,9 @@
 // What the debrief draws on the map.
-import test_tabs { css }
+import test_tabs { BoundingBox, BrowserTab, css }
 import ./app
 import ./player {
-  down_column_80, draw, entry, looped_line, open_debrief, open_map, storm_score, tap_at,
+  down_column_80, draw, entry, is_inside, zoom_of, rough_line, looped_line, open_debrief, open_map,
+  storm_score, tap_at,
 }
 
 with test_tabs
@@ -33,5 +34,80 @@ test "the outlet's route is the one that a test drop takes from there" {
   for attribute in ["d", "stroke"] {
     wanted = tab.attribute(css(".test-drop .stream"), attribute)
     expect wanted is not none and tab.attribute(css(".outlet-route .stream"), attribute) == wanted
+  }
+}
+
+fn middle(box: BoundingBox) -> (F64, F64) { (box.x + box.width / 2.0, box.y + box.height / 2.0) }
+
+// The cell that's drawn under the middle of each match.
+fn cells_under(tab: BrowserTab, selector: Str) -> List<(Int, Int)> {
+  relief = tab.bounding_box(css("#relief"))
+  size = relief.width / 160.0
+  tab.bounding_boxes(css(selector)).map(box => {
+    (x, y) = middle(box)
+    (
+      ((x - relief.x) / size).floor().to_int_clamped(),
+      ((y - relief.y) / size).floor().to_int_clamped(),
+    )
+  })
+}
+
+test "each place is marked on its own cell, with its name and height" {
+  set_time_limit(3m)
+  tab = open_debrief("/?country=lakeland&map=1", down_column_80)
+  expect tab.count(css(".place")) == 0
+  tab.click(entry("A"))
+  expect tab.texts(css(".place")) == ["Outlet 146 m", "Pass 713 m", "Spill point 216 m"]
+  expect cells_under(tab, ".place circle") == [(80, 36), (104, 49), (85, 30)]
+  tab.click(entry("B"))
+  expect tab.texts(css(".place")) == ["Outlet 462 m", "Pass 587 m", "Spill point 462 m"]
+  expect cells_under(tab, ".place circle") == [(79, 90), (78, 78), (100, 87)]
+}
+
+test "a large patch has its letter on it, clear of its lake" {
+  set_time_limit(3m)
+  tab = open_debrief("/?country=lakeland&map=1", down_column_80)
+  expect tab.texts(css(".patch-letter")) == ["A", "B"]
+  [a, b] = cells_under(tab, ".patch-letter circle") else panic("there are two")
+  expect a.0 is 82..=98 and a.1 is 2..=58 and b.0 is 64..=78 and b.1 is 84..=110
+  expect (a.0 - 90).abs() + (a.1 - 37).abs() > 5
+}
+
+fn are_apart(boxes: [BoundingBox]) -> Bool {
+  boxes.all(box => boxes.count(other => other.overlaps(box)) == 1)
+}
+
+test "on a phone, the labels of two places that are close together don't cover each other" {
+  set_time_limit(3m)
+  tab = open_map("/?country=highlands&map=6961")
+  tab.resize(375, 667)
+  draw(tab, down_column_80)
+  expect storm_score(tab) == "13,793"
+  expect tab.texts(css(".patch-letter")) == ["A", "B", "C", "D", "E"]
+  summit = tab.bounding_boxes(css(".summit text"))[0]
+  tab.click(entry("E"))
+  expect zoom_of(tab).is_near(4.0, 0.01)
+  expect tab.texts(css(".place")) == ["Outlet 2,053 m", "Pass 2,001 m"]
+  expect cells_under(tab, ".place circle") == [(79, 65), (79, 67)]
+  expect are_apart(tab.bounding_boxes(css(".place rect, .patch-letter circle")))
+  expect tab.bounding_boxes(css(".summit text"))[0].height.is_near(summit.height, 0.1)
+  expect tab.has_text(css("#explanation"), "That's below the outlet")
+}
+
+test "every label is in the frame, apart from the others and one size, whatever is chosen" {
+  set_time_limit(3m)
+  (address, width) = each(("/", 1280), ("/", 320), ("/?country=lakeland&map=1", 320))
+  tab = open_debrief(address, rough_line)
+  tab.resize(width, 700)
+  for letter in tab.texts(css("#debrief .letter")) {
+    tab.click(entry(letter))
+    frame = tab.bounding_box(css("#map"))
+    boxes = tab.bounding_boxes(css(".place rect, .patch-letter circle"))
+    expect are_apart(boxes) and boxes.all(box => is_inside(box, frame))
+    expect tab.texts(css(".patch-letter")).has(letter)
+    expect tab.count(css(".place"))
+      == tab.texts(css("#explanation p")).count(it => it.contains(" is at "))
+    heights = tab.bounding_boxes(css(".callouts text")).map(box => box.height)
+    expect heights.all(height => height >= 12.0 and height.is_near(heights[0], 0.1))
   }
 }

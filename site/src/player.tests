@@ -98,9 +98,7 @@ pub fn is_inside(inner: BoundingBox, outer: BoundingBox) -> Bool {
 }
 
 // A letter's entry in the debrief.
-pub fn entry(letter: Str) -> Text {
-  css("#debrief li:nth-child({letter[0] - 'A' + 1}) button")
-}
+pub fn entry(letter: Str) -> Text { css("#debrief li:nth-child({letter[0] - 'A' + 1}) button") }
 
 // Calls the storm, and reads the score.
 pub fn storm_score(tab: BrowserTab) -> Text {

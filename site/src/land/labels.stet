@@ -96,3 +96,25 @@ fn contour_angle(terrain: Terrain, cell: Cell) -> F64 {
   south = terrain.heights[cell + columns] - terrain.heights[cell - columns]
   F64(south).atan2(F64(east)).to_degrees().floor_mod(180.0) - 90.0
 }
+
+// Where a patch's letter goes: the middle of the largest square that fits in it. If there are
+// several, it's the middle one of those.
+pub fn heart_of(grid: Grid, cells: [Cell]) -> Cell {
+  // For each cell, this is the side of the largest square whose south-east corner it is.
+  var sides = List.filled(grid.cell_count(), 0), largest = 0
+  in_order = cells.sorted()
+  for cell in in_order {
+    above = cell - grid.columns
+    is_at_edge = above < 0 or grid.column_of(cell) == 0
+    sides[cell] = if is_at_edge {
+      1
+    } else {
+      1 + min(sides[cell - 1], min(sides[above], sides[above - 1]))
+    }
+
+    largest = max(largest, sides[cell])
+  }
+
+  corners = in_order.filter(cell => sides[cell] == largest)
+  corners[corners.size / 2] - largest / 2 * (grid.columns + 1)
+}

@@ -36,3 +36,14 @@ test "a sea's name is over that sea" {
   expect terrain.seas[sheet.cell_at(5, roomiest_row(terrain, :west))] == :west
   expect terrain.seas[sheet.cell_at(154, roomiest_row(terrain, :east))] == :east
 }
+
+test "a patch's letter goes in its broadest part" {
+  // This is a square of nine cells, with a long tail to the east.
+  cells: List<Cell> = [11, 12, 13, 21, 22, 23, 31, 32, 33, 34, 35, 36, 37, 38, 39]
+  expect heart_of(Grid { columns: 10, rows: 5 }, cells) == 22
+}
+
+test "a patch's letter is always on the patch" (is_in: [Bool; 30]) {
+  cells = List<Cell>.filled_by(30, cell => cell).filter(cell => is_in[cell])
+  expect cells.is_empty() or cells.has(heart_of(Grid { columns: 6, rows: 5 }, cells))
+}

@@ -1,23 +1,35 @@
 // What the debrief says about the patches.
 import ../rules/drainage { Drainage }
+import ../rules/grid { Cell }
 import ../rules/patch { Patch }
+import ../rules/point { Point, bounds }
 import ../rules/terrain { Sea }
-import ./journey { Journey, altitude, sea_name }
+import ./journey { Journey, altitude, is_lake, sea_name }
+import ./labels { heart_of }
 import ./places { Places }
 
 // Only as many patches are listed as there are letters.
 pub table Letter | text: Str {
-  a | "A"
-  b | "B"
-  c | "C"
-  d | "D"
-  e | "E"
+  a              | "A"
+  b              | "B"
+  c              | "C"
+  d              | "D"
+  e              | "E"
 }
 
-pub data Entry { key letter: Letter, patch: Patch }
+// `heart` is where its letter goes on the map, and `bounds` are the corners of its box.
+pub data Entry { key letter: Letter, patch: Patch, heart: Cell, bounds: (Point, Point) }
 
-pub fn entries(largest_first: [Patch]) -> List<Entry> {
-  Letter.all.filter_map(letter => Entry { letter, patch: try largest_first.get(Int(letter)) })
+pub fn entries(drainage: Drainage, largest_first: [Patch]) -> List<Entry> {
+  grid = drainage.terrain.grid
+  Letter.all.filter_map(letter => {
+    patch = try largest_first.get(Int(letter))
+
+    // A letter would hide a small lake.
+    dry_cells = patch.cells.filter(cell => not is_lake(drainage, cell))
+    heart = heart_of(grid, if dry_cells.is_empty() { patch.cells } else { dry_cells })
+    Entry { letter, patch, heart, bounds: bounds(grid, patch.cells) }
+  })
 }
 
 pub fn Entry.summary(self) -> Text {
@@ -58,8 +70,9 @@ pub fn Lesson.title(self) -> Text { "Why {@letter.text} ran {@patch.sea.name}" }
 
 // A short paragraph for each place.
 pub fn Lesson.explanation(self, drainage: Drainage) -> List<Text> {
-  [some(@about_outlet(drainage)), @about_pass(drainage), @about_spill_point(drainage)]
-    .filter_map(paragraph => paragraph)
+  [some(@about_outlet(drainage)), @about_pass(drainage), @about_spill_point(drainage)].filter_map(
+    paragraph => paragraph
+  )
 }
 
 fn Lesson.about_outlet(self, drainage: Drainage) -> Text {
@@ -80,7 +93,7 @@ fn Lesson.about_pass(self, drainage: Drainage) -> Text {
   moral = if drainage.flows[pass].level < drainage.flows[@places.outlet].level {
     "That's below the outlet, but rain just takes the steepest way down from where it is."
   } else {
-    "Only beyond it does rain run {other_sea.name}."
+    "Beyond it, rain runs {other_sea.name}."
   }
 
   "Its pass, the lowest way over the true divide, is at {altitude(drainage, pass)}. {moral}"

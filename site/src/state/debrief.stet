@@ -14,7 +14,7 @@ pub live patches: List<Patch> = match survey.chart {
   else => []
 }
 
-pub live entries = lesson.entries(@patches)
+pub live entries = survey.chart.map(chart => lesson.entries(chart.drainage, @patches)) else []
 
 var choice: Letter? = none
 
@@ -41,7 +41,9 @@ pub fn clear_choice() {
 pub fn press_entry(letter: Letter) {
   if @choice == letter { return clear_choice() }
   choose(letter)
-  if @chosen is some(it) { viewport.fit(it.patch.cells + it.places.named().map(place => place.1)) }
+  if @chosen is some(it) {
+    viewport.fit(it.patch.cells + it.places.named().map(place => place.1))
+  }
 }
 
 fn choose(letter: Letter) {

@@ -3,6 +3,7 @@ import browser
 import router
 import worker
 import ../land/atlas { Country, MapId, MapNumber, last_number, sheet }
+import ../land/labels { summits }
 import ../land/landscape { landscape }
 import ../paint/relief { pixels_per_cell }
 import ../rules/drainage { Drainage }
@@ -19,6 +20,9 @@ pub var has_failed = false
 
 // This is none while the map is being made.
 pub live chart = if @latest?.id == @id { @latest } else { none }
+
+// The summits that are labeled.
+pub live peaks = @chart.map(it => summits(it.drainage.terrain)) else []
 
 task make_chart {
   restart on @id

@@ -31,7 +31,8 @@ task follow_the_map {
 }
 
 pub fn measure(frame: HTMLElement) {
-  ResizeObserver(_ => @frame_width = max(frame.get_bounding_client_rect().width, 1.0)).observe(frame)
+  ResizeObserver(_ => @frame_width = max(frame.get_bounding_client_rect().width, 1.0))
+    .observe(frame)
 }
 
 pub fn show_all() { @shown = Zoom() }
@@ -62,6 +63,14 @@ pub fn fit(cells: [Cell]) {
 
 // How many screen pixels a distance on the map takes up, in a frame of this width.
 pub fn in_pixels(distance: F64, width: F64) -> F64 { distance / F64(map_width) * width * @scale }
+
+// Where a point of the map is drawn, from the frame's top left corner.
+pub fn pixel_of(point: Point) -> (Int, Int) {
+  height = @frame_width * F64(map_height) / F64(map_width)
+  x = drawn_at(F64(point.x) / F64(map_width), @shown.x, @shown.scale, fitted(@frame_width))
+  y = drawn_at(F64(point.y) / F64(map_height), @shown.y, @shown.scale, fitted(height))
+  (x.round().to_int_clamped(), y.round().to_int_clamped())
+}
 
 // A stroke that runs off the map follows its edge.
 pub fn point_of(event: PointerEvent) -> Point {

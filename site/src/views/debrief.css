@@ -21,3 +21,4 @@ button { justify-content: start; width: 100%; height: auto; min-height: 2rem; pa
   font-size: 0.8rem;
   font-weight: 700;
 }
+#explanation { scroll-margin-block: 0.5rem }

@@ -13,7 +13,9 @@ pub view Debrief() {
       <ol>
         for entry in debrief.entries { <li><EntryButton entry={entry}/></li> }
       </ol>
-      if lesson.others(debrief.patches) is some(others) { <p id="others" class="muted">{others}</p> }
+      if lesson.others(debrief.patches) is some(others) {
+        <p id="others" class="muted">{others}</p>
+      }
     }
   </section>
 }

@@ -1,12 +1,13 @@
 // The names and heights that are printed on the map.
 import ../land/atlas { sheet }
 import ../land/journey { sea_name }
-import ../land/labels { contour_labels, roomiest_row, summits }
+import ../land/labels { contour_labels, roomiest_row }
 import ../paint/pen { map_height, map_width }
 import ../paint/relief { bold_contour_meters }
 import ../rules/drainage { Drainage }
 import ../rules/point { center_of, per_cell }
 import ../rules/terrain { Sea, meter }
+import ../state/survey
 import ../state/viewport
 
 // A summit's label is this high on the whole map, unless that would be too few pixels to read.
@@ -14,22 +15,25 @@ const summit_font = 32.0
 const least_summit_pixels = 11.0
 
 pub view Lettering(drainage: Frozen<Drainage>) {
-  live peaks = summits(drainage.terrain)
   live summit_scale = max(
     1.0 / viewport.scale,
     least_summit_pixels / viewport.in_pixels(summit_font, viewport.frame_width),
   )
 
   <svg viewBox="0 0 {map_width} {map_height}" aria-hidden="true">
-    for label in contour_labels(drainage, bold_contour_meters, @peaks) {
+    for label in contour_labels(drainage, bold_contour_meters, survey.peaks) {
       at = center_of(sheet, label.cell)
       <text class="contour" transform="translate({at.x} {at.y}) rotate({label.degrees})">
         {label.meters}
       </text>
     }
-    for peak in @peaks {
+    for peak in survey.peaks {
       at = center_of(sheet, peak)
-      <g class="summit" transform="translate({at.x} {at.y}) scale({@summit_scale})" font-size={summit_font}>
+      <g
+        class="summit"
+        transform="translate({at.x} {at.y}) scale({@summit_scale})"
+        font-size={summit_font}
+      >
         <path d="M0 -13 L12 9 H-12Z"/>
         <text x="20">{((drainage.terrain.heights[peak] + meter / 2) / meter).with_commas()}</text>
       </g>

@@ -12,6 +12,7 @@ import ../state/pointer
 import ../state/survey { Chart }
 import ../state/viewport
 import ../state/weather
+import ./callouts { Callouts }
 import ./chosen { ChosenPatch }
 import ./lettering { Lettering, SeaNames }
 import ./routes { Routes }
@@ -86,6 +87,7 @@ view Layers(chart: Chart) {
       }
       <SeaNames drainage={chart.drainage} is_lit={weather.is_raining}/>
     </div>
+    <Callouts/>
   </div>
 }
 

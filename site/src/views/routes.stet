@@ -20,7 +20,13 @@ pub view Routes() {
       start = center_of(sheet, followed.start().cell)
       <g class="followed {followed.sea.name}">
         <Stream journey={followed} scale={@shrink}/>
-        <circle cx={start.x} cy={start.y} r={14.0 * @shrink} stroke-width={5.0 * @shrink} fill={drop_color(followed.sea)}/>
+        <circle
+          cx={start.x}
+          cy={start.y}
+          r={14.0 * @shrink}
+          stroke-width={5.0 * @shrink}
+          fill={drop_color(followed.sea)}
+        />
       </g>
     }
     if keyboard.crosshair is some(cell) {
@@ -30,7 +36,9 @@ pub view Routes() {
         class.down={keyboard.is_pencil_down}
         d="M{aim.x} {aim.y} m-50 0h36 m28 0h36 m-50 -50v36 m0 28v36"
       />
-      if keyboard.is_pencil_down { <circle class="nib" cx={aim.x} cy={aim.y} r="20" stroke-width="5"/> }
+      if keyboard.is_pencil_down {
+        <circle class="nib" cx={aim.x} cy={aim.y} r="20" stroke-width="5"/>
+      }
     }
   </svg>
 }
@@ -61,7 +69,13 @@ pub view Stream(journey: Journey, scale: F64) {
   live outline = course(journey)
 
   <path class="bank" d={@outline} stroke-width={17.0 * scale} pathLength="1"/>
-  <path class="stream" d={@outline} stroke={drop_color(journey.sea)} stroke-width={9.0 * scale} pathLength="1"/>
+  <path
+    class="stream"
+    d={@outline}
+    stroke={drop_color(journey.sea)}
+    stroke-width={9.0 * scale}
+    pathLength="1"
+  />
 }
 
 // A curve that rounds off each turn from one cell to the next.

@@ -1,0 +1,80 @@
+// Where the patches' letters and the chosen patch's labels are in the frame, in screen pixels.
+import ../land/atlas { sheet }
+import ../land/journey { altitude }
+import ../land/lesson { Entry, Letter }
+import ../land/placing { Area, centered, placed }
+import ../rules/grid { Cell }
+import ../rules/point { center_of }
+import ./debrief
+import ./survey
+import ./viewport { pixel_of }
+
+const letter_size = 20
+const label_height = 18
+const character_width = 6
+const dot_size = 10
+
+// A letter could bury a patch whose box has fewer pixels than this, so it goes beside it.
+const small_patch = 2500
+
+// `x` and `y` are the spot that it names. A place has no `letter`.
+pub data Callout { key text: Text, letter: Letter?, x: Int, y: Int, area: Area }
+
+pub live callouts = if debrief.entries.is_empty() { [] } else { arranged() }
+
+// The places choose first, and each callout keeps clear of those before it.
+fn arranged() -> List<Callout> {
+  width = viewport.frame_width.to_int_clamped()
+  frame = Area { x: 0, y: 0, width, height: width * sheet.rows / sheet.columns }
+  zoom_buttons = Area { x: frame.width - 44, y: frame.height - 120, width: 44, height: 120 }
+  places = place_labels()
+  better_seen = summit_labels() + outlet_route() + debrief.entries.filter_map(box_if_small)
+
+  var taken = places.map(place => centered(place.x, place.y, dot_size, dot_size)) + [zoom_buttons]
+  var shown = (places + debrief.entries.map(letter_on)).filter(it => frame.holds(it.x, it.y))
+  for edit callout in shown {
+    callout.area = placed(callout.area, frame, taken, better_seen)
+    taken.push(callout.area)
+  }
+
+  shown
+}
+
+fn place_labels() -> List<Callout> {
+  chart = survey.chart else return []
+  chosen = debrief.chosen else return []
+  chosen.places.named().map(((name, cell)) => {
+    text = "{name} {altitude(chart.drainage, cell)}"
+    callout_on(cell, text, none, character_width * (text.size + 2), label_height)
+  })
+}
+
+fn letter_on(entry: Entry) -> Callout {
+  callout_on(entry.heart, entry.letter.text, entry.letter, letter_size, letter_size)
+}
+
+fn callout_on(cell: Cell, text: Str, letter: Letter?, width: Int, height: Int) -> Callout {
+  (x, y) = pixel_of(center_of(sheet, cell))
+  Callout { text, letter, x, y, area: centered(x, y, width, height) }
+}
+
+fn summit_labels() -> List<Area> {
+  survey.peaks.map(peak => {
+    (x, y) = pixel_of(center_of(sheet, peak))
+    Area { x: x - 5, y: y - 6, width: 42, height: 12 }
+  })
+}
+
+fn outlet_route() -> List<Area> {
+  chosen = debrief.chosen else return []
+  chosen.outlet_journey.waypoints.map(waypoint => {
+    (x, y) = pixel_of(center_of(sheet, waypoint.cell))
+    centered(x, y, dot_size, dot_size)
+  })
+}
+
+fn box_if_small(entry: Entry) -> Area? {
+  ((left, top), (right, bottom)) = (pixel_of(entry.bounds.0), pixel_of(entry.bounds.1))
+  box = Area { x: left, y: top, width: right - left, height: bottom - top }
+  if box.width * box.height < small_patch { box } else { none }
+}
