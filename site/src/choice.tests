@@ -1,13 +1,14 @@
 // Choosing a patch, and what clears the choice.
 import test_tabs { BoundingBox, BrowserTab, css, wait }
 import ./app
-import ./land/atlas { sheet }
+import ./land/atlas { MapId, sheet }
+import ./land/landscape { landscape }
 import ./rules/guess
 import ./rules/patch { patches }
 import ./rules/point { Point }
 import ./player {
-  down_column_80, entry, first_map, is_inside, spot_of, looped_line, open_debrief, open_map,
-  point_to, zoom_of,
+  down_column_80, entry, first_map, is_inside, spot_of, draw, storm_score, tap_at, touch_at,
+  looped_line, open_debrief, open_map, point_to, zoom_of,
 }
 
 with test_tabs
@@ -124,6 +125,64 @@ test "the list works by keyboard, and pointing leaves the choice alone" {
 
   for key in ["tab", "space"] { tab.press(key) }
   expect chosen(tab) == ["B"] and tab.is_focused(entry("B"))
+}
+
+test "a tap on a lettered patch chooses it, and the map stays put" {
+  set_time_limit(3m)
+  (width, height) = each((1280, 800), (375, 667))
+  tab = open_map()
+  tab.resize(width, height)
+  draw(tab, down_column_80)
+  expect storm_score(tab) == "12,900"
+  before = tab.bounding_box(css("#relief"))
+  tap_at(tab, 70.0, 100.0)
+  expect chosen(tab) == ["B"] and explained(tab)[0] == "Why B ran east"
+  window = BoundingBox { x: 0.0, y: 0.0, width: F64(width), height: F64(height) }
+  expect is_inside(tab.bounding_box(css("#explanation")), window)
+
+  // These are the same patch again, land that was rightly claimed, the sea, and a drag in A.
+  for (column, row) in [(70.0, 100.0), (40.0, 60.0), (1.0, 60.0)] { tap_at(tab, column, row) }
+  draw(tab, [(85.0, 35.0), (90.0, 50.0)])
+  expect chosen(tab) == ["B"]
+  touch_at(tab, 95.0, 45.0)
+  tab.finger_up()
+  expect chosen(tab) == ["A"] and tab.bounding_box(css("#relief")) == before
+}
+
+test "Enter on a lettered patch chooses it at any zoom, but not during the storm" {
+  set_time_limit(3m)
+  tab = open_map()
+  tab.set_frame_rate(2)
+  draw(tab, down_column_80)
+  tab.click("Call the storm")
+  tap_at(tab, 90.0, 45.0)
+  tab.focus(css("#map"))
+  for key in List.filled(9, "shift+down") + ["shift+right", "enter"] { tab.press(key) }
+  tab.click("Skip to the score")
+  expect chosen(tab) == []
+
+  tab.focus(css("#map"))
+  for key in List.filled(9, "shift+down") + ["shift+right", "+"] { tab.press(key) }
+  before = tab.bounding_box(css("#relief"))
+  expect chosen(tab) == []
+  tab.press("enter")
+  expect chosen(tab) == ["A"] and tab.bounding_box(css("#relief")) == before
+}
+
+test "a tap on a letter chooses its patch, and one on a patch with no letter does nothing" {
+  set_time_limit(3m)
+  tab = open_debrief("/?country=highlands&map=6961", down_column_80)
+  drainage = landscape(MapId { country: :highlands, number: 6961 })
+  sixth = patches(drainage, guess.sides(sheet, [Point { x: 80 * 16, y: 0 }]))[5].cells[0]
+  tap_at(tab, F64(sixth % 160) + 0.5, F64(sixth / 160) + 0.5)
+  expect chosen(tab) == []
+
+  // E is too small for its letter, which stands beside it.
+  (frame, letter) = (tab.bounding_box(css("#map")), tab.bounding_boxes(css(".patch-letter"))[4])
+  tab.point_at(css("#map"), letter.x + 9.0 - frame.x, letter.y + 9.0 - frame.y)
+  tab.pointer_down()
+  tab.pointer_up()
+  expect chosen(tab) == ["E"]
 }
 
 test "Escape leaves the zoom alone if nothing is chosen, and the choice if it closes the help" {

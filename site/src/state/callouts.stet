@@ -22,6 +22,10 @@ pub data Callout { key text: Text, letter: Letter?, x: Int, y: Int, area: Area }
 
 pub live callouts = if debrief.entries.is_empty() { [] } else { arranged() }
 
+pub fn letter_at(x: F64, y: F64) -> Letter? {
+  @callouts.first_where(it => it.area.holds(x.to_int_clamped(), y.to_int_clamped()))?.letter
+}
+
 // The places choose first, and each callout keeps clear of those before it.
 fn arranged() -> List<Callout> {
   width = viewport.frame_width.to_int_clamped()

@@ -1,6 +1,7 @@
 // The debrief, which only exists while the score is showing.
 import ../land/atlas { sheet }
 import ../land/lesson { Lesson, Letter }
+import ../rules/grid { Cell }
 import ../rules/guess
 import ../rules/patch { Patch }
 import ./game
@@ -41,13 +42,17 @@ pub fn clear_choice() {
 pub fn press_entry(letter: Letter) {
   if @choice == letter { return clear_choice() }
   choose(letter)
-  if @chosen is some(it) {
-    viewport.fit(it.patch.cells + it.places.named().map(place => place.1))
-  }
+  shown = @chosen else return
+  viewport.fit(shown.patch.cells + shown.places.named().map(place => place.1))
+  Window.scroll_into_view("map")
 }
 
-fn choose(letter: Letter) {
+// A finger points by tapping, so a tap on the map never clears the choice.
+pub fn choose_at(cell: Cell) {
+  if @entries.first_where(it => it.patch.cells.has(cell)) is some(entry) { choose(entry.letter) }
+}
+
+pub fn choose(letter: Letter) {
   @choice = letter
   Window.scroll_into_view("explanation")
-  Window.scroll_into_view("map")
 }

@@ -80,6 +80,7 @@ fn put_pencil_down() {
 
 fn tap(time: F64) {
   cell = @crosshair else return move_by(0, 0)
+  if weather.has_cleared { return debrief.choose_at(cell) }
   if game.round.is_over or game.hand == :pointer or repeats_fifth_drop(cell, time) { return }
   match game.tool {
     :dropper => {

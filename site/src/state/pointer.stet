@@ -3,6 +3,8 @@ import extra/gestures
 import ../land/atlas { sheet }
 import ../rules/grid { Cell }
 import ../rules/point { cell_under }
+import ./callouts
+import ./debrief
 import ./game
 import ./keyboard
 import ./survey
@@ -99,6 +101,11 @@ pub fn lift(event: PointerEvent) {
   if is_bystander(event) { return }
   if game.hand == :pointer {
     game.finish_stroke()
+  } else if is_tap and weather.has_cleared {
+    match callouts.letter_at(event.x, event.y) {
+      some(letter) => debrief.choose(letter)
+      none => debrief.choose_at(cell_of(event))
+    }
   } else if is_tap and game.tool == :dropper {
     game.test_drop(cell_of(event))
     if game.tool == :pencil { @fifth_drop = event }

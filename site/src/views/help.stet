@@ -35,6 +35,10 @@ pub view Help(on.close) {
         "D puts the pencil down at the crosshair, and the arrows then draw, so you can redraw a "
         "stretch. D or Enter lifts it, and Escape abandons the stroke."
       </p>
+      <p>
+        "After the storm, Enter on a lettered patch explains it, and Escape goes back to the whole "
+        "map."
+      </p>
       <shortcuts.Sheet commands={keyboard.commands}/>
       <button class="primary" on.click={on.close()}>"Back to the map"</button>
     </div>
