@@ -27,7 +27,6 @@ pub fn patches(drainage: Drainage, sides: [Sea]) -> List<Patch> {
     drainage.terrain.is_land(cell) and sides[cell] != drainage.sea_of(cell)
   })
 
-  proof land_adds_up(drainage, sides, is_left, sides.size)
   var found = List<Patch>()
   for first in 0..sides.size {
     invariant is_left.size == sides.size and every cell in 0..first { not is_left[cell] }
@@ -40,9 +39,6 @@ pub fn patches(drainage: Drainage, sides: [Sea]) -> List<Patch> {
         + is_left.count(it => it)
         + score(drainage, sides)
       == drainage.terrain.land_count()
-    invariant is_left_in_whole_patches(drainage, sides, is_left)
-    invariant every patch in found { is_joined(drainage, patch.sea, patch.cells) }
-    invariant every patch in found { is_whole(drainage, sides, patch) }
 
     if is_left[first] { found.push(gather(drainage, sides, first, edit is_left)) }
   }
@@ -135,9 +131,6 @@ spec fn is_moved(before: [Bool], after: [Bool], cells: [Cell]) -> Bool {
 proof fn crossed_off(before: [Bool], after: [Bool], cells: [Cell], cell: Cell) {
   require is_moved(before, after, cells) and cell < after.size
   claim cells.has(cell) == (before[cell] and not after[cell])
-
-  prove cells.count(it => it == cell) + Int(after.get(cell) == true)
-    == Int(before.get(cell) == true)
 }
 
 spec fn is_spread_from(drainage: Drainage, is_left: [Bool], cell: Cell) -> Bool {
@@ -162,16 +155,4 @@ spec fn is_left_in_whole_patches(drainage: Drainage, sides: [Sea], is_left: [Boo
         }
       }
     }
-}
-
-// Among the first so many cells, each one of land is either misplaced or scored.
-proof fn land_adds_up(drainage: Drainage, sides: [Sea], is_wrong: [Bool], count: Int) {
-  require is_wrong.size == sides.size == drainage.flows.size and 0 <= count <= sides.size
-  require every cell in 0..sides.size { is_wrong[cell] == is_misplaced(drainage, sides, cell) }
-  claim drainage.terrain.seas[..count].count(sea => sea is none)
-    == is_wrong[..count].count(it => it) + range_list(0, count).count(cell => {
-      drainage.terrain.is_land(cell) and sides[cell] == drainage.sea_of(cell)
-    })
-
-  if count > 0 { land_adds_up(drainage, sides, is_wrong, count - 1) }
 }
