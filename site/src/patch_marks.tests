@@ -111,3 +111,25 @@ test "every label is in the frame, apart from the others and one size, whatever 
     expect heights.all(height => height >= 12.0 and height.is_near(heights[0], 0.1))
   }
 }
+
+test "the outlet's route keeps its width at any zoom, and the places stay on their cells" {
+  set_time_limit(3m)
+  tab = open_debrief("/?country=highlands&map=6961", down_column_80)
+  tab.click(entry("E"))
+  for zoom in [2.0, 1.0] {
+    tab.click("Zoom out")
+    expect zoom_of(tab).is_near(zoom, 0.01)
+    units = tab.attribute(css(".outlet-route .stream"), "stroke-width")?.to_float() else 0.0
+    expect (units * tab.bounding_box(css("#relief")).width / 2560.0).is_near(3.6, 0.05)
+    expect cells_under(tab, ".place circle") == [(79, 65), (79, 67)]
+  }
+}
+
+test "a line that gives all the land to one sea leaves one patch, which needs the whole map" {
+  set_time_limit(3m)
+  tab = open_debrief("/", [(0.2, 0.5), (0.2, 119.5)])
+  tab.click("Zoom in")
+  tab.click(entry("A"))
+  expect zoom_of(tab).is_near(1.0, 0.01) and tab.texts(css(".patch-letter")) == ["A"]
+  expect tab.count(css(".outline")) == 1 and tab.count(css(".place")) >= 2
+}
