@@ -86,10 +86,13 @@ then the westernmost, whether it's between patches, places or the two cells of a
 
 Choosing an entry explains it, fits the map to the patch and its places, and marks them. A tap or
 Enter on a lettered patch, or a tap on its letter, chooses it without zooming or moving the map, and
-never clears the choice. Either way, the page scrolls just far enough to show the map and the
-explanation. Escape, or the same entry again, clears the choice and shows the whole map. So do
-Replay, "Try again" in any tab, a reload and a change of map. Nothing of the debrief shows before
-the score does, or during a replay.
+never clears the choice. Escape, or the same entry again, clears the choice and shows the whole map.
+So do Replay, "Try again" in any tab, a reload and a change of map. Nothing of the debrief shows
+before the score does, or during a replay.
+
+The page scrolls only as far as it takes to show the explanation, and for an entry, the map too. On
+an upright phone the explanation is under the map. On one that's on its side, the panel moves beside
+the map once the score shows. A letter that would bury its patch stands beside it, on a short line.
 
 Summits' labels, pins, drops' routes and the debrief's marks keep their size at any zoom, and
 summits' and places' labels are at least 10 pixels high. A misplaced lake stays blue, with pink
@@ -113,6 +116,13 @@ These hold for every terrain and line. The claims are in site/src/rules and site
   it reaches a sea, and its count ends at the score. Every other land cell is one mistake, counted
   under the sea that it ran to. The share is rounded down to a tenth of a percent, so it's only 100%
   if there are no mistakes.
+- **Every misplaced cell is in exactly one patch, and no other cell is in any,** so the patches and
+  the score add up to all the land. A patch drains to one sea, is joined by sides or corners, and
+  leaves out no misplaced neighbor that drains there too. No patch comes before a larger one. The
+  order of equal ones, and the list that's made from them, are only tested.
+- Only a line with no mistakes is Flawless. Any other is Lost in the clouds just when it has at least
+  as many as the straight line, and fewer mistakes never rank lower. Where the ranks between those
+  begin is only tested.
 - **The line is the border, however it winds.** Two cells in a row or a column are on different
   sides just when the line passes between their centers an odd number of times. Land that's west of
   every point of the line is claimed for the west, and likewise for the east. The definition of a
@@ -148,6 +158,10 @@ checked at each use where they aren't proved.
 - Where a stroke joins the line, and that a stretch which is drawn again replaces the old one. On
   twelve maps, a test traces the true divide and gets every cell right. Others follow it by taps,
   and in pieces.
+- **A patch's outlet, pass and spill point,** with their ties, which are compared with a slow model on
+  small maps that are full of ties and lakes. So is the order of the patches.
+- That the debrief only shows with the score, which drops an entry names, what clears a choice, and
+  that the places' labels stay in the frame and off each other.
 - Which drags are slips, and that a stroke does the same by the mouse, a finger or the keys.
 - That the relief and a drop's profile show a lake just where the words have one.
 - **That wrong drops stand out,** large and with a white heart, while right ones are small and
@@ -165,13 +179,14 @@ The checks are `stet prove --thorough` and `stet test --thorough --scripts`.
 
 | In site/src | |
 |-|-|
-| rules/ | The drainage, the line, the score, the round and the storm. Start with drainage.stet |
-| land/ | Making a landscape from its number, measuring it, and the saved rounds |
+| rules/ | The drainage, the line, the score, the patches, the round and the storm. Start with drainage.stet |
+| land/ | Making a landscape from its number, measuring it, explaining a patch, and the saved rounds |
 | paint/ | The canvases: the relief, the player's marks, the rain and the answer |
 | state/ | The page's vars, and what the pointer and the keys do to them |
-| views/ | The markup and its styles. The lettering and single routes are SVG over the canvases |
+| views/ | The markup and its styles. The lettering, single routes and the debrief's marks are SVG over the canvases |
 
 It uses Stet's look, icons, dialog, toasts, shortcuts, undo and gestures, and extra/zoomable's rules
 and buttons. It leaves out the `Zoomable` view, in which a drag moves the picture, since here a drag
 has to draw. It has no tooltips, since the buttons have words, apart from Undo, Redo and Clear in a
-narrow window.
+narrow window. The debrief's list is plain buttons and not widgets/tabs, which always has one
+selected.
