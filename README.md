@@ -120,9 +120,9 @@ These hold for every terrain and line. The claims are in site/src/rules and site
   the score add up to all the land. A patch drains to one sea, is joined by sides or corners, and
   leaves out no misplaced neighbor that drains there too. No patch comes before a larger one. The
   order of equal ones, and the list that's made from them, are only tested.
-- Only a line with no mistakes is Flawless. Any other is Lost in the clouds just when it has at least
-  as many as the straight line, and fewer mistakes never rank lower. Where the ranks between those
-  begin is only tested.
+- Only a line with no mistakes is Flawless. Any other is Lost in the clouds just when it has at
+  least as many as the straight line, and fewer mistakes never rank lower. Where the ranks between
+  those begin is only tested.
 - **The line is the border, however it winds.** Two cells in a row or a column are on different
   sides just when the line passes between their centers an odd number of times. Land that's west of
   every point of the line is claimed for the west, and likewise for the east. The definition of a
@@ -158,8 +158,8 @@ checked at each use where they aren't proved.
 - Where a stroke joins the line, and that a stretch which is drawn again replaces the old one. On
   twelve maps, a test traces the true divide and gets every cell right. Others follow it by taps,
   and in pieces.
-- **A patch's outlet, pass and spill point,** with their ties, which are compared with a slow model on
-  small maps that are full of ties and lakes. So is the order of the patches.
+- **A patch's outlet, pass and spill point,** with their ties, which are compared with a slow model
+  on small maps that are full of ties and lakes. So is the order of the patches.
 - That the debrief only shows with the score, which drops an entry names, what clears a choice, and
   that the places' labels stay in the frame and off each other.
 - Which drags are slips, and that a stroke does the same by the mouse, a finger or the keys.
