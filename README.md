@@ -66,6 +66,23 @@ Thirty maps are remembered, and playing another forgets the one that was left lo
 word. Tabs share their rounds. Undo is forgotten at a reload, a storm or a change of map, or if
 another tab changes the same line.
 
+### Sharing a line
+
+"Share my line" copies the link that "Copy link" gives, with the line after `#line=`. It holds the
+line exactly, finished or not, and nothing else of the round. The button is disabled while there's
+no line. If the link can't be copied, a dialog shows it, to be copied by hand.
+
+Opening the link puts its line in place of any on that map, and says so. That's one step of Undo, or
+none if the line is the same, and the test drops stay as they are. The line leaves the address at
+once, so a reload or Back doesn't bring it in again.
+
+A finished round's line can't be redrawn. So if the storm has been called on that map, the link
+starts a new round, even for the same line. That hides the answer and the score as "Try again" does,
+but keeps the test drops that were spent. Undo brings back the old line, to be scored again.
+
+A line that's cut short, damaged, off the map or made for another map can't be read. The map then
+opens with nothing changed, and says so. Anything else after a `#` is ignored.
+
 ### The rank and the debrief
 
 The rank compares your misplaced cells with those of a straight line down the middle. The first that
@@ -97,6 +114,9 @@ the map once the score shows. A letter that would bury its patch stands beside i
 Summits' labels, pins, drops' routes and the debrief's marks keep their size at any zoom, and
 summits' and places' labels are at least 10 pixels high. A misplaced lake stays blue, with pink
 dots. The seas' names are lit during the storm.
+
+Your line, with its dashes and rings, and the true divide are as thick on screen at any zoom as on
+the whole map, in the storm too. A contour figure is never taller than a summit's label.
 
 ### Proved
 
