@@ -2,6 +2,7 @@
 import widgets/toasts
 import ./state/game
 import ./state/keyboard
+import ./state/sharing { BrowserCopier, Copier }
 import ./state/weather
 import ./views/debrief { Explanation }
 import ./views/help { Help }
@@ -11,6 +12,8 @@ import ./views/outcome { Outcome, StormWatch }
 import ./views/picker { Picker }
 import ./views/steps { Steps }
 import ./views/toolbar { Toolbar }
+
+with Copier = BrowserCopier {}
 
 view Page() {
   var shows_help = false

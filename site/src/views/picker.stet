@@ -5,6 +5,7 @@ import widgets/toasts
 import ../land/atlas { Country, MapId }
 import ../state/survey
 import ../state/weather
+import ./share { ShareButton }
 
 pub view Picker() {
   <section class="picker" aria-label="Choose a map">
@@ -25,6 +26,7 @@ pub view Picker() {
         <Icon name={icons.mountain}/>"New map"
       </button>
       <button on.click={await copy_link()}><Icon name={icons.link}/>"Copy link"</button>
+      <ShareButton/>
     </div>
   </section>
 }
