@@ -6,6 +6,7 @@ import ./land/atlas { MapId }
 import ./land/journal { Journal }
 import ./land/link
 import ./player { down_column_80, draw, open_map, rough_line, storm_score, tap_at }
+import ./rules/point { Point }
 import ./rules/round { Round }
 import ./state/sharing { Copier }
 
@@ -23,6 +24,14 @@ pub fn copied_by(tab: BrowserTab, button: Str) -> Text {
 pub fn saved_round(tab: BrowserTab, map: MapId = sierra_1) -> Round {
   saved = tab.stored(:local, "journal") else return Round()
   json.decode<Journal>(saved).round_on(map)
+}
+
+pub fn open_with_line(line: [Point]) -> BrowserTab {
+  var saved = Journal {}
+  saved.change(sierra_1, round => round.redraw(line))
+  tab = open_map()
+  tab.store(:local, "journal", json.encode(saved))
+  tab
 }
 
 test "a line can be shared just while there is one" {

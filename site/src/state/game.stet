@@ -1,7 +1,7 @@
 // The round that's being played, and the stroke that the player is in the middle of.
 import storage
 import extra/undo
-import ../land/atlas { sheet }
+import ../land/atlas { MapId, sheet }
 import ../land/journal { Journal }
 import ../land/journey { Journey }
 import ../rules/grid { Cell }
@@ -43,6 +43,9 @@ var history = undo.History<List<Point>>.new(max_steps: 100)
 
 // The line that the history leads up to.
 var known_line: List<Point> = []
+
+// The map that was last tidied up for, and whether its round was over.
+var tidied_for: (MapId, Bool)? = none
 
 // What's holding the pencil down, if anything is.
 pub live hand: Hand? = if @stroke.is_empty() { none } else { @stroke_hand }
@@ -97,6 +100,13 @@ pub fn try_again() { change_round(it => it.try_again()) }
 task tidy_up {
   restart on survey.id, @round.is_over
 
+  tidy()
+}
+
+fn tidy() {
+  stage = (survey.id, @round.is_over)
+  if @tidied_for == stage { return }
+  @tidied_for = stage
   @followed = none
   forget_strokes()
   pick_up(:pencil)
@@ -133,6 +143,12 @@ pub fn finish_stroke() {
 
 pub fn drop_stroke() { @stroke = [] }
 pub fn clear_line() { replace_line([]) }
+
+// This tidies up first, since `tidy_up` may be about to run, and would forget the step of Undo.
+pub fn receive_line(points: [Point]) {
+  tidy()
+  replace_line(points)
+}
 
 fn replace_line(take points: List<Point>) {
   if points != @round.line { @history.record(@round.line) }

@@ -1,8 +1,13 @@
 // Links that hold a line.
 import browser
+import router
+import widgets/toasts
 import ../land/link
 import ./game
 import ./survey
+
+// A notice about a link has to outlast the making of its map.
+const notice_time = 12s
 
 // A test's browser never refuses to copy, so a test of that provides this port itself.
 pub port Copier {
@@ -21,4 +26,25 @@ pub BrowserCopier is Copier {
 pub fn link_to_line() -> Text {
   (plain_link, _) = window.location.href.cut('#')
   "{plain_link}#{link.fragment_for(survey.id, game.round.line)}"
+}
+
+// A link that's pasted over its own map's address doesn't reload the page.
+task open_link {
+  restart on router.fragment()
+
+  fragment = router.fragment()
+  if not link.is_meant_as_line(fragment) { return }
+  match link.line_in(survey.id, fragment) {
+    some(line) => {
+      game.receive_line(line)
+      toasts.show("This line came from the link.", kind: :success, duration: notice_time)
+    }
+    none => toasts.show(
+      "The line in the link couldn't be read, so nothing has changed.",
+      kind: :error,
+      duration: notice_time,
+    )
+  }
+
+  survey.drop_fragment()
 }

@@ -41,10 +41,15 @@ task make_chart {
 }
 
 pub fn open(wanted: MapId) {
-  if wanted != @id {
-    router.push("?country={wanted.country.name}&map={wanted.number}")
-  }
+  if wanted != @id { router.push(address_of(wanted)) }
 }
+
+// The rest of the address stays, unless it has something that a link can't, such as a backslash.
+pub fn drop_fragment() {
+  router.replace(Href.on_this_site(router.url.cut('#').0) else address_of(@id))
+}
+
+fn address_of(map: MapId) -> Href { "?country={map.country.name}&map={map.number}" }
 
 // This can be any number but the one that's open.
 pub fn open_another() {

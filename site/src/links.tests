@@ -1,0 +1,169 @@
+// Opening a link that holds a line.
+import test_tabs { BrowserTab, css, open_tab, wait }
+import ./app
+import ./land/atlas { MapId, sheet }
+import ./land/divide { along_the_divide }
+import ./land/link
+import ./player {
+  color_of, down_column_80, drag_through, draw, first_map, looped_line, open_map, rough_line,
+  stepped_line, storm_score, tap_at, tint_at,
+}
+import ./rules/point { Point }
+import ./rules/tracing
+import ./sharing { copied_by, open_with_line, saved_round, sierra_1 }
+
+with test_tabs
+
+const arrived = "This line came from the link."
+const unreadable = "The line in the link couldn't be read, so nothing has changed."
+
+// Draws a line in someone else's browser, and returns its link and its points.
+fn sent(corners: [(F64, F64)]) -> (Text, List<Point>) {
+  sender = open_elsewhere("/?country=sierra&map=1")
+  draw(sender, corners)
+  (copied_by(sender, "Share my line"), saved_round(sender).line)
+}
+
+fn open_elsewhere(address: Str) -> BrowserTab {
+  tab = open_tab(address, browser: "another")
+  wait(1s)
+  tab
+}
+
+fn spend_two_drops(tab: BrowserTab) {
+  tab.click("Test drop")
+  tap_at(tab, 95.5, 45.5)
+  tap_at(tab, 87.5, 50.5)
+}
+
+test "a line arrives in a fresh browser, at the map's plain address, and scores the same" {
+  set_time_limit(3m)
+  plain = each("/", "/?country=sierra&map=1")
+  sender = open_map(plain)
+  draw(sender, rough_line)
+  tab = open_elsewhere(copied_by(sender, "Share my line"))
+  expect tab.is_visible(arrived) and tab.is_visible("5 left")
+  expect saved_round(tab) == saved_round(sender) and tint_at(tab, 95.0, 45.0) == "west"
+  expect tab.address() == plain and copied_by(tab, "Copy link") == plain
+  expect storm_score(tab) == "13,706"
+  expect tab.texts(css("#debrief li")).map(text => copy text.cut_text(" cells").0)
+    == ["A 103", "B 93", "C 87", "D 69", "E 48"]
+}
+
+test "nothing else of a finished round arrives" {
+  set_time_limit(3m)
+  sender = open_map("/?country=lakeland&map=1")
+  draw(sender, down_column_80)
+  sender.click("Test drop")
+  tap_at(sender, 90.5, 37.5)
+  traces = css(".pin, .score, .key.divide, #debrief")
+  expect storm_score(sender) == "11,635" and sender.count(traces) == 4
+  tab = open_elsewhere(copied_by(sender, "Share my line"))
+  expect tab.is_visible("5 left") and tab.count(traces) == 0
+  expect storm_score(tab) == "11,635"
+}
+
+type Opening = same_tab | new_tab
+
+fn open_link(tab: BrowserTab, address: Str, opening: Opening) -> BrowserTab {
+  if opening == :new_tab { return open_map(address) }
+  tab.visit(address)
+  wait(1s)
+  tab
+}
+
+test "the line replaces mine as one step of Undo, and my test drops stay" {
+  set_time_limit(3m)
+  (address, theirs) = sent(stepped_line)
+  first = open_map("/?country=sierra&map=1")
+  draw(first, down_column_80)
+  spend_two_drops(first)
+  mine = saved_round(first).line
+  tab = open_link(first, address, each(:same_tab, :new_tab))
+  expect saved_round(tab).line == theirs and tint_at(first, 85.0, 30.0) == "west"
+  expect tab.count(css(".pin")) == 2 and tab.is_visible("3 left")
+  tab.click("Undo")
+  expect saved_round(tab).line == mine
+  tab.click("Redo")
+  expect saved_round(tab).line == theirs and storm_score(tab) == "12,852"
+  expect tab.texts(css("#debrief li"))[2].ends_with("Drops 1 and 2 showed this")
+}
+
+test "the same line is no step of Undo" {
+  set_time_limit(3m)
+  first = open_map()
+  draw(first, stepped_line)
+  tab = open_map(copied_by(first, "Share my line"))
+  expect tab.is_visible(arrived) and tab.is_disabled("Undo") and first.is_enabled("Undo")
+}
+
+test "neither a reload nor Back brings the line in again" {
+  set_time_limit(3m)
+  tab = open_map(sent(rough_line).0)
+  draw(tab, down_column_80)
+  tab.reload()
+  wait(1s)
+  tab.click("New map")
+  wait(1s)
+  tab.back()
+  wait(1s)
+  expect not tab.is_visible(arrived) and storm_score(tab) == "12,900"
+}
+
+test "an unfinished line arrives unfinished, with its ring" {
+  set_time_limit(3m)
+  sender = open_map("/?country=highlands&map=6961")
+  tap_at(sender, 80.0, 60.0)
+  tab = open_elsewhere(copied_by(sender, "Share my line"))
+  expect saved_round(tab, map: MapId { country: :highlands, number: 6961 }).line
+    == [Point { x: 1280, y: 960 }]
+  ring = color_of(tab, "#marks", 81.0, 60.0)
+  expect ring.a == 255 and ring.r < 60 and tab.has_text(css("#line-hint"), "Carry on from a ring")
+  expect storm_score(tab) == "13,793"
+}
+
+test "a line arrives with its loop" {
+  set_time_limit(3m)
+  tab = open_map(sent(looped_line).0)
+  expect tint_at(tab, 45.5, 35.5) == "east" and storm_score(tab) == "12,800"
+}
+
+test "a link that's cut short opens its map, says so and changes nothing" {
+  set_time_limit(3m)
+  (address, _) = sent(rough_line)
+  first = open_map()
+  draw(first, down_column_80)
+  saved = first.stored(:local, "journal")
+  for lost in [1, 10] {
+    tab = open_map(address[..address.size - lost])
+    expect tab.is_visible("Sierra no. 1") and tab.address() == "/?country=sierra&map=1"
+    expect tab.is_visible(unreadable) and not tab.is_visible(arrived) and tab.is_disabled("Undo")
+    expect tab.stored(:local, "journal") == saved
+  }
+
+  expect storm_score(first) == "12,900"
+}
+
+test "a line that's nonsense can't be read, and any other fragment is ignored" {
+  set_time_limit(3m)
+  odd = open_map(`/?map=2&from=a\b#line=%E0%A4%A.<b>`)
+  expect odd.is_visible(unreadable) and odd.address() == "/?country=sierra&map=2"
+  tab = open_map("/?map=2#map")
+  expect tab.count(css(".toast")) == 0 and tab.address() == "/?map=2#map"
+  expect tab.stored(:local, "journal") is none
+}
+
+test "the true divide arrives flawless" {
+  set_time_limit(3m)
+  sender = open_with_line(along_the_divide(first_map()))
+  tab = open_elsewhere(copied_by(sender, "Share my line"))
+  expect storm_score(tab) == "14,247" and tab.texts(css("#score h2")) == ["Flawless"]
+}
+
+test "a scribble with 3,000 corners arrives point for point" {
+  set_time_limit(3m)
+  corners = List.filled_by(3000, i => Point { x: 1100 + i * i % 331, y: i / 2 + i * 7919 % 401 })
+  line = tracing.traced(sheet, [], corners)
+  tab = open_elsewhere(copied_by(open_with_line(line), "Share my line"))
+  expect line.size > 20_000 and saved_round(tab).line == line
+}
