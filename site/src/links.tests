@@ -1,12 +1,11 @@
 // Opening a link that holds a line.
-import test_tabs { BrowserTab, css, open_tab, wait }
+import test_tabs { BrowserTab, css, open_blank_tab, open_tab, wait }
 import ./app
 import ./land/atlas { MapId, sheet }
 import ./land/divide { along_the_divide }
-import ./land/link
 import ./player {
-  color_of, down_column_80, drag_through, draw, first_map, looped_line, open_map, rough_line,
-  stepped_line, storm_score, tap_at, tint_at,
+  color_of, down_column_80, draw, entry, first_map, looped_line, open_map, rough_line, stepped_line,
+  storm_score, tap_at, tint_at, zoom_of,
 }
 import ./rules/point { Point }
 import ./rules/tracing
@@ -95,6 +94,60 @@ test "the same line is no step of Undo" {
   draw(first, stepped_line)
   tab = open_map(copied_by(first, "Share my line"))
   expect tab.is_visible(arrived) and tab.is_disabled("Undo") and first.is_enabled("Undo")
+}
+
+test "after the storm, a link starts a new round in every tab, with the drops that were spent" {
+  set_time_limit(3m)
+  (address, theirs) = sent(stepped_line)
+  first = open_map("/?country=sierra&map=1")
+  draw(first, down_column_80)
+  spend_two_drops(first)
+  expect storm_score(first) == "12,900"
+  first.click(entry("D"))
+  tab = open_link(first, address, each(:same_tab, :new_tab))
+  expect tab.is_visible(arrived) and saved_round(tab).line == theirs
+  for shown in [first, tab] {
+    expect shown.count(css(".score, #debrief, .outline")) == 0 and zoom_of(shown).is_near(1.0, 0.01)
+    expect shown.count(css(".pin")) == 2 and shown.is_visible("3 left")
+  }
+
+  tab.click("Undo")
+  expect tab.is_disabled("Undo") and storm_score(tab) == "12,900"
+}
+
+test "my own link stops a storm, and leaves the line free to change" {
+  set_time_limit(3m)
+  tab = open_map()
+  tab.set_frame_rate(2)
+  draw(tab, stepped_line)
+  tab.click("Call the storm")
+  tab.visit(copied_by(tab, "Share my line"))
+  wait(1s)
+  expect tab.count(css("#rain")) == 0 and tab.is_disabled("Undo") and tab.is_enabled("Clear")
+  expect storm_score(tab) == "12,852"
+}
+
+test "a link that's pasted over its own map keeps my earlier steps of Undo" {
+  set_time_limit(3m)
+  tab = open_map("/?country=sierra&map=1")
+  draw(tab, down_column_80)
+  tab.visit(sent(stepped_line).0)
+  wait(1s)
+  tab.click("Undo")
+  expect tint_at(tab, 85.0, 30.0) == "east"
+  tab.click("Undo")
+  expect tint_at(tab, 85.0, 30.0) == "none"
+}
+
+test "the notice waits for a link that's opened in a tab behind" {
+  set_time_limit(3m)
+  tab = open_blank_tab()
+  tab.hide()
+  tab.visit(sent(stepped_line).0)
+  wait(1m)
+  expect not tab.is_visible(arrived)
+  tab.show()
+  expect tab.is_visible(arrived)
 }
 
 test "neither a reload nor Back brings the line in again" {

@@ -64,3 +64,10 @@ pub fn Round.try_again(edit self) {
   @test_drops = []
   @is_over = false
 }
+
+// A finished round can't take a line from a link, so a new one starts, with no drop refunded.
+pub fn Round.restart_with_same_drops(edit self) {
+  claim @line == old @line and @test_drops == old @test_drops and not @is_over
+
+  @is_over = false
+}

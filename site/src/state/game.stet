@@ -144,9 +144,9 @@ pub fn finish_stroke() {
 pub fn drop_stroke() { @stroke = [] }
 pub fn clear_line() { replace_line([]) }
 
-// This tidies up first, since `tidy_up` may be about to run, and would forget the step of Undo.
 pub fn receive_line(points: [Point]) {
-  tidy()
+  change_round(it => it.restart_with_same_drops())
+  tidy()  // Left to `tidy_up`, this would come later, and forget the step of Undo.
   replace_line(points)
 }
 

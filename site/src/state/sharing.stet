@@ -34,17 +34,20 @@ task open_link {
 
   fragment = router.fragment()
   if not link.is_meant_as_line(fragment) { return }
-  match link.line_in(survey.id, fragment) {
-    some(line) => {
-      game.receive_line(line)
-      toasts.show("This line came from the link.", kind: :success, duration: notice_time)
-    }
-    none => toasts.show(
-      "The line in the link couldn't be read, so nothing has changed.",
-      kind: :error,
-      duration: notice_time,
-    )
+  if link.line_in(survey.id, fragment) is some(line) {
+    game.receive_line(line)
+    announce("This line came from the link.", :success)
+  } else {
+    announce("The line in the link couldn't be read, so nothing has changed.", :error)
   }
 
   survey.drop_fragment()
+}
+
+// A link may open in a tab that's behind, where a toast would run out unseen.
+action announce(notice: Text, kind: toasts.Kind) {
+  restart if running
+
+  while not Window.is_visible() { await Window.wait_for(["visibilitychange"]) }
+  toasts.show(notice, kind: kind, duration: notice_time)
 }
