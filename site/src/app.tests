@@ -39,7 +39,7 @@ test "a line tints the land on each side of it, and a stretch can be redrawn" {
   draw(tab, down_the_middle)
   expect tint_at(tab, 78.0, 60.0) == "west" and tint_at(tab, 82.0, 60.0) == "east"
   expect tint_at(tab, 1.0, 60.0) == "none"
-  expect color_of(tab, "#marks", 80.0, 60.0).a > 200
+  expect color_of(tab, "#lines", 80.0, 60.0).a > 200
   expect tab.has_text(css("#line-hint"), "To change a stretch")
 
   draw(tab, [(80.0, 40.0), (110.0, 60.0), (80.0, 80.0)])

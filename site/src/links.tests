@@ -170,7 +170,7 @@ test "an unfinished line arrives unfinished, with its ring" {
   tab = open_elsewhere(copied_by(sender, "Share my line"))
   expect saved_round(tab, map: MapId { country: :highlands, number: 6961 }).line
     == [Point { x: 1280, y: 960 }]
-  ring = color_of(tab, "#marks", 81.0, 60.0)
+  ring = color_of(tab, "#lines", 81.0, 60.0)
   expect ring.a == 255 and ring.r < 60 and tab.has_text(css("#line-hint"), "Carry on from a ring")
   expect storm_score(tab) == "13,793"
 }

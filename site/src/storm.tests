@@ -183,7 +183,7 @@ test "after the storm, the map marks the misplaced cells and the true divide" {
   drainage = first_map()
   for row in [15, 45, 105] {
     first_eastern = drainage.flows[row * 160..].find_where(flow => flow.sea == :east) else 0
-    gold = color_of(tab, "#marks", F64(first_eastern), F64(row) + 0.5)
+    gold = color_of(tab, "#lines", F64(first_eastern), F64(row) + 0.5)
     expect gold.r > 200 and gold.g > 160 and gold.b < 90
   }
 }

@@ -1,6 +1,5 @@
-// Paints what the storm found: each sea's rivers, the cells that were misplaced, and the divide.
+// Paints what the storm found: each sea's rivers, and the cells that were misplaced.
 import browser
-import ../land/divide { true_divide }
 import ../land/journey { is_lake }
 import ../land/landscape { catchments }
 import ../rules/drainage { Drainage }
@@ -19,8 +18,6 @@ pub fn paint_answer(pen: Pen, drainage: Drainage, line: [Point]) {
   marks.tint_sides(pen, drainage, drainage.flows.map(flow => flow.sea))
   paint_mistakes(pen, drainage, line)
   paint_rivers(pen, drainage)
-  marks.paint_line(pen, line, weight: 0.65)
-  paint_divide(pen, drainage)
 }
 
 // A lake would vanish under the pink, so each of its cells only gets a dot in the corner.
@@ -55,19 +52,4 @@ fn paint_rivers(pen: Pen, drainage: Drainage) {
     pen.quadratic_curve_to(turn.x, turn.y, (turn.x + to.x) / 2, (turn.y + to.y) / 2)
     pen.stroke()
   }
-}
-
-fn paint_divide(pen: Pen, drainage: Drainage) {
-  pen.begin_path()
-  for (from, to) in true_divide(drainage) {
-    pen.move_to(from.x, from.y)
-    pen.line_to(to.x, to.y)
-  }
-
-  pen.stroke_style = "#3a2a00"
-  pen.line_width = 13
-  pen.stroke()
-  pen.stroke_style = "#ffd83d"
-  pen.line_width = 8
-  pen.stroke()
 }

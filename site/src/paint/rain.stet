@@ -7,7 +7,6 @@ import ../rules/grid { Cell }
 import ../rules/point { Point, center_of, per_cell }
 import ../rules/storm { Drop, Storm }
 import ../rules/terrain { Sea }
-import ./marks { paint_line }
 import ./pen { Pen, map_height, map_width }
 
 // A drop drifts out to sea for this many ticks before it's gone.
@@ -19,9 +18,8 @@ table glow(sea: Sea) -> Str {
 }
 
 // `phase` is how far the storm is from this tick to the next, and `seconds` is the frame's length.
-pub fn paint_rain(pen: Pen, storm: Storm, line: [Point], phase: F64, seconds: F64) {
+pub fn paint_rain(pen: Pen, storm: Storm, phase: F64, seconds: F64) {
   fade(pen, 1.0 - (-9.0 * seconds).exp())
-  paint_line(pen, line, weight: 0.5)
   for sea in Sea.all { paint_right_drops(pen, storm, phase, sea) }
   for sea in Sea.all { paint_wrong_drops(pen, storm, phase, sea) }
 }

@@ -57,7 +57,7 @@ pub fn play(pen: Pen, drainage: Drainage) {
       if storm.is_over() { calm_ticks += 1 }
     }
 
-    paint_rain(pen, storm, game.round.line, phase, seconds)
+    paint_rain(pen, storm, phase, seconds)
   }
 
   stop()

@@ -2,9 +2,11 @@
 import browser
 import extra/zoomable/buttons { Buttons }
 import ../land/atlas { sheet }
+import ../land/divide { true_divide }
 import ../paint/answer { paint_answer }
+import ../paint/lines { paint_divide, paint_line, paint_loose_ends }
 import ../paint/marks { paint_guess }
-import ../paint/pen { Pen, pen_for }
+import ../paint/pen { Pen, map_height, map_width, pen_for }
 import ../paint/relief { pixels_per_cell }
 import ../state/game
 import ../state/keyboard
@@ -72,11 +74,13 @@ view Layers(chart: Chart) {
         on.mount={element.get_context("2d")?.put_image_data(chart.picture, 0, 0)}
       ></canvas>
       <Marks chart={chart}/>
+      if not weather.is_raining { <Lines chart={chart}/> }
       <ChosenPatch/>
       <Lettering drainage={chart.drainage}/>
       <Routes/>
       <div class="night" class.fallen={weather.is_raining}></div>
       if weather.is_raining {
+        <Lines chart={chart}/>
         <canvas
           id="rain"
           width={canvas_width}
@@ -111,5 +115,47 @@ view Marks(chart: Chart) {
     height={canvas_height}
     aria-hidden="true"
     on.mount={@marks_pen = pen_for(element)}
+  ></canvas>
+}
+
+// A thin line would blur on a canvas that's stretched by the zoom. So this one covers only the part
+// of the sheet that's in the frame, and is painted again as that changes.
+view Lines(chart: Chart) {
+  var lines_pen: Pen? = none
+  live divide = if weather.has_cleared { true_divide(chart.drainage) } else { [] }
+
+  task repaint {
+    restart on @lines_pen, game.line, @divide, viewport.scale, viewport.left, viewport.top
+
+    ready = @lines_pen else return
+    ready.clear_rect(0, 0, map_width, map_height)
+    if game.line.is_empty() { return }
+    zoom = viewport.scale
+    ready.save()
+    ready.translate(viewport.left / 100.0 * F64(map_width), viewport.top / 100.0 * F64(map_height))
+    ready.scale(zoom, zoom)
+    if weather.is_raining {
+      paint_line(ready, game.line, zoom, weight: 0.5)
+    } else if weather.has_cleared {
+      paint_line(ready, game.line, zoom, weight: 0.65)
+      paint_divide(ready, @divide, zoom)
+    } else {
+      paint_line(ready, game.line, zoom)
+      paint_loose_ends(ready, game.line, zoom)
+    }
+
+    ready.restore()
+  }
+
+  <canvas
+    id="lines"
+    width={canvas_width}
+    height={canvas_height}
+    style.left="{-viewport.left / viewport.scale}%"
+    style.top="{-viewport.top / viewport.scale}%"
+    style.width="{100.0 / viewport.scale}%"
+    style.height="{100.0 / viewport.scale}%"
+    aria-hidden="true"
+    on.mount={@lines_pen = pen_for(element)}
   ></canvas>
 }

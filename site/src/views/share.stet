@@ -21,7 +21,9 @@ pub view ShareButton() {
   <button class="share" disabled={game.round.line.is_empty()} on.click={await share()}>
     <Icon name={icons.share_2}/>"Share my line"
   </button>
-  if @uncopied_link is some(link) { <CopyByHand link={link} on.close={@uncopied_link = none}/> }
+  if @uncopied_link is some(link) {
+    <CopyByHand link={link} on.close={@uncopied_link = none}/>
+  }
 }
 
 view CopyByHand(link: Str, on.close) {
