@@ -85,3 +85,30 @@ test "summits' labels, pins and routes keep their size at any zoom, and the labe
     tab.click("Show all")
   }
 }
+
+// How high the first contour figure's type is on screen. Its box can't say, since it's turned.
+fn contour_pixels(tab: BrowserTab) -> F64 {
+  figure = css("text.contour:first-child")
+  (_, ending) = (tab.attribute(figure, "transform") else "").cut_text("scale(")
+  scale = ending?.strip_suffix(")")?.to_float() else panic("it has a scale")
+  font = tab.attribute(figure, "font-size")?.to_float() else panic("it has a size")
+  font * scale * tab.bounding_box(css("#relief")).width / 2560.0
+}
+
+test "a contour figure stops growing short of a summit's label, which has 11 pixels or more" {
+  set_time_limit(3m)
+  tab = open_map("/?country=highlands&map=6961")
+  for (width, sizes) in [(1280, [9.4, 9.4, 9.4]), (375, [3.7, 7.4, 9.3])] {
+    tab.resize(width, 800)
+    whole = tab.bounding_boxes(css("text.contour"))
+    for step, size in sizes {
+      if step > 0 { tab.click("Zoom in") }
+      expect contour_pixels(tab).is_near(size, 0.2)
+      for i, box in tab.bounding_boxes(css("text.contour")) {
+        expect (box.height * sizes[0] / size).is_near(whole[i].height, 1.0)
+      }
+    }
+
+    tab.click("Show all")
+  }
+}

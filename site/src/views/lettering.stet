@@ -14,16 +14,24 @@ import ../state/viewport
 const summit_font = 32.0
 const least_summit_pixels = 11.0
 
+// A contour figure is smaller, and is never scaled up by more than a summit's label is.
+const contour_font = 27.0
+
 pub view Lettering(drainage: Frozen<Drainage>) {
   live summit_scale = max(
     1.0 / viewport.scale,
     least_summit_pixels / viewport.in_pixels(summit_font, viewport.frame_width),
   )
+  live contour_scale = min(1.0, @summit_scale)
 
   <svg viewBox="0 0 {map_width} {map_height}" aria-hidden="true">
     for label in contour_labels(drainage, bold_contour_meters, survey.peaks) {
       at = center_of(sheet, label.cell)
-      <text class="contour" transform="translate({at.x} {at.y}) rotate({label.degrees})">
+      <text
+        class="contour"
+        transform="translate({at.x} {at.y}) rotate({label.degrees}) scale({@contour_scale})"
+        font-size={contour_font}
+      >
         {label.meters}
       </text>
     }
