@@ -23,6 +23,16 @@ test "the outline goes once round the chosen patch" {
   expect path[1..].split('M').list().map(side => copy side).sorted() == sides.sorted()
 }
 
+test "the outline covers neither the patch nor the two lines" {
+  set_time_limit(3m)
+  tab = open_debrief("/", looped_line)
+  tab.click(entry("D"))
+  holes = List.filled_by(10, i => "640 {(30 + i) * 16}H800v16H640z")
+  path = tab.attribute(css("#outside-patch path"), "d") else ""
+  expect path[1..].split('M').list().map(part => copy part).sorted() == ["0 0H2560V1920H0z"] + holes
+  expect tab.count(css("svg:has([clip-path] .outline) ~ #lines")) == 1
+}
+
 test "the outlet's route is the one that a test drop takes from there" {
   set_time_limit(3m)
   tab = open_map()

@@ -1,3 +1,3 @@
 path { fill: none; stroke-linecap: square; vector-effect: non-scaling-stroke }
-.casing { stroke: var(--patch); stroke-width: 4.5px }
-.outline { stroke: white; stroke-width: 2px }
+.casing { stroke: var(--patch); stroke-width: 11px }
+.outline { stroke: white; stroke-width: 8.5px }

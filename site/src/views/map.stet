@@ -74,8 +74,8 @@ view Layers(chart: Chart) {
         on.mount={element.get_context("2d")?.put_image_data(chart.picture, 0, 0)}
       ></canvas>
       <Marks chart={chart}/>
-      if not weather.is_raining { <Lines chart={chart}/> }
       <ChosenPatch/>
+      if not weather.is_raining { <Lines chart={chart}/> }
       <Lettering drainage={chart.drainage}/>
       <Routes/>
       <div class="night" class.fallen={weather.is_raining}></div>
