@@ -55,7 +55,7 @@ test "the line keeps its thickness as the map is zoomed and moved, before the st
   tab = open_highlands()
   tab.set_frame_rate(2)
   draw(tab, down_column_80)
-  for (is_raining, wanted) in [(false, 5.0), (true, 2.5)] {
+  for (is_raining, wanted) in [(false, 5.0), (true, 3.3)] {
     if is_raining { tab.click("Call the storm") }
     expect thickness(tab, 80, 60).is_near(wanted, 0.3)
     for _ in 0..2 {

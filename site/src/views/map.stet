@@ -125,7 +125,8 @@ view Lines(chart: Chart) {
   live divide = if weather.has_cleared { true_divide(chart.drainage) } else { [] }
 
   task repaint {
-    restart on @lines_pen, game.line, @divide, viewport.scale, viewport.left, viewport.top
+    restart on @lines_pen, game.line, game.round.is_over, @divide,
+      viewport.scale, viewport.left, viewport.top
 
     ready = @lines_pen else return
     ready.clear_rect(0, 0, map_width, map_height)
@@ -134,9 +135,7 @@ view Lines(chart: Chart) {
     ready.save()
     ready.translate(viewport.left / 100.0 * F64(map_width), viewport.top / 100.0 * F64(map_height))
     ready.scale(zoom, zoom)
-    if weather.is_raining {
-      paint_line(ready, game.line, zoom, weight: 0.5)
-    } else if weather.has_cleared {
+    if game.round.is_over {
       paint_line(ready, game.line, zoom, weight: 0.65)
       paint_divide(ready, @divide, zoom)
     } else {
