@@ -21,11 +21,35 @@ pub fn fragment_for(map: MapId, line: [Point]) -> Text {
 }
 
 pub fn line_in(map: MapId, fragment: Str) -> List<Point>? {
+  claim if result is some(points) { points.size > 0 }
+  claim if result is some(points) {
+    every it in points { it.x <= 160 * 16 and it.y <= 120 * 16 }
+  }
+
+  claim never panics
+
   (body, some(ending)) = (try fragment.strip_prefix(label)).cut('.') else return none
   bytes = try codec.from_base64_exact(body, codec.base64_url_safe)
   if ending != checksum(map, bytes) { return none }
   line = line_along(try unpacked(bytes))
   if line.size > 0 and line.all(is_on_map) { line } else { none }
+}
+
+pub proof fn arrives_as_sent(map: MapId, line: [Point]) {
+  require line.size > 0 and line.all(is_on_map)
+  claim is_meant_as_line(fragment_for(map, line))
+  claim line_in(map, fragment_for(map, line)) is some(arrived) and arrived == line
+
+  bytes = packed(legs_of(line))
+  codec.base64_round_trip(bytes, codec.base64_url_safe)
+  prove unpacked(bytes) is some(found) and found == legs_of(line)
+}
+
+pub proof fn cut_short_is_refused(map: MapId, line: [Point], part: Str) {
+  require line.size > 0 and line.all(is_on_map)
+  require fragment_for(map, line).starts_with(part) and 0 < part.size < fragment_for(map, line).size
+  claim is_meant_as_line(part)
+  claim line_in(map, part) is none
 }
 
 fn is_on_map(point: Point) -> Bool {
@@ -37,8 +61,15 @@ fn checksum(map: MapId, bytes: [u8]) -> Text { crc.crc32(u32(map.seed()), bytes)
 
 // A leg takes four bytes: twelve bits each for x and y, and eight for its steps.
 fn packed(legs: [Leg]) -> List<u8> {
+  require legs.all(leg => is_on_map(leg.to))
+  claim result.size == 4 * legs.size
+  claim every i in 0..legs.size { leg_at(result, 4 * i) == legs[i] }
+
   var bytes = List<u8>()
-  for leg in legs {
+  for done, leg in legs {
+    invariant bytes.size == 4 * done
+    invariant every i in 0..done { leg_at(bytes, 4 * i) == legs[i] }
+
     (x, y) = (leg.to.x, leg.to.y)
     bytes.extend([u8(x / 16), u8(x % 16 * 16 + y / 256), u8(y % 256), u8(leg.steps - 1)])
   }

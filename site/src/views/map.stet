@@ -125,8 +125,13 @@ view Lines(chart: Chart) {
   live divide = if weather.has_cleared { true_divide(chart.drainage) } else { [] }
 
   task repaint {
-    restart on @lines_pen, game.line, game.round.is_over, @divide,
-      viewport.scale, viewport.left, viewport.top
+    restart on @lines_pen,
+      game.line,
+      game.round.is_over,
+      @divide,
+      viewport.scale,
+      viewport.left,
+      viewport.top
 
     ready = @lines_pen else return
     ready.clear_rect(0, 0, map_width, map_height)
