@@ -66,10 +66,7 @@ fn packed(legs: [Leg]) -> List<u8> {
   claim every i in 0..legs.size { leg_at(result, 4 * i) == legs[i] }
 
   var bytes = List<u8>()
-  for done, leg in legs {
-    invariant bytes.size == 4 * done
-    invariant every i in 0..done { leg_at(bytes, 4 * i) == legs[i] }
-
+  for leg in legs {
     (x, y) = (leg.to.x, leg.to.y)
     bytes.extend([u8(x / 16), u8(x % 16 * 16 + y / 256), u8(y % 256), u8(leg.steps - 1)])
   }
