@@ -19,9 +19,10 @@ It's written in Stet, whose web pages are experimental. It has only been tried i
 4. **Read the debrief.** It lists the largest patches of land that you misplaced. Choose one to see
    what decided it.
 
-Sierra maps are gentle, Highlands are tricky and Lakeland is hard. A map's address can be shared.
-The browser remembers your rounds on the last 30 maps, so a reload doesn't refund a drop, though
-"Try again" does. You can zoom, and play by keyboard: "How to tell" lists the keys.
+Sierra maps are gentle, Highlands are tricky and Lakeland is hard. "Copy link" passes on a map, and
+"Share my line" your line with it. The browser remembers your rounds on the last 30 maps, so a
+reload doesn't refund a drop, though "Try again" does. You can zoom, and play by keyboard: "How to
+tell" lists the keys.
 
 ## The rules
 
@@ -70,11 +71,13 @@ another tab changes the same line.
 
 "Share my line" copies the link that "Copy link" gives, with the line after `#line=`. It holds the
 line exactly, finished or not, and nothing else of the round. The button is disabled while there's
-no line. If the link can't be copied, a dialog shows it, to be copied by hand.
+no line. If the link can't be copied, a dialog shows it, to be copied by hand. A corner takes about
+five characters, so a line with 300 has a link of some 1,600, and one with 3,000 some 16,000.
 
 Opening the link puts its line in place of any on that map, and says so. That's one step of Undo, or
 none if the line is the same, and the test drops stay as they are. The line leaves the address at
-once, so a reload or Back doesn't bring it in again.
+once, so a reload or Back doesn't bring it in again. In a tab that's behind, the notice waits until
+the tab is shown.
 
 A finished round's line can't be redrawn. So if the storm has been called on that map, the link
 starts a new round, even for the same line. That hides the answer and the score as "Try again" does,
@@ -116,7 +119,9 @@ summits' and places' labels are at least 10 pixels high. A misplaced lake stays 
 dots. The seas' names are lit during the storm.
 
 Your line, with its dashes and rings, and the true divide are as thick on screen at any zoom as on
-the whole map, in the storm too. A contour figure is never taller than a summit's label.
+the whole map, in the storm too. The chosen patch's outline lies just outside them. A contour
+figure's type is never taller than a summit's label's: it keeps its size on a wide screen, and on a
+small one, where it starts tiny, it grows to about 9 pixels.
 
 ### Proved
 
@@ -151,7 +156,11 @@ These hold for every terrain and line. The claims are in site/src/rules and site
   becomes an end of the line. What else a stroke does to the line is only tested.
 - A round has at most five test drops. None is spent on the sea or on a cell that's been tested, and
   after the storm the round's line can't be redrawn. Trying again starts a new round, with five
-  drops and the very same line.
+  drops and the very same line. The new round for a link starts with the same line and drops.
+- **A line arrives exactly as it was sent.** Any line on the map that's written for a link is read
+  back point for point. If that text is cut short anywhere after its first letter, it's known for a
+  line and refused. Reading any text at all never panics, and never gives an empty line or a point
+  off the map. Getting the text into and out of the address is only tested.
 - Playing one map never alters the round on another, except to forget it once 30 others have been
   played since.
 - Each map's name has a fixed seed of its own.
@@ -174,6 +183,9 @@ checked at each use where they aren't proved.
 - **That a name always gives the same map.** Twelve maps are pinned by a hash of every cell, and
   the browser's maps are compared with the tests' by their summits, scores and pixels. If a hash
   changes, shared links and saved rounds have broken, so mend the code and not the hash.
+- **That links which have been sent still open.** One line's text is pinned, so if that changes,
+  mend the code. That the checksum catches a damaged line or another map's is only tested too, as is
+  what opening a link does to the round, to Undo and to the address.
 - That a generated map has a fair share for each sea, and which way rain goes when slopes tie.
 - Where a stroke joins the line, and that a stretch which is drawn again replaces the old one. On
   twelve maps, a test traces the true divide and gets every cell right. Others follow it by taps,
@@ -200,8 +212,8 @@ The checks are `stet prove --thorough` and `stet test --thorough --scripts`.
 | In site/src | |
 |-|-|
 | rules/ | The drainage, the line, the score, the patches, the round and the storm. Start with drainage.stet |
-| land/ | Making a landscape from its number, measuring it, explaining a patch, and the saved rounds |
-| paint/ | The canvases: the relief, the player's marks, the rain and the answer |
+| land/ | Making a landscape from its number, measuring it, explaining a patch, the saved rounds, and a line's link |
+| paint/ | The canvases: the relief, the sides' tints, the two lines, the rain and the answer |
 | state/ | The page's vars, and what the pointer and the keys do to them |
 | views/ | The markup and its styles. The lettering, single routes and the debrief's marks are SVG over the canvases |
 
