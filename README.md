@@ -125,52 +125,51 @@ small one, where it starts tiny, it grows to about 9 pixels.
 
 ### Proved
 
-These hold for every terrain and line. The claims are in site/src/rules and site/src/land.
+These rules hold for every terrain and line. Their claims are in site/src/rules and site/src/land.
+
+The proofs don't cover the page that uses the rules: which map and line it hands them, what it draws
+and says, its address, or saving and sharing rounds between tabs. Those have only tests, and
+REVIEWS.md lists their known bugs.
 
 - **Every land cell drains to exactly one sea.** Its route goes from neighbor to neighbor, and ends
-  in the sea that the cell is scored against. Working out the drainage always ends too.
-- **Hollows spill at their lowest edge.** Any walk from a cell to either sea crosses ground at least
-  as high as the highest that the cell's rain crosses.
-- **No neighbor is a steeper way down** than the one that rain takes. A lake counts at its surface,
-  and a diagonal step as 99/70 of a straight one.
-- **Test drops and the storm follow the same routes.** The storm has one drop for each land cell.
-  Once a drop has fallen, each tick takes it one step along the route that a test drop would take,
-  and it knows which cell of that route it came from. The storm is over just when every drop has had
-  time to run its route.
-- **The score is the exact number of land cells on the correct side.** The storm counts each drop as
-  it reaches a sea, and its count ends at the score. Every other land cell is one mistake, counted
-  under the sea that it ran to. The share is rounded down to a tenth of a percent, so it's only 100%
-  if there are no mistakes.
+  in the sea that the cell is scored against. Working out the routes always finishes.
+- **Hollows spill at their lowest edge.** No walk from a cell to either sea can stay below the
+  highest ground that the cell's rain crosses.
+- **Rain takes the steepest way down.** A lake counts at its surface, and a diagonal step as 99/70
+  of a straight one.
+- **Test drops and the storm follow the same routes.** The storm has one drop for each land cell,
+  which runs a step at a time along the route that a test drop would take. The storm is over just
+  when every drop has had time to reach the sea.
+- **The score is the exact number of land cells on the correct side.** Every other land cell is one
+  mistake, counted under the sea that it ran to. A storm's count ends at the score of the line that
+  it began with. The percentage is rounded down to a tenth, so it's only 100% with no mistakes.
+- **The line is the border, however it winds.** Two cells in a row or a column are on different
+  sides just when the line, with its dashes, passes between their centers an odd number of times.
+  Land that's west of the whole line is claimed for the west, and likewise for the east.
 - **Every misplaced cell is in exactly one patch, and no other cell is in any,** so the patches and
   the score add up to all the land. A patch drains to one sea, is joined by sides or corners, and
-  leaves out no misplaced neighbor that drains there too. No patch comes before a larger one. The
-  order of equal ones, and the list that's made from them, are only tested.
-- Only a line with no mistakes is Flawless. Any other is Lost in the clouds just when it has at
-  least as many as the straight line, and fewer mistakes never rank lower. Where the ranks between
-  those begin is only tested.
-- **The line is the border, however it winds.** Two cells in a row or a column are on different
-  sides just when the line passes between their centers an odd number of times. Land that's west of
-  every point of the line is claimed for the west, and likewise for the east. The definition of a
-  side, in side.stet, shares no geometry with the code that works the sides out.
-- No stroke reopens a line that has reached both edges, and a tap within ten cells of a ring always
-  becomes an end of the line. What else a stroke does to the line is only tested.
-- A round has at most five test drops. None is spent on the sea or on a cell that's been tested, and
-  after the storm the round's line can't be redrawn. Trying again starts a new round, with five
-  drops and the very same line. The new round for a link starts with the same line and drops.
-- **A line arrives exactly as it was sent.** Any line on the map that's written for a link is read
-  back point for point. If that text is cut short anywhere after its first letter, it's known for a
-  line and refused. Reading any text at all never panics, and never gives an empty line or a point
-  off the map. Getting the text into and out of the address is only tested.
-- Playing one map never alters the round on another, except to forget it once 30 others have been
-  played since.
-- Each map's name has a fixed seed of its own.
-- The order in which erosion and the rivers visit the cells has each once, after the one that it
-  runs to.
-- Draining, tracing, scoring and the storm's steps never panic, given what they `require`, such as a
-  line that isn't empty.
-
-The proofs stop at those values. None covers making a landscape, drawing, or the page's handlers,
-which pass the rules their map and line. Any of those could still panic.
+  takes in every misplaced neighbor that drains there too. Larger patches come first. The order of
+  equal ones, and the debrief's list, are only tested.
+- **Fewer mistakes never rank lower.** A line is Flawless just when it has none. Any other is Lost
+  in the clouds just when it has at least as many as the straight line. Where the other ranks begin
+  is only tested.
+- **A line that has reached both edges still does after any stroke,** and a tap within ten cells of
+  a ring always becomes an end of the line. What else a stroke does is only tested.
+- **A round has at most five test drops.** None is spent on the sea or on a cell that's been tested.
+- **After the storm, the line can't change until a new round starts.** "Try again" starts one with
+  five drops and the same line. The one that a link starts refunds no drop.
+- **A link's text holds its line exactly.** The text after the `#` is read back point for point. If
+  it's cut short, it's refused as unreadable, so long as one letter of it is left. No text at all
+  gives an empty line, or a point off the map. That the line then gets onto the map, and stays
+  there, isn't proved: opening several links together can replace or lose it.
+- **Changing one map's round leaves the others as they were,** except that a round is forgotten once
+  30 other maps have been played since. That's proved for one change at a time. If two tabs save at
+  the same moment, one's change can be lost, even on different maps.
+- Each map's name has a fixed random seed of its own. The list of cells that erosion and the rivers
+  work through has each cell once, after the one that it runs to.
+- **These never panic:** working out the routes, adding a stroke, scoring, the storm's steps, and
+  reading a link's text. That assumes that they're given what they `require`, such as a line that
+  isn't empty. The rest could still panic, including making a landscape, the debrief and drawing.
 
 ### Checked as it runs
 
