@@ -1,7 +1,10 @@
 // A link's tab, while other tabs play the same map.
 import test_tabs { BrowserTab, css, open_blank_tab, wait }
 import ./app
-import ./player { down_column_80, draw, open_map, storm_score, tap_at, tint_at }
+import ./player {
+  down_column_80, drag_through, draw, open_debrief, open_map, storm_score, tap_at, tint_at,
+}
+import ./sharing { saved_round }
 
 with test_tabs
 
@@ -56,4 +59,93 @@ test "a link's tab says that another has changed its line, and not that it came 
   _ = open_map(bobs_link)
   ann.show()
   expect notices(ann) == [changed] and storm_score(ann) == "12,852"
+}
+
+test "a link that's behind changes nothing, not even its address" {
+  set_time_limit(3m)
+  address = each(anns_link, anns_link[..60])
+  front = open_debrief("/", down_column_80)
+  before = saved_round(front)
+  behind = open_behind(address)
+  expect saved_round(front) == before and behind.address() == address and notices(behind) == []
+  behind.show()
+  expect behind.address() == "/?country=sierra&map=1" and notices(behind).size == 1
+}
+
+type Move = stroke | clear | undo | test_drop | bobs_link | anns_link
+type Turn = here(Move) | elsewhere(Move) | while_hidden(Move) | while_on_another_map(Move)
+type Turns = List<Turn> where 1 <= it.size <= 4
+
+// Each stroke is down a column of its own, so that it changes the line.
+fn make(tab: BrowserTab, move: Move, column: F64) {
+  match move {
+    :stroke => {
+      tab.click("Pencil")
+      draw(tab, [(column, 0.5), (column, 119.5)])
+    }
+    :clear => if tab.is_enabled("Clear") { tab.click("Clear") }
+    :undo => if tab.is_enabled("Undo") { tab.click("Undo") }
+    :test_drop => {
+      tab.click("Test drop")
+      tap_at(tab, column, 50.5)
+    }
+    :bobs_link | :anns_link => {
+      tab.visit(if move == :anns_link { anns_link } else { bobs_link })
+      wait(1s)
+    }
+  }
+}
+
+fn take_turn(tab: BrowserTab, other: BrowserTab, turn: Turn, column: F64) {
+  match turn {
+    :here(move) => make(tab, move, column)
+    :elsewhere(move) => make(other, move, column)
+    :while_hidden(move) => {
+      tab.hide()
+      make(other, move, column)
+      wait(1m)
+      tab.show()
+    }
+    :while_on_another_map(move) => {
+      tab.click("Lakeland")
+      expect notices(tab) == []
+      make(other, move, column)
+      tab.back()
+      wait(1s)
+    }
+  }
+}
+
+test "whatever either tab does, what a link's tab says of its line is true" (turns: Turns) {
+  set_time_limit(10m)
+  (other, tab) = (open_map("/?country=sierra&map=1"), open_map(anns_link))
+  var links_line = saved_round(tab).line, is_left_as_sent = true, has_warned = false
+  for i, turn in turns {
+    before = saved_round(tab).line
+    take_turn(tab, other, turn, 70.5 + F64(i))
+    line = saved_round(tab).line
+    if turn is :here(:anns_link | :bobs_link) {
+      expect notices(tab) == [arrived]
+      (links_line, is_left_as_sent, has_warned) = (line, true, false)
+    }
+
+    expect line == links_line or not notices(tab).has(arrived)
+    if turn is :here(_) and line != before { is_left_as_sent = line == links_line }
+    is_warning_due = is_left_as_sent and line != links_line and not has_warned
+    expect notices(tab).count(it => it == changed) == if is_warning_due { 1 } else { 0 }
+    if is_warning_due {
+      tab.click("Dismiss")
+      has_warned = true
+    }
+  }
+}
+
+test "the notice goes as soon as a stroke shows, and stays while the line does" {
+  set_time_limit(3m)
+  tab = open_map(anns_link)
+  make(tab, :test_drop, 70.5)
+  tab.click("Pencil")
+  expect notices(tab) == [arrived]
+  drag_through(tab, down_column_80)
+  expect tint_at(tab, 95.0, 45.0) == "east" and notices(tab) == []
 }
