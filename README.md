@@ -76,8 +76,12 @@ five characters, so a line with 300 has a link of some 1,600, and one with 3,000
 
 Opening the link puts its line in place of any on that map, and says so. That's one step of Undo, or
 none if the line is the same, and the test drops stay as they are. The line leaves the address at
-once, so a reload or Back doesn't bring it in again. In a tab that's behind, the notice waits until
-the tab is shown.
+once, so a reload or Back doesn't bring it in again. In a tab that's behind, a link changes nothing
+until the tab is first shown. The notice goes as soon as the map shows any other line.
+
+If another tab then changes the link's line, this tab says so, once, when it's in sight and on that
+map. It doesn't if the link's line is back by then, if you had changed it yourself, or after a
+reload.
 
 A finished round's line can't be redrawn. So if the storm has been called on that map, the link
 starts a new round, even for the same line. That hides the answer and the score as "Try again" does,

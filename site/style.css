@@ -48,6 +48,9 @@ h2 { margin: 0; font: 700 1.25rem / 1.6rem var(--font-heading) }
 .actions { display: grid; grid-template-columns: 1fr 1fr; gap: 0.5rem }
 .segmented { background: light-dark(#e7dfcc, #262c2f) }
 
+/* See src/state/held_toast.stet. */
+.toast button:empty { display: none }
+
 @media (max-width: 860px) {
   main {
     grid-template: "title" auto "table" auto "panel" auto "picker" 1fr / minmax(0, 1fr);

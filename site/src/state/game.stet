@@ -44,6 +44,10 @@ var history = undo.History<List<Point>>.new(max_steps: 100)
 // The line that the history leads up to.
 var known_line: List<Point> = []
 
+// The line that this tab last put on each map. The round has another only by another tab's doing.
+var own_lines = Map<MapId, List<Point>>()
+pub live own_line: List<Point> = @own_lines.get(survey.id) else []
+
 // The map that was last tidied up for, and whether its round was over.
 var tidied_for: (MapId, Bool)? = none
 
@@ -170,6 +174,7 @@ fn keep_line(points: [Point]) {
   @has_slipped = false
   change_round(it => it.redraw(points))
   @known_line = @round.line
+  @own_lines[survey.id] = @round.line
 }
 
 fn change_round(make_change: pure fn(edit Round)) {

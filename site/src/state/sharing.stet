@@ -1,9 +1,13 @@
 // Links that hold a line.
 import browser
 import router
+import tab
 import widgets/toasts
+import ../land/atlas { MapId }
 import ../land/link
+import ../rules/point { Point }
 import ./game
+import ./held_toast { hold_toast }
 import ./survey
 
 // A notice about a link has to outlast the making of its map.
@@ -28,26 +32,48 @@ pub fn link_to_line() -> Text {
   "{plain_link}#{link.fragment_for(survey.id, game.round.line)}"
 }
 
+table Notice | text: Str | kind: toasts.Kind {
+  arrived | "This line came from the link." | :success
+  unreadable | "The line in the link couldn't be read, so nothing has changed." | :error
+  changed | "Another tab has changed the line since the link was opened." | :warning
+}
+
+// What this tab's link brought, until the tab has said that another has changed it.
+var received: (MapId, List<Point>)? = none
+
+live shows_links_line = @received == (survey.id, game.line)
+live is_changed_elsewhere = @received == (survey.id, game.own_line) and game.round.line != game.own_line
+
 // A link that's pasted over its own map's address doesn't reload the page.
 task open_link {
+  run while tab.visible
   restart on router.fragment()
 
   fragment = router.fragment()
   if not link.is_meant_as_line(fragment) { return }
   if link.line_in(survey.id, fragment) is some(line) {
     game.receive_line(line)
-    announce("This line came from the link.", :success)
+    @received = (survey.id, line)
+    announce(:arrived)
   } else {
-    announce("The line in the link couldn't be read, so nothing has changed.", :error)
+    announce(:unreadable)
   }
 
   survey.drop_fragment()
 }
 
-// A link may open in a tab that's behind, where a toast would run out unseen.
-action announce(notice: Text, kind: toasts.Kind) {
+task warn_of_change {
+  run while tab.visible and @is_changed_elsewhere
+
+  @received = none
+  announce(:changed)
+}
+
+action announce(notice: Notice) {
   restart if running
 
-  while not Window.is_visible() { await Window.wait_for(["visibilitychange"]) }
-  toasts.show(notice, kind: kind, duration: notice_time)
+  await race(
+    () => await hold_toast(notice.text, notice.kind, notice_time),
+    () => await until notice == :arrived and not @shows_links_line,
+  )
 }
