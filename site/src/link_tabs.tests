@@ -73,8 +73,7 @@ test "a link that's behind changes nothing, not even its address" {
 }
 
 type Move = stroke | clear | undo | test_drop | bobs_link | anns_link
-type Turn = here(Move) | elsewhere(Move) | while_hidden(Move) | while_on_another_map(Move)
-type Turns = List<Turn> where 1 <= it.size <= 4
+type Place = here | elsewhere | while_hidden | while_on_another_map
 
 // Each stroke is down a column of its own, so that it changes the line.
 fn make(tab: BrowserTab, move: Move, column: F64) {
@@ -96,17 +95,17 @@ fn make(tab: BrowserTab, move: Move, column: F64) {
   }
 }
 
-fn take_turn(tab: BrowserTab, other: BrowserTab, turn: Turn, column: F64) {
-  match turn {
-    :here(move) => make(tab, move, column)
-    :elsewhere(move) => make(other, move, column)
-    :while_hidden(move) => {
+fn take_turn(tab: BrowserTab, other: BrowserTab, place: Place, move: Move, column: F64) {
+  match place {
+    :here => make(tab, move, column)
+    :elsewhere => make(other, move, column)
+    :while_hidden => {
       tab.hide()
       make(other, move, column)
       wait(1m)
       tab.show()
     }
-    :while_on_another_map(move) => {
+    :while_on_another_map => {
       tab.click("Lakeland")
       expect notices(tab) == []
       make(other, move, column)
@@ -116,21 +115,29 @@ fn take_turn(tab: BrowserTab, other: BrowserTab, turn: Turn, column: F64) {
   }
 }
 
-test "whatever either tab does, what a link's tab says of its line is true" (turns: Turns) {
+test "whatever either tab does, what a link's tab says of its line is true" {
   set_time_limit(10m)
+  tried = each(Place.here, Place.elsewhere, Place.while_hidden, Place.while_on_another_map)
+
+  // Each move comes straight after the link, and then another tab changes the line again.
+  var turns = List<(Place, Move)>()
+  for move in Move.all {
+    turns.extend([(:here, :anns_link), (tried, move), (:elsewhere, :stroke)])
+  }
+
   (other, tab) = (open_map("/?country=sierra&map=1"), open_map(anns_link))
   var links_line = saved_round(tab).line, is_left_as_sent = true, has_warned = false
-  for i, turn in turns {
+  for i, (place, move) in turns {
     before = saved_round(tab).line
-    take_turn(tab, other, turn, 70.5 + F64(i))
+    take_turn(tab, other, place, move, 70.5 + F64(i))
     line = saved_round(tab).line
-    if turn is :here(:anns_link | :bobs_link) {
+    if place == :here and move is :anns_link | :bobs_link {
       expect notices(tab) == [arrived]
       (links_line, is_left_as_sent, has_warned) = (line, true, false)
     }
 
     expect line == links_line or not notices(tab).has(arrived)
-    if turn is :here(_) and line != before { is_left_as_sent = line == links_line }
+    if place == :here and line != before { is_left_as_sent = line == links_line }
     is_warning_due = is_left_as_sent and line != links_line and not has_warned
     expect notices(tab).count(it => it == changed) == if is_warning_due { 1 } else { 0 }
     if is_warning_due {
