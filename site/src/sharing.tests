@@ -22,8 +22,15 @@ pub fn copied_by(tab: BrowserTab, button: Str) -> Text {
 }
 
 pub fn saved_round(tab: BrowserTab, map: MapId = sierra_1) -> Round {
-  saved = tab.stored(:local, "journal") else return Round()
-  json.decode<Journal>(saved).round_on(map)
+  journal_in(stored_texts(tab)).round_on(map)
+}
+
+pub fn stored_texts(tab: BrowserTab) -> Map<Text, Text> {
+  Map.of(tab.stored_keys(:local), key => (copy key, tab.stored(:local, key) else ""))
+}
+
+pub fn journal_in(texts: Map<Text, Text>) -> Journal {
+  json.decode<Journal>(texts.get("journal") else return Journal {})
 }
 
 pub fn open_with_line(line: [Point]) -> BrowserTab {

@@ -1,11 +1,14 @@
 // Tabs that save at the same moment. A test's tabs take turns, so each of these gets a copy of the
 // storage, which is all that a real tab has for a few milliseconds. Their writes are merged later.
+import json
 import test_tabs { BrowserTab, open_blank_tab, wait }
 import ./app
 import ./land/atlas { MapId, MapNumber }
+import ./land/journal { Journal }
 import ./land/link
-import ./player { storm_score }
+import ./player { storm_score, tap_at }
 import ./rules/point { Point }
+import ./sharing { journal_in }
 
 with test_tabs
 
@@ -55,5 +58,69 @@ test "links to five maps that are opened together each bring their line" {
     tab.visit("/?map={i + 2}")
     wait(1s)
     expect tab.is_enabled("Clear") and storm_score(tab) == score
+  }
+}
+
+fn first_line(number: MapNumber) -> List<Point> { [Point { x: number, y: 0 }] }
+
+// Sierra 1 to 30 have been played in that order, the first of them before rounds had their own
+// keys.
+fn thirty_rounds(older_count: Int) -> List<Write> {
+  var older = Journal {}
+  for number in 1..=older_count {
+    older.change(sierra(number), it => it.redraw(first_line(number)))
+  }
+
+  tab = blank_tab_with([("journal", json.encode(older))], "before")
+  for number in older_count + 1..=30 { tab.visit(link_to(number, first_line(number))) }
+  contents(tab)
+}
+
+type Play = link | stroke | test_drop | storm
+
+fn play(tab: BrowserTab, number: MapNumber, how: Play) {
+  if how == :link { return tab.visit(link_to(number, column_80)) }
+  tab.visit("/?map={number}")
+  wait(1s)
+  if how == :test_drop { tab.click("Test drop") }
+  if how == :storm { tab.click("Call the storm") } else { tap_at(tab, 80.5, 50.5) }
+}
+
+fn journal_after(writes: [Write]) -> Journal {
+  var texts = Map<Text, Text>()
+  for (key, text) in writes {
+    if text is some(written) { texts[key] = written } else { _ = texts.swap_remove(key) }
+  }
+
+  journal_in(texts)
+}
+
+test "whichever tabs play at once, each map keeps its round, apart from those left longest" {
+  set_time_limit(10m)
+  before = thirty_rounds(each(0, 20, 30))
+
+  // A new map pushes out map 1, just as another tab is playing it.
+  plays: List<(MapNumber, Play)> = [
+    (1, :link), (2, :storm), (15, :test_drop), (30, :stroke), (31, :link), (32, :stroke),
+  ]
+  writes =
+    plays.map(((number, how)) => writes_of(before, "{number}", tab => play(tab, number, how)))
+
+  all = List.filled_by(plays.size, i => i)
+  pairs = all.flat_map(i => all.filter(j => j != i).map(j => [i, j].list()))
+  for order in pairs + [all, all.reversed()] {
+    merged = journal_after(before + order.flat_map(i => copy writes[i]))
+    for i in order {
+      map = sierra(plays[i].0)
+      alone = journal_after(before + writes[i]).round_on(map)
+      expect alone != journal_after(before).round_on(map) and merged.round_on(map) == alone
+    }
+
+    others = List.filled_by(30, i => 30 - i).filter(number => order.all(i => plays[i].0 != number))
+    for i, number in others {
+      is_remembered = order.size + i < 30
+      expect merged.round_on(sierra(number)).line
+        == if is_remembered { first_line(number) } else { [] }
+    }
   }
 }
