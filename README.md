@@ -64,8 +64,9 @@ from there draws at once. Holding Enter down counts as one tap.
 test drops, and gives five fresh ones. Clear gives a blank map, and can be undone.
 
 Thirty maps are remembered, and playing another forgets the one that was left longest, without a
-word. Tabs share their rounds. Undo is forgotten at a reload, a storm or a change of map, or if
-another tab changes the same line.
+word. Tabs share their rounds. Each map's is saved by itself, so tabs that play different maps at
+the same moment lose nothing. If two change the same map at the same moment, one change wins. Undo
+is forgotten at a reload, a storm or a change of map, or if another tab changes the same line.
 
 ### Sharing a line
 
@@ -165,10 +166,10 @@ REVIEWS.md lists their known bugs.
 - **A link's text holds its line exactly.** The text after the `#` is read back point for point. If
   it's cut short, it's refused as unreadable, so long as one letter of it is left. No text at all
   gives an empty line, or a point off the map. That the line then gets onto the map, and stays
-  there, isn't proved: opening several links together can replace or lose it.
+  there, is only tested.
 - **Changing one map's round leaves the others as they were,** except that a round is forgotten once
-  30 other maps have been played since. That's proved for one change at a time. If two tabs save at
-  the same moment, one's change can be lost, even on different maps.
+  30 other maps have been played since. That's proved for one change at a time. Storing the changes,
+  and merging those of several tabs, are only tested.
 - Each map's name has a fixed random seed of its own. The list of cells that erosion and the rivers
   work through has each cell once, after the one that it runs to.
 - **These never panic:** working out the routes, adding a stroke, scoring, the storm's steps, and
@@ -178,8 +179,8 @@ REVIEWS.md lists their known bugs.
 ### Checked as it runs
 
 A saved round is checked as it's read, for at most five drops and for a line if the storm has been.
-If one fails, the page starts with no saved rounds. The `require` lines and the limits on types are
-checked at each use where they aren't proved.
+One that fails is passed over, along with any that share its key. The `require` lines and the limits
+on types are checked at each use where they aren't proved.
 
 ### Only tested
 
@@ -189,6 +190,11 @@ checked at each use where they aren't proved.
 - **That links which have been sent still open.** One line's text is pinned, so if that changes,
   mend the code. That the checksum catches a damaged line or another map's is only tested too, as is
   what opening a link does to the round, to Undo and to the address.
+- **That tabs which save at the same moment lose no map's round,** and that rounds from older
+  versions open. Those share the key "journal" until they're played again. So does a round that
+  finds no room for a key of its own, and only there can one tab's save still undo another's.
+- That the page says a line came from the link only while it shows that line, and says when another
+  tab has changed it.
 - That a generated map has a fair share for each sea, and which way rain goes when slopes tie.
 - Where a stroke joins the line, and that a stretch which is drawn again replaces the old one. On
   twelve maps, a test traces the true divide and gets every cell right. Others follow it by taps,

@@ -2,7 +2,10 @@ import test_tabs { BrowserTab, css, wait }
 import ./land/atlas { MapId }
 import ./land/landscape { landscape }
 import ./paint/relief
-import ./player { color_of, drag_through, draw, open_map, pixel_of, point_to, tap_at, tint_at }
+import ./player {
+  color_of, drag_through, draw, open_map, pixel_of, point_to, saved_round, tap_at, tint_at,
+}
+import ./rules/round { Round }
 
 with test_tabs
 
@@ -96,7 +99,7 @@ test "a nudge of the mouse doesn't bend the line that a finger is drawing" {
 type Fidget = nothing | hover | leave | right_click | release
 
 // Draws a line with a finger while the mouse fidgets, and returns what was saved.
-fn drawn_despite(tab: BrowserTab, fidget: Fidget) -> Text? {
+fn drawn_despite(tab: BrowserTab, fidget: Fidget) -> Round {
   (x, y) = pixel_of(tab, 80.0, 0.5)
   tab.hover(css("#map-name"))
   if fidget == :release { tab.pointer_down() }
@@ -112,7 +115,7 @@ fn drawn_despite(tab: BrowserTab, fidget: Fidget) -> Text? {
 
   tab.finger_move(css("#map"), x + 50.0, y + 400.0)
   tab.finger_up()
-  saved = tab.stored(:local, "journal")
+  saved = saved_round(tab)
   tab.click("Clear")
   saved
 }
@@ -121,7 +124,7 @@ test "a stroke is the same whatever another pointer does, short of pressing on t
   set_time_limit(3m)
   tab = open_map()
   wanted = drawn_despite(tab, :nothing)
-  expect wanted is not none
+  expect not wanted.line.is_empty()
   expect Fidget.all.filter(fidget => drawn_despite(tab, fidget) != wanted) == []
 }
 

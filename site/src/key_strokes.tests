@@ -1,11 +1,10 @@
 // Drawing by the keys, with the pencil held down.
-import json
 import test_tabs { BrowserTab, css }
 import ./app
 import ./land/atlas { sheet }
-import ./land/journal { Journal }
 import ./player {
-  down_column_80, drag_through, draw, open_map, point_to, slide_to, storm_score, tint_at, touch_at,
+  down_column_80, drag_through, draw, open_map, point_to, saved_round, slide_to, storm_score,
+  tint_at, touch_at,
 }
 import ./rules/guess
 import ./rules/terrain { Sea }
@@ -129,10 +128,7 @@ fn draw_by(tab: BrowserTab, device: Device, cells: [(Int, Int)]) {
   }
 }
 
-fn saved_sides(tab: BrowserTab) -> List<Sea> {
-  journal = json.decode<Journal>(tab.stored(:local, "journal") else "")
-  guess.sides(sheet, journal.entries[0].round.line)
-}
+fn saved_sides(tab: BrowserTab) -> List<Sea> { guess.sides(sheet, saved_round(tab).line) }
 
 test "a stroke has the same result by the mouse, a finger or the keys" {
   set_time_limit(3m)

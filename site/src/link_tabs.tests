@@ -2,9 +2,9 @@
 import test_tabs { BrowserTab, css, open_blank_tab, wait }
 import ./app
 import ./player {
-  down_column_80, drag_through, draw, open_debrief, open_map, storm_score, tap_at, tint_at,
+  down_column_80, drag_through, draw, open_debrief, open_map, saved_round, storm_score, tap_at,
+  tint_at,
 }
-import ./sharing { saved_round }
 
 with test_tabs
 

@@ -4,12 +4,12 @@ import ./app
 import ./land/atlas { MapId, sheet }
 import ./land/divide { along_the_divide }
 import ./player {
-  color_of, down_column_80, draw, entry, first_map, looped_line, open_map, rough_line, stepped_line,
-  storm_score, tap_at, tint_at, zoom_of,
+  color_of, down_column_80, draw, entry, first_map, looped_line, open_map, rough_line, saved_round,
+  sierra_1, stepped_line, stored_texts, storm_score, tap_at, tint_at, zoom_of,
 }
 import ./rules/point { Point }
 import ./rules/tracing
-import ./sharing { copied_by, open_with_line, saved_round, sierra_1 }
+import ./sharing { copied_by, open_with_line }
 
 with test_tabs
 
@@ -186,12 +186,12 @@ test "a link that's cut short opens its map, says so and changes nothing" {
   (address, _) = sent(rough_line)
   first = open_map()
   draw(first, down_column_80)
-  saved = first.stored(:local, "journal")
+  saved = stored_texts(first)
   for lost in [1, 10] {
     tab = open_map(address[..address.size - lost])
     expect tab.is_visible("Sierra no. 1") and tab.address() == "/?country=sierra&map=1"
     expect tab.is_visible(unreadable) and not tab.is_visible(arrived) and tab.is_disabled("Undo")
-    expect tab.stored(:local, "journal") == saved
+    expect stored_texts(tab) == saved
   }
 
   expect storm_score(first) == "12,900"
@@ -203,7 +203,7 @@ test "a line that's nonsense can't be read, and any other fragment is ignored" {
   expect odd.is_visible(unreadable) and odd.address() == "/?country=sierra&map=2"
   tab = open_map("/?map=2#map")
   expect tab.count(css(".toast")) == 0 and tab.address() == "/?map=2#map"
-  expect tab.stored(:local, "journal") is none
+  expect tab.stored_keys(:local) == []
 }
 
 test "the true divide arrives flawless" {

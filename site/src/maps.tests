@@ -2,7 +2,7 @@ import test_tabs { BrowserTab, css, wait }
 import ./land/atlas { MapId }
 import ./land/labels { summits }
 import ./land/landscape { landscape }
-import ./player { draw, open_map, stepped_line, tap_at, tint_at }
+import ./player { draw, open_map, saved_round, stepped_line, tap_at, tint_at }
 
 with test_tabs
 
@@ -144,7 +144,7 @@ test "a new round looks like the first with its line, whichever tab began it, ev
   (first, second) = (open_map(), open_map())
   first.set_frame_rate(2)
   draw(first, stepped_line)
-  (fresh, saved) = (looks(second), first.stored(:local, "journal"))
+  (fresh, saved) = (looks(second), saved_round(first))
   for (beginner, is_skipped) in [(first, true), (second, true), (second, false)] {
     first.click("Test drop")
     tap_at(first, 70.5, 50.5)
@@ -153,7 +153,7 @@ test "a new round looks like the first with its line, whichever tab began it, ev
     tap_at(first, 60.5, 50.5)
     beginner.click("Try again")
     expect looks(first) == fresh and looks(second) == fresh
-    expect first.stored(:local, "journal") == saved
+    expect saved_round(first) == saved
   }
 }
 

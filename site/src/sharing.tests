@@ -2,35 +2,21 @@
 import json
 import test_tabs { BrowserTab, css, role }
 import ./app
-import ./land/atlas { MapId }
 import ./land/journal { Journal }
 import ./land/link
-import ./player { down_column_80, draw, open_map, rough_line, storm_score, tap_at }
+import ./player {
+  down_column_80, draw, open_map, rough_line, saved_round, sierra_1, storm_score, tap_at,
+}
 import ./rules/point { Point }
-import ./rules/round { Round }
 import ./state/sharing { Copier }
 
 with test_tabs
-
-pub const sierra_1 = MapId { country: :sierra, number: 1 }
 
 // Presses a button that copies a link, and returns the link without its site.
 pub fn copied_by(tab: BrowserTab, button: Str) -> Text {
   tab.click(button)
   parts = (tab.copied() else panic("a link was copied")).split('/').list()
   "/" + parts[3..].join("/")
-}
-
-pub fn saved_round(tab: BrowserTab, map: MapId = sierra_1) -> Round {
-  journal_in(stored_texts(tab)).round_on(map)
-}
-
-pub fn stored_texts(tab: BrowserTab) -> Map<Text, Text> {
-  Map.of(tab.stored_keys(:local), key => (copy key, tab.stored(:local, key) else ""))
-}
-
-pub fn journal_in(texts: Map<Text, Text>) -> Journal {
-  json.decode<Journal>(texts.get("journal") else return Journal {})
 }
 
 pub fn open_with_line(line: [Point]) -> BrowserTab {

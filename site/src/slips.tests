@@ -2,7 +2,8 @@
 import test_tabs { BrowserTab, css, wait }
 import ./app
 import ./player {
-  down_column_80, drag_through, draw, open_map, pixel_of, point_to, storm_score, tap_at, tint_at,
+  down_column_80, drag_through, draw, open_map, pixel_of, point_to, saved_round, storm_score,
+  tap_at, tint_at,
 }
 
 with test_tabs
@@ -13,9 +14,9 @@ test "a slip far from a finished line changes nothing, and the hint says why" {
   set_time_limit(3m)
   tab = open_map()
   draw(tab, down_column_80)
-  saved = tab.stored(:local, "journal")
+  saved = saved_round(tab)
   draw(tab, slip)
-  expect tab.stored(:local, "journal") == saved
+  expect saved_round(tab) == saved
   expect tab.has_text(css("#line-hint"), "Draw nearer the line")
   tab.click("Undo")
   expect tab.is_disabled("Undo")

@@ -6,9 +6,8 @@ import ./app
 import ./land/atlas { MapId, MapNumber }
 import ./land/journal { Journal }
 import ./land/link
-import ./player { storm_score, tap_at }
+import ./player { journal_in, storm_score, tap_at }
 import ./rules/point { Point }
-import ./sharing { journal_in }
 
 with test_tabs
 
@@ -71,6 +70,7 @@ fn thirty_rounds(older_count: Int) -> List<Write> {
     older.change(sierra(number), it => it.redraw(first_line(number)))
   }
 
+  for edit entry in older.entries { entry.turn = 0 }
   tab = blank_tab_with([("journal", json.encode(older))], "before")
   for number in older_count + 1..=30 { tab.visit(link_to(number, first_line(number))) }
   contents(tab)

@@ -1,7 +1,10 @@
 // What a second touch does to the stroke that's being drawn.
 import test_tabs { BrowserTab, css }
 import ./app
-import ./player { open_map, pixel_of, point_to, slide_to, storm_score, touch_at, zoom_of }
+import ./player {
+  open_map, pixel_of, point_to, saved_round, slide_to, storm_score, touch_at, zoom_of,
+}
+import ./rules/round { Round }
 
 with test_tabs
 
@@ -81,7 +84,7 @@ fn let_go(tab: BrowserTab, is_mouse: Bool) {
 }
 
 // Draws a line in two strokes, and returns what was saved and where the map was left.
-fn drawn_despite(tab: BrowserTab, is_mouse: Bool, intrusion: Intrusion) -> (Text?, Text?) {
+fn drawn_despite(tab: BrowserTab, is_mouse: Bool, intrusion: Intrusion) -> (Round, Text?) {
   press_at(tab, is_mouse, 80.0, 0.5)
   move_to(tab, is_mouse, 80.0, 40.0)
   fingers: List<Int> = match intrusion {
@@ -110,7 +113,7 @@ fn drawn_despite(tab: BrowserTab, is_mouse: Bool, intrusion: Intrusion) -> (Text
   let_go(tab, is_mouse)
   if intrusion == :palm_that_stays { tab.finger_up(finger: 2) }
 
-  outcome = (tab.stored(:local, "journal"), tab.attribute(css(".sheet"), "style"))
+  outcome = (saved_round(tab), tab.attribute(css(".sheet"), "style"))
   if tab.is_enabled("Clear") { tab.click("Clear") }
   outcome
 }
@@ -121,7 +124,7 @@ test "a long stroke and the next are the same whatever else presses on the map" 
   tab = open_map()
   tab.click("Zoom in")
   wanted = drawn_despite(tab, is_mouse, :nothing)
-  expect wanted.0 is not none and wanted.1 is not none
+  expect not wanted.0.line.is_empty() and wanted.1 is not none
   expect Intrusion.all.filter(it => drawn_despite(tab, is_mouse, it) != wanted) == []
 }
 

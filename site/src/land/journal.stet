@@ -5,11 +5,26 @@ import ./atlas { MapId }
 
 const most_entries = 30
 
-pub data Entry { map: MapId, round: Round }
-pub Entry is Json
+// A change's turn is above every turn that its tab has seen. Those from before there were turns
+// have 0.
+pub data Entry { map: MapId, round: Round, turn: Int = 0 }
+pub Entry is Json { is_saved = true }
+
+// Once these are stored, nothing that any tab adds can bring this entry back into the journal.
+pub fn Entry.is_outdated_by(self, stored: [Entry]) -> Bool {
+  played_since = Set.of(stored.filter(other => other.turn > @turn).map(other => other.map))
+  played_since.has(@map) or played_since.size >= most_entries
+}
 
 pub data Journal { entries: List<Entry> = [] }
 pub Journal is Json
+
+// The journal that these changes make, one after another, whichever tabs they came from.
+pub fn Journal.replayed(changes: [Entry]) -> Journal {
+  var journal = Journal {}
+  for entry in changes.sorted_by(it => it.turn) { journal.keep(entry) }
+  journal
+}
 
 pub fn Journal.round_on(self, map: MapId) -> Round {
   @entries.first_where(entry => entry.map == map)?.round else Round()
@@ -18,19 +33,19 @@ pub fn Journal.round_on(self, map: MapId) -> Round {
 pub fn Journal.change(edit self, map: MapId, make_change: fn(edit Round)) {
   claim keeps_others(old self, self, map)
 
-  var changed = @round_on(map)
-  make_change(edit changed)
-  @keep(map, changed)
+  var round = @round_on(map)
+  make_change(edit round)
+  @keep(Entry { map, round, turn: (@entries.first()?.turn else 0) + 1 })
 }
 
-fn Journal.keep(edit self, map: MapId, take round: Round) {
-  spec others = (old @entries).filter(entry => entry.map != map)
-  claim @entries == [Entry { map, round }] + others[..min(others.size, 29)]
-  claim @round_on(map) == round
-  claim keeps_others(old self, self, map)
+pub fn Journal.keep(edit self, latest: Entry) {
+  spec others = (old @entries).filter(entry => entry.map != latest.map)
+  claim @entries == [latest] + others[..min(others.size, 29)]
+  claim @round_on(latest.map) == latest.round
+  claim keeps_others(old self, self, latest.map)
 
-  @entries.retain(entry => entry.map != map)
-  @entries.insert(0, Entry { map, round })
+  @entries.retain(entry => entry.map != latest.map)
+  @entries.insert(0, latest)
   @entries.truncate(most_entries)
 }
 

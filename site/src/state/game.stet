@@ -1,8 +1,6 @@
 // The round that's being played, and the stroke that the player is in the middle of.
-import storage
 import extra/undo
 import ../land/atlas { MapId, sheet }
-import ../land/journal { Journal }
 import ../land/journey { Journey }
 import ../rules/grid { Cell }
 import ../rules/guess
@@ -10,6 +8,7 @@ import ../rules/point { Point, per_cell }
 import ../rules/round { Refusal, Round }
 import ../rules/tracing
 import ../rules/verdict { Verdict, judge }
+import ./saves { saved_journal }
 import ./survey
 
 pub type Tool = pencil | dropper
@@ -19,11 +18,7 @@ pub type Hand = pointer | keys
 pub const double_tap_ms = 500.0
 
 // If another tab has changed the line, this tab's Undo would bring back one that's out of date.
-live saved = storage.slot(
-  "journal",
-  Journal {},
-  on.outside_change: if @round.line != @known_line { forget_strokes() },
-)
+live saved = saved_journal(on.outside_change: if @round.line != @known_line { forget_strokes() })
 
 pub live round: Round = @saved.value.round_on(survey.id)
 pub var tool = Tool.pencil
@@ -177,7 +172,4 @@ fn keep_line(points: [Point]) {
   @own_lines[survey.id] = @round.line
 }
 
-fn change_round(make_change: pure fn(edit Round)) {
-  map = survey.id
-  @saved.change(journal => journal.change(map, make_change))
-}
+fn change_round(make_change: fn(edit Round)) { @saved.change(survey.id, make_change) }

@@ -32,17 +32,19 @@ pub fn link_to_line() -> Text {
   "{plain_link}#{link.fragment_for(survey.id, game.round.line)}"
 }
 
-table Notice | text: Str | kind: toasts.Kind {
-  arrived | "This line came from the link." | :success
+table Notice | text: Str                       | kind: toasts.Kind {
+  arrived    | "This line came from the link." | :success
   unreadable | "The line in the link couldn't be read, so nothing has changed." | :error
-  changed | "Another tab has changed the line since the link was opened." | :warning
+  changed    | "Another tab has changed the line since the link was opened." | :warning
 }
 
 // What this tab's link brought, until the tab has said that another has changed it.
 var received: (MapId, List<Point>)? = none
 
 live shows_links_line = @received == (survey.id, game.line)
-live is_changed_elsewhere = @received == (survey.id, game.own_line) and game.round.line != game.own_line
+
+live is_changed_elsewhere =
+  @received == (survey.id, game.own_line) and game.round.line != game.own_line
 
 // A link that's pasted over its own map's address doesn't reload the page.
 task open_link {
