@@ -208,3 +208,33 @@ test "a stroke does the same however many points it has between its corners" (
     expect after([line, sparse]) == after([line, path(corners)])
   }
 }
+
+type Corners = List<(Place, Place)> where 1 <= it.size <= 6
+
+fn points_at(corners: Corners) -> List<Point> {
+  corners.map(((x, y)) => Point { x: x * per_cell, y: y * per_cell })
+}
+
+test "a stroke from a line's only point gives the line that it would on a blank map" (
+  corners: Corners,
+) {
+  for stroke in [points_at(corners), filled_in(points_at(corners))] {
+    expect after([[stroke[0]], stroke]) == after([stroke])
+  }
+}
+
+test "a line's only point joins a stroke's nearer end, even if the stroke runs over it" (
+  corners: Corners,
+  at: u16,
+) {
+  stroke = filled_in(points_at(corners))
+  (first, last, tap) = (stroke[0], stroke[stroke.size - 1], stroke[Int(at) % stroke.size])
+  if is_tap(stroke) or is_complete(sheet, southward(stroke)) { return }
+  way = if tap.distance_squared(first) <= tap.distance_squared(last) {
+    stroke
+  } else {
+    stroke.reversed()
+  }
+
+  expect after([[tap], stroke]) == filled_in(southward([tap] + way))
+}
