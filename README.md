@@ -38,7 +38,8 @@ drop's profile. Its rain still spills as a lake's does.
 A line has reached an edge once it's within two cells of it. Until then, that end has a ring. A tap
 adds a leg from the nearer ring, unless it's beside the line and over ten cells from a ring. A drag
 that runs back beside the line redraws that stretch. To be a hook instead, it has to swing out by
-more than half as far as it goes back, so tap out a narrower hook, or draw it without lifting.
+more than half as far as it goes back, so tap out a narrower hook, or draw it without lifting. A
+stroke that starts on a line's only point gives the line that it would on a blank map.
 
 A drag that stays over ten cells from a finished line, and is shorter than its distance from it, is
 a slip. It changes nothing and adds no step to Undo, and the hint says to draw nearer the line. Its

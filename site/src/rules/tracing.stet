@@ -138,6 +138,7 @@ fn doubles_back(grid: Grid, line: [Point], stroke: [Point]) -> Bool {
   (tail, tip, last) = (line[0], line[line.size - 1], stroke[stroke.size - 1])
   retreat = if tail.y < tip.y { tip.y - last.y } else { last.y - tip.y }
   if stroke.size == 1 or retreat <= join_reach { return false }
+  if line.size == 1 { return false }  // A first tap has no direction to go back on.
 
   ends_beside_line = line.any(point => point.is_within(retreat / 2, last))
   passes_tail = filled_in(stroke).any(point => point.is_within((tip.y - tail.y).abs() / 2, tail))
