@@ -1,0 +1,56 @@
+// The debrief in a window that's wider than it's tall, such as a phone on its side.
+import test_tabs { BoundingBox, BrowserTab, css, open_blank_tab, wait }
+import ./app
+import ./player { down_column_80, draw, entry, is_inside, storm_score }
+
+with test_tabs
+
+fn open_highlands_debrief(is_touch: Bool) -> BrowserTab {
+  tab = open_blank_tab()
+  if is_touch { tab.add_touch_screen() }
+  tab.visit("/?country=highlands&map=3")
+  wait(1s)
+  draw(tab, down_column_80)
+  expect storm_score(tab) == "12,443"
+  tab
+}
+
+fn resized(tab: BrowserTab, width: Int, height: Int) -> BoundingBox {
+  tab.resize(width, height)
+  BoundingBox { x: 0.0, y: 0.0, width: F64(width), height: F64(height) }
+}
+
+fn scroll_page(tab: BrowserTab, pixels: F64) { tab.scroll_by(css("#map"), 0.0, pixels) }
+
+fn tap_letter(tab: BrowserTab, letter: Str) {
+  (frame, box) =
+    (tab.bounding_box(css("#map")), tab.bounding_box(css(".patch-letter", text: letter)))
+  tab.finger_down(css("#map"), box.x + 9.0 - frame.x, box.y + 9.0 - frame.y)
+  tab.finger_up()
+}
+
+test "a large phone on its side shows the whole map, which a tap on a letter doesn't move" {
+  set_time_limit(3m)
+  tab = open_highlands_debrief(true)
+  for (width, height) in [(915, 412), (932, 430), (874, 352), (844, 390)] {
+    window = resized(tab, width, height)
+    expect tab.has_text(entry("B"), "60 cells")
+    tab.click(entry("B"))
+    for part in [
+      css("#map"),
+      css(".patch-letter", text: "B"),
+      css(".place", text: "Outlet 1,565 m"),
+      css("#explanation"),
+    ] {
+      expect is_inside(tab.bounding_box(part), window)
+    }
+
+    tab.press("escape")
+    scroll_page(tab, 2000.0)
+    before = tab.bounding_box(css("#relief"))
+    tap_letter(tab, "B")
+    expect tab.attribute(entry("B"), "aria-pressed") == "true"
+    expect tab.bounding_box(css("#relief")) == before
+    tab.press("escape")
+  }
+}
