@@ -54,3 +54,32 @@ test "a large phone on its side shows the whole map, which a tap on a letter doe
     tab.press("escape")
   }
 }
+
+// These are on either side of each size at which the layout changes.
+test "in any wide window, the map keeps one place in sight, however the page scrolls" {
+  set_time_limit(5m)
+  tab = open_highlands_debrief(each(true, false))
+  var faults = List<(Int, Int)>()
+  for width in [667, 860, 861, 1041, 1920] {
+    for height in [320, 360, 430, 500, 524, 525, 660] {
+      if not holds_map_still(tab, resized(tab, width, height)) { faults.push((width, height)) }
+    }
+  }
+
+  expect faults == []
+}
+
+fn holds_map_still(tab: BrowserTab, window: BoundingBox) -> Bool {
+  tab.click(entry("B"))
+  map = tab.bounding_box(css("#map"))
+  parts = tab.bounding_boxes(css("#map, #explanation, .legend"))
+  tab.press("escape")
+  places = [-2000.0, 2000.0].map(pixels => {
+    scroll_page(tab, pixels)
+    tab.bounding_box(css("#map"))
+  })
+
+  parts.all(part => is_inside(part, window))
+    and places.all(place => is_inside(place, map) and is_inside(map, place))
+    and not tab.overflows_horizontally(css("html"))
+}
