@@ -118,7 +118,8 @@ before the score does, or during a replay.
 
 The page scrolls only as far as it takes to show the explanation, and for an entry, the map too. On
 an upright phone the explanation is under the map. On one that's on its side, the panel moves beside
-the map once the score shows. A letter that would bury its patch stands beside it, on a short line.
+the map once the score shows. In any short window, the map then shrinks to fit, and stays still as
+the panel scrolls. A letter that would bury its patch stands beside it, on a short line.
 
 Summits' labels, pins, drops' routes and the debrief's marks keep their size at any zoom, and
 summits' and places' labels are at least 10 pixels high. A misplaced lake stays blue, with pink

@@ -83,6 +83,15 @@ h2 { margin: 0; font: 700 1.25rem / 1.6rem var(--font-heading) }
     grid-template: "title table" auto "panel table" 1fr "picker table" auto / minmax(0, 4fr) minmax(0, 5fr);
     column-gap: 1rem;
   }
+}
 
-  main:has(#debrief) .table { top: 0.75rem; width: min(100%, (100dvh - 6rem) * 4 / 3) }
+/* The debrief's table has to fit the window, or the page's end would push the map out of its place.
+   In a window that's both taller and wider than these, it does so already. */
+@media (orientation: landscape) and ((max-width: 860px) or (max-height: 32.75rem)) {
+  main:has(#debrief) { padding-block: 0.75rem }
+  main:has(#debrief) .table { top: 0.75rem; gap: 0.3rem; width: 100%; margin-bottom: -0.75rem }
+  main:has(#debrief) :is(.frame, .legend) { align-self: center; width: min(100%, (100dvh - 6rem) * 4 / 3) }
+
+  /* Under a small map, the legend takes two lines. */
+  main:has(#debrief) .legend { line-height: 1.1 }
 }
