@@ -42,3 +42,44 @@ await withBrowser(gpuFlags, async (browser) => {
   assert.equal(await colorAt(tab, "marks", 90, 60), "orange");
   assert.equal(await tab.stormScore(), "12,900");
 });
+
+// Every canvas on the page, whatever it's for: its pen, and its picture at a tenth of the size.
+const canvases = (tab) => tab.run(() => [...document.querySelectorAll("canvas")].map((canvas) => {
+  const small = new OffscreenCanvas(160, 120).getContext("2d", { willReadFrequently: true });
+  small.drawImage(canvas, 0, 0, 160, 120);
+  const pen = canvas.getContext("2d");
+  return {
+    id: canvas.id,
+    pen: `${pen.getTransform()} ${pen.lineCap} ${pen.lineJoin}`,
+    picture: small.getImageData(0, 0, 160, 120).data.join(),
+  };
+}));
+
+const stages = {
+  "before the storm, zoomed in": (tab) => tab.click("Zoom in"),
+  "during the storm": (tab) => tab.click("Call the storm"),
+  "after the storm": (tab) => tab.stormScore(),
+};
+
+for (const [stage, reach] of Object.entries(stages)) {
+  await withBrowser(gpuFlags, async (browser) => {
+    const tab = await browser.open("/");
+    await tab.draw([[80, 0.5], [80, 50], [95, 70]]);
+    await reach(tab);
+    const round = () => tab.run(() => JSON.stringify(localStorage));
+    const count = async () => Number((await tab.text("dd"))?.replace(",", "") ?? 0);
+    if (stage === "during the storm") await until("some rain is in the sea", count);
+
+    const [before, roundBefore] = [await canvases(tab), await round()];
+    for (const time of [1, 2]) {
+      const countBefore = await count();
+      await resetGraphics(browser, tab);
+      const after = await canvases(tab);
+      const changed = before.filter(({ id, pen, picture }, i) =>
+        pen !== after[i].pen || (picture !== after[i].picture && id !== "rain"));
+      assert.deepEqual(changed.map((it) => it.id), [], `${stage}, reset ${time} changes no canvas`);
+      assert.ok(await count() >= countBefore, "the storm doesn't start over");
+      assert.equal(await round(), roundBefore);
+    }
+  });
+}
