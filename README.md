@@ -130,6 +130,8 @@ the whole map, in the storm too. The chosen patch's outline lies just outside th
 figure's type is never taller than a summit's label's: it keeps its size on a wide screen, and on a
 small one, where it starts tiny, it grows to about 9 pixels.
 
+If the browser resets its graphics, the map is painted again by itself, and a storm carries on.
+
 ### Proved
 
 These rules hold for every terrain and line. Their claims are in site/src/rules and site/src/land.
@@ -211,6 +213,8 @@ on types are checked at each use where they aren't proved.
   plain, and that on land a storm drop is drawn within half a cell of its test drop's curve.
 - That the tint and the marked mistakes agree with the score, on a line that doubles back and
   crosses itself, and that the relief shows the land that's scored.
+- That the map comes back after a reset of the graphics. test/graphics_reset.mjs has Chromium restart
+  its GPU process, which a page test can't.
 - That a drop's route, pin, badge and profile are blue for the west and orange for the east.
 - All else that the page shows and does: the figures, the gestures, the keys and saving. The page
   tests play in Chromium, and read back text, attributes and pixels. They can't see colors that are

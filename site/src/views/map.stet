@@ -65,14 +65,12 @@ view Layers(chart: Chart) {
       style.width="{100.0 * viewport.scale}%"
       style.height="{100.0 * viewport.scale}%"
     >
-      <canvas
+      <Canvas
         id="relief"
-        width={canvas_width}
-        height={canvas_height}
         role="img"
         aria-label="Mountains between two seas"
-        on.mount={element.get_context("2d")?.put_image_data(chart.picture, 0, 0)}
-      ></canvas>
+        on.blank={value.put_image_data(chart.picture, 0, 0)}
+      />
       <Marks chart={chart}/>
       <ChosenPatch/>
       if not weather.is_raining { <Lines chart={chart}/> }
@@ -81,13 +79,7 @@ view Layers(chart: Chart) {
       <div class="night" class.fallen={weather.is_raining}></div>
       if weather.is_raining {
         <Lines chart={chart}/>
-        <canvas
-          id="rain"
-          width={canvas_width}
-          height={canvas_height}
-          aria-hidden="true"
-          on.mount={await weather.play(pen_for(element) else return, chart.drainage)}
-        ></canvas>
+        <Rain chart={chart}/>
       }
       <SeaNames drainage={chart.drainage} is_lit={weather.is_raining}/>
     </div>
@@ -95,12 +87,42 @@ view Layers(chart: Chart) {
   </div>
 }
 
+// A canvas is blank when it appears, and again if the browser resets its graphics, which also
+// undoes the pen's scale. Each time, `on.blank` gets the pen, ready to paint with.
+view Canvas(on.blank: Pen, ...canvas) {
+  fn hand_over_pen(element: HTMLCanvasElement) { on.blank(pen_for(element) else return) }
+
+  fn set_up(element: HTMLCanvasElement) {
+    element.on_contextrestored(_ => hand_over_pen(element))
+    hand_over_pen(element)
+  }
+
+  <canvas width={canvas_width} height={canvas_height} on.mount={set_up(element)} ...></canvas>
+}
+
+// The pen is the same one after a reset, so the storm carries on.
+view Rain(chart: Chart) {
+  var rain_pen: Pen? = none
+
+  task fall {
+    run while @rain_pen is not none
+
+    await weather.play(@rain_pen else return, chart.drainage)
+  }
+
+  <Canvas id="rain" aria-hidden="true" on.blank={@rain_pen = value}/>
+}
+
 view Marks(chart: Chart) {
   var marks_pen: Pen? = none
 
   task repaint {
-    restart on @marks_pen, game.line, weather.has_cleared
+    restart on game.line, weather.has_cleared
 
+    paint()
+  }
+
+  fn paint() {
     ready = @marks_pen else return
     if weather.has_cleared {
       paint_answer(ready, chart.drainage, game.line)
@@ -109,13 +131,14 @@ view Marks(chart: Chart) {
     }
   }
 
-  <canvas
+  <Canvas
     id="marks"
-    width={canvas_width}
-    height={canvas_height}
     aria-hidden="true"
-    on.mount={@marks_pen = pen_for(element)}
-  ></canvas>
+    on.blank={
+      @marks_pen = value
+      paint()
+    }
+  />
 }
 
 // A thin line would blur on a canvas that's stretched by the zoom. So this one covers only the part
@@ -125,14 +148,12 @@ view Lines(chart: Chart) {
   live divide = if weather.has_cleared { true_divide(chart.drainage) } else { [] }
 
   task repaint {
-    restart on @lines_pen,
-      game.line,
-      game.round.is_over,
-      @divide,
-      viewport.scale,
-      viewport.left,
-      viewport.top
+    restart on game.line, game.round.is_over, @divide, viewport.scale, viewport.left, viewport.top
 
+    paint()
+  }
+
+  fn paint() {
     ready = @lines_pen else return
     ready.clear_rect(0, 0, map_width, map_height)
     if game.line.is_empty() { return }
@@ -151,15 +172,16 @@ view Lines(chart: Chart) {
     ready.restore()
   }
 
-  <canvas
+  <Canvas
     id="lines"
-    width={canvas_width}
-    height={canvas_height}
     style.left="{-viewport.left / viewport.scale}%"
     style.top="{-viewport.top / viewport.scale}%"
     style.width="{100.0 / viewport.scale}%"
     style.height="{100.0 / viewport.scale}%"
     aria-hidden="true"
-    on.mount={@lines_pen = pen_for(element)}
-  ></canvas>
+    on.blank={
+      @lines_pen = value
+      paint()
+    }
+  />
 }
