@@ -1,7 +1,6 @@
 // Links that hold a line.
 import browser
 import router
-import tab
 import widgets/toasts
 import ../land/atlas { MapId }
 import ../land/link
@@ -48,9 +47,9 @@ live is_changed_elsewhere =
 
 // A link that's pasted over its own map's address doesn't reload the page.
 task open_link {
-  run while tab.visible
   restart on router.fragment()
 
+  await wait_until_shown()
   fragment = router.fragment()
   if not link.is_meant_as_line(fragment) { return }
   if link.line_in(survey.id, fragment) is some(line) {
@@ -65,10 +64,15 @@ task open_link {
 }
 
 task warn_of_change {
-  run while tab.visible and @is_changed_elsewhere
+  run while @is_changed_elsewhere
 
+  await wait_until_shown()
   @received = none
   announce(:changed)
+}
+
+fn wait_until_shown() {
+  while not Window.is_visible() { await Window.wait_for(["visibilitychange"]) }
 }
 
 action announce(notice: Notice) {
