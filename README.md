@@ -213,8 +213,8 @@ on types are checked at each use where they aren't proved.
   plain, and that on land a storm drop is drawn within half a cell of its test drop's curve.
 - That the tint and the marked mistakes agree with the score, on a line that doubles back and
   crosses itself, and that the relief shows the land that's scored.
-- That the map comes back after a reset of the graphics. test/graphics_reset.mjs has Chromium restart
-  its GPU process, which a page test can't.
+- That the map comes back after a reset of the graphics. test/graphics_reset.mjs has Chromium
+  restart its GPU process, which a page test can't.
 - That a drop's route, pin, badge and profile are blue for the west and orange for the east.
 - All else that the page shows and does: the figures, the gestures, the keys and saving. The page
   tests play in Chromium, and read back text, attributes and pixels. They can't see colors that are

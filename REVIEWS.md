@@ -1,5 +1,9 @@
 # Reviews
 
+Of the bugs below, only the first review's third is still open: after Back, the storm can count one
+line while the score is for another. The rest are fixed. What was left for the owner to decide is as
+it was, except that a line that's too large to save no longer stops the next map from being saved.
+
 ## 2027-01-08, at 0764dcf
 
 I played the built page in Chromium, at window sizes from a phone's to 1920 by 1080, and found three
