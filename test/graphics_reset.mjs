@@ -55,6 +55,12 @@ const canvases = (tab) => tab.run(() => [...document.querySelectorAll("canvas")]
   };
 }));
 
+// This keeps the storm from ending before a slow machine has reset its graphics.
+const slowDown = (tab) => tab.run(() => {
+  const [nextFrame, start] = [requestAnimationFrame, performance.now()];
+  window.requestAnimationFrame = (paint) => nextFrame((now) => paint(start + (now - start) / 50));
+});
+
 const stages = {
   "before the storm, zoomed in": (tab) => tab.click("Zoom in"),
   "during the storm": (tab) => tab.click("Call the storm"),
@@ -68,7 +74,10 @@ for (const [stage, reach] of Object.entries(stages)) {
     await reach(tab);
     const round = () => tab.run(() => JSON.stringify(localStorage));
     const count = async () => Number((await tab.text("dd"))?.replace(",", "") ?? 0);
-    if (stage === "during the storm") await until("some rain is in the sea", count);
+    if (stage === "during the storm") {
+      await until("some rain is in the sea", count);
+      await slowDown(tab);
+    }
 
     const [before, roundBefore] = [await canvases(tab), await round()];
     for (const time of [1, 2]) {
