@@ -64,8 +64,10 @@ from there draws at once. Holding Enter down counts as one tap.
 "Try again" keeps the line, so that it can be improved. It hides the answer, the score and the old
 test drops, and gives five fresh ones. Clear gives a blank map, and can be undone.
 
-Thirty maps are remembered, and playing another forgets the one that was left longest, without a
-word. Tabs share their rounds. Each map's is saved by itself, so tabs that play different maps at
+Thirty maps are remembered, and playing another forgets the one whose round was changed longest ago,
+without a word. Opening a line's link counts as a change, and only looking doesn't.
+
+Tabs share their rounds. Each map's is saved by itself, so tabs that play different maps at
 the same moment lose nothing. If two change the same map at the same moment, one change wins. Undo
 is forgotten at a reload, a storm or a change of map, or if another tab changes the same line.
 

@@ -95,7 +95,7 @@ fn journal_after(writes: [Write]) -> Journal {
   journal_in(texts)
 }
 
-test "whichever tabs play at once, each map keeps its round, apart from those left longest" {
+test "whichever tabs play at once, each map keeps its round, but for those changed longest ago" {
   set_time_limit(10m)
   before = thirty_rounds(each(0, 20, 30))
 

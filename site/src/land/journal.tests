@@ -2,7 +2,7 @@ import ../rules/point { Point }
 
 fn sierra(number: atlas.MapNumber) -> MapId { MapId { country: :sierra, number } }
 
-test "each map has its own round, and the one that was left longest is forgotten" {
+test "each map has its own round, and the one that was changed longest ago is forgotten" {
   var journal = Journal {}
   for number in 1..=30 {
     journal.change(sierra(number), it => it.redraw([Point { x: number, y: 0 }]))
