@@ -2,7 +2,7 @@ import test_tabs { BrowserTab, css, wait }
 import ./land/atlas { MapId }
 import ./land/landscape { landscape }
 import ./paint/relief
-import ./player {
+import ./page_tests/helpers/player {
   color_of, drag_through, draw, open_map, pixel_of, point_to, saved_round, tap_at, tint_at,
 }
 import ./rules/round { Round }

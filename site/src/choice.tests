@@ -1,15 +1,12 @@
 // Choosing a patch, and what clears the choice.
 import test_tabs { BoundingBox, BrowserTab, css, wait }
-import ./app
 import ./land/atlas { MapId, sheet }
 import ./land/landscape { landscape }
+import ./page_tests/helpers/devices { touch_at }
+import ./page_tests/helpers/player { down_column_80, draw, entry, first_map, is_inside, looped_line, open_debrief, open_map, point_to, spot_of, storm_score, tap_at, zoom_of }
 import ./rules/guess
 import ./rules/patch { patches }
 import ./rules/point { Point }
-import ./player {
-  down_column_80, entry, first_map, is_inside, spot_of, draw, storm_score, tap_at, touch_at,
-  looped_line, open_debrief, open_map, point_to, zoom_of,
-}
 
 with test_tabs
 

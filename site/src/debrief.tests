@@ -5,7 +5,7 @@ import ./app
 import ./land/atlas { MapId }
 import ./land/divide { along_the_divide }
 import ./land/journal { Journal }
-import ./player {
+import ./page_tests/helpers/player {
   down_column_80, draw, first_map, looped_line, open_map, rough_line, stepped_line, storm_score,
   tap_at,
 }

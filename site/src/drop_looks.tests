@@ -6,7 +6,7 @@ import ./land/atlas { MapId }
 import ./land/divide { along_the_divide }
 import ./land/journal { Journal }
 import ./land/landscape { catchments }
-import ./player { color_of, first_map }
+import ./page_tests/helpers/player { color_of, first_map }
 import ./rules/drainage { Drainage }
 import ./rules/grid { Cell }
 import ./rules/point { Point }

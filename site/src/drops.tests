@@ -4,7 +4,9 @@ import ./app
 import ./land/atlas { MapId }
 import ./land/journey { Journey }
 import ./land/landscape { landscape }
-import ./player { down_column_80, draw, open_map, point_to, storm_score, tap_at, tint_at }
+import ./page_tests/helpers/player {
+  down_column_80, draw, open_map, point_to, storm_score, tap_at, tint_at,
+}
 
 with test_tabs
 

@@ -1,20 +1,14 @@
 // Drawing by the keys, with the pencil held down.
 import test_tabs { BrowserTab, css }
-import ./app
 import ./land/atlas { sheet }
-import ./player {
-  down_column_80, drag_through, draw, open_map, point_to, saved_round, slide_to, storm_score,
-  tint_at, touch_at,
+import ./page_tests/helpers/devices { Device, draw_by, go, slide_to, touch_at }
+import ./page_tests/helpers/player {
+  down_column_80, drag_through, draw, open_map, point_to, saved_round, storm_score, tint_at,
 }
 import ./rules/guess
 import ./rules/terrain { Sea }
 
 with test_tabs
-
-fn go(tab: BrowserTab, way: Str, cells: Int) {
-  for _ in 0..cells / 5 { tab.press("shift+{way}") }
-  for _ in 0..cells % 5 { tab.press(way) }
-}
 
 // Draws down column 80, and goes three sides round a box to the east with the pencil still down.
 fn open_in_a_stroke() -> BrowserTab {
@@ -102,30 +96,8 @@ test "the mouse takes the pencil from keys that have hardly moved it, and they c
   expect storm_score(tab) == "12,900"
 }
 
-type Device = mouse | finger | keys
-
-// Goes through the centers of these cells. Each is in a row or a column with the one before.
-fn draw_by(tab: BrowserTab, device: Device, cells: [(Int, Int)]) {
-  centers = cells.map(((column, row)) => (F64(column) + 0.5, F64(row) + 0.5))
-  match device {
-    :mouse => draw(tab, centers)
-    :finger => {
-      touch_at(tab, centers[0].0, centers[0].1)
-      for (column, row) in centers[1..] { slide_to(tab, column, row) }
-      tab.finger_up()
-    }
-    :keys => {
-      tab.focus(css("#map"))
-      for i, (column, row) in cells {
-        (from_column, from_row) = if i == 0 { (80, 0) } else { cells[i - 1] }
-        go(tab, if column < from_column { "left" } else { "right" }, (column - from_column).abs())
-        go(tab, if row < from_row { "up" } else { "down" }, (row - from_row).abs())
-        if i == 0 { tab.press("d") }
-      }
-
-      tab.press("d")
-    }
-  }
+fn centers(cells: [(Int, Int)]) -> List<(F64, F64)> {
+  cells.map(((column, row)) => (F64(column) + 0.5, F64(row) + 0.5))
 }
 
 fn saved_sides(tab: BrowserTab) -> List<Sea> { guess.sides(sheet, saved_round(tab).line) }
@@ -143,10 +115,10 @@ test "a stroke has the same result by the mouse, a finger or the keys" {
   )
 
   tab = open_map()
-  draw_by(tab, :mouse, [(80, 0), (80, bottom)])
+  draw(tab, centers([(80, 0), (80, bottom)]))
   before = saved_sides(tab)
   outcomes = Device.all.map(device => {
-    draw_by(tab, device, cells)
+    draw_by(tab, device, centers(cells))
     outcome = (saved_sides(tab), tab.texts(css("#line-hint")))
     if is_change { tab.click("Undo") }
     expect saved_sides(tab) == before

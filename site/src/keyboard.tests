@@ -1,7 +1,7 @@
 import test_tabs { css, role }
 import ./land/atlas { MapId }
 import ./land/landscape { landscape }
-import ./player { draw, open_map, point_to, stepped_line, tint_at }
+import ./page_tests/helpers/player { draw, open_map, point_to, stepped_line, tint_at }
 
 with test_tabs
 

@@ -2,7 +2,7 @@
 import colors
 import test_tabs { BrowserTab, css, role }
 import ./app
-import ./player {
+import ./page_tests/helpers/player {
   color_of, down_column_80, draw, is_marked_wrong, open_map, point_to, storm_score, tap_at, zoom_of,
 }
 

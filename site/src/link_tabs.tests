@@ -1,7 +1,7 @@
 // A link's tab, while other tabs play the same map.
 import test_tabs { BrowserTab, css, open_blank_tab, wait }
 import ./app
-import ./player {
+import ./page_tests/helpers/player {
   down_column_80, drag_through, draw, open_debrief, open_map, saved_round, storm_score, tap_at,
   tint_at,
 }

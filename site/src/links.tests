@@ -3,7 +3,7 @@ import test_tabs { BrowserTab, css, open_blank_tab, open_tab, wait }
 import ./app
 import ./land/atlas { MapId, sheet }
 import ./land/divide { along_the_divide }
-import ./player {
+import ./page_tests/helpers/player {
   color_of, down_column_80, draw, entry, first_map, looped_line, open_map, rough_line, saved_round,
   sierra_1, stepped_line, stored_texts, storm_score, tap_at, tint_at, zoom_of,
 }

@@ -1,7 +1,7 @@
 // What the debrief draws on the map.
 import test_tabs { BoundingBox, BrowserTab, css }
 import ./app
-import ./player {
+import ./page_tests/helpers/player {
   down_column_80, draw, entry, is_inside, zoom_of, rough_line, looped_line, open_debrief, open_map,
   storm_score, tap_at,
 }

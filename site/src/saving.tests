@@ -1,7 +1,7 @@
 // What the browser keeps, and what happens when it can't.
 import test_tabs { BrowserTab, css, open_blank_tab, wait }
 import ./app
-import ./player {
+import ./page_tests/helpers/player {
   down_column_80, draw, open_map, saved_round, sierra_1, storm_score, stored_texts, tap_at, tint_at,
 }
 

@@ -4,7 +4,7 @@ import test_tabs { BrowserTab, css, role }
 import ./app
 import ./land/journal { Journal }
 import ./land/link
-import ./player {
+import ./page_tests/helpers/player {
   down_column_80, draw, open_map, rough_line, saved_round, sierra_1, storm_score, tap_at,
 }
 import ./rules/point { Point }

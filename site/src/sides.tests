@@ -3,7 +3,7 @@ import test_tabs { BrowserTab, css }
 import ./app
 import ./land/atlas { sheet }
 import ./land/landscape { catchments }
-import ./player { color_of, draw, first_map, is_marked_wrong, open_map, tint_at }
+import ./page_tests/helpers/player { color_of, draw, first_map, is_marked_wrong, open_map, tint_at }
 import ./rules/drainage { Drainage }
 import ./rules/grid { Cell }
 import ./rules/terrain { Sea }

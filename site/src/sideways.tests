@@ -1,7 +1,7 @@
 // The debrief in a window that's wider than it's tall, such as a phone on its side.
 import test_tabs { BoundingBox, BrowserTab, css, open_blank_tab, wait }
 import ./app
-import ./player { down_column_80, draw, entry, is_inside, storm_score }
+import ./page_tests/helpers/player { down_column_80, draw, entry, is_inside, storm_score }
 
 with test_tabs
 

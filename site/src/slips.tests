@@ -1,9 +1,8 @@
 // Slips of the hand that mustn't bend the line.
 import test_tabs { BrowserTab, css, wait }
-import ./app
-import ./player {
-  down_column_80, drag_through, draw, open_map, pixel_of, point_to, saved_round, storm_score,
-  tap_at, tint_at,
+import ./page_tests/helpers/devices { Device, let_go, press_at, tap_by }
+import ./page_tests/helpers/player {
+  down_column_80, drag_through, draw, open_map, point_to, saved_round, storm_score, tap_at, tint_at,
 }
 
 with test_tabs
@@ -69,42 +68,19 @@ test "a double click on the fifth drop doesn't also draw" {
   expect tint_at(tab, 65.0, 100.0) == "east"
 }
 
-type Device = mouse | finger | keys
-
-// Presses this many pixels east of the center of the cell at 50, 90, and doesn't let go.
-fn press_by(tab: BrowserTab, device: Device, pixels: F64) {
-  (x, y) = pixel_of(tab, 50.5, 90.5)
-  match device {
-    :mouse => {
-      tab.point_at(css("#map"), x + pixels, y)
-      tab.pointer_down()
-    }
-    :finger => tab.finger_down(css("#map"), x + pixels, y)
-    :keys => {
-      if pixels > 20.0 { tab.press("shift+right") }
-      tab.key_down("enter")
-    }
-  }
-}
-
-fn let_go(tab: BrowserTab, device: Device) {
-  match device {
-    :mouse => tab.pointer_up()
-    :finger => tab.finger_up()
-    :keys => tab.key_up("enter")
-  }
-}
-
 fn spend_fifth_drop(tab: BrowserTab, device: Device) {
+  tap_by(tab, device, 50.5, 90.5)
+  expect tab.is_visible("0 left")
+}
+
+// The column that's this many pixels east of the fifth drop. The keys' spot is a whole cell, so
+// they only leave it to go further than a pointer's spot reaches.
+fn east_of_drop(tab: BrowserTab, device: Device, pixels: F64) -> F64 {
   if device == :keys {
-    tab.focus(css("#map"))
-    for _ in 0..6 { tab.press("shift+left") }
-    for _ in 0..18 { tab.press("shift+down") }
+    return if pixels > 20.0 { 55.5 } else { 50.5 }
   }
 
-  press_by(tab, device, 0.0)
-  let_go(tab, device)
-  expect tab.is_visible("0 left")
+  50.5 + pixels / tab.bounding_box(css("#map")).width * 160.0
 }
 
 test "a tap after the fifth drop draws just when it's elsewhere or over half a second later" {
@@ -115,7 +91,7 @@ test "a tap after the fifth drop draws just when it's elsewhere or over half a s
   var drew = List<Bool>()
   for (pause, pixels) in [(0ms, 0.0), (200ms, 8.0), (250ms, 0.0), (0ms, 30.0)] {
     wait(pause)
-    press_by(tab, device, pixels)
+    press_at(tab, device, east_of_drop(tab, device, pixels), 90.5)
     is_shown = tint_at(tab, 65.0, 100.0) == "east"
     let_go(tab, device)
     drew.push(is_shown or tint_at(tab, 65.0, 100.0) == "east")
@@ -123,11 +99,9 @@ test "a tap after the fifth drop draws just when it's elsewhere or over half a s
 
   expect drew == [false, false, false, true]
   tab.press("ctrl+z")
-  if device == :keys { tab.press("shift+left") }
   wait(100ms)
   expect tint_at(tab, 65.0, 100.0) == "west"
-  press_by(tab, device, 0.0)
-  let_go(tab, device)
+  tap_by(tab, device, 50.5, 90.5)
   expect tint_at(tab, 65.0, 100.0) == "east"
 }
 

@@ -1,7 +1,7 @@
 import test_tabs { BrowserTab, becomes_true, css, wait }
 import ./land/journey { Journey }
 import ./land/landscape { catchments }
-import ./player {
+import ./page_tests/helpers/player {
   color_of, down_column_80, draw, first_map, is_marked_wrong, open_map, point_to, rough_line,
   stepped_line, storm_score, tap_at, tint_at,
 }

@@ -6,7 +6,7 @@ import ./app
 import ./land/atlas { MapId, MapNumber }
 import ./land/journal { Journal }
 import ./land/link
-import ./player { journal_in, storm_score, tap_at }
+import ./page_tests/helpers/player { journal_in, storm_score, tap_at }
 import ./rules/point { Point }
 
 with test_tabs

@@ -1,8 +1,10 @@
 // What a second touch does to the stroke that's being drawn.
 import test_tabs { BrowserTab, css }
-import ./app
-import ./player {
-  open_map, pixel_of, point_to, saved_round, slide_to, storm_score, touch_at, zoom_of,
+import ./page_tests/helpers/devices {
+  Device, draw_by, let_go, move_to, press_at, slide_to, touch_at,
+}
+import ./page_tests/helpers/player {
+  open_map, pixel_of, point_to, saved_round, storm_score, zoom_of,
 }
 import ./rules/round { Round }
 
@@ -69,24 +71,10 @@ test "a stroke carries on just when it has been over 40 pixels from its start, a
 // `other` is the mouse if a finger is drawing, and a finger if the mouse is.
 type Intrusion = nothing | brush | palm_that_stays | two_fingers | other
 
-fn move_to(tab: BrowserTab, is_mouse: Bool, column: F64, row: F64) {
-  if is_mouse { point_to(tab, column, row) } else { slide_to(tab, column, row) }
-}
-
-fn press_at(tab: BrowserTab, is_mouse: Bool, column: F64, row: F64) {
-  if not is_mouse { return touch_at(tab, column, row) }
-  point_to(tab, column, row)
-  tab.pointer_down()
-}
-
-fn let_go(tab: BrowserTab, is_mouse: Bool) {
-  if is_mouse { tab.pointer_up() } else { tab.finger_up() }
-}
-
 // Draws a line in two strokes, and returns what was saved and where the map was left.
-fn drawn_despite(tab: BrowserTab, is_mouse: Bool, intrusion: Intrusion) -> (Round, Text?) {
-  press_at(tab, is_mouse, 80.0, 0.5)
-  move_to(tab, is_mouse, 80.0, 40.0)
+fn drawn_despite(tab: BrowserTab, device: Device, intrusion: Intrusion) -> (Round, Text?) {
+  press_at(tab, device, 80.0, 0.5)
+  move_to(tab, device, 80.0, 40.0)
   fingers: List<Int> = match intrusion {
     :nothing | :other => []
     :brush | :palm_that_stays => [2]
@@ -100,17 +88,14 @@ fn drawn_despite(tab: BrowserTab, is_mouse: Bool, intrusion: Intrusion) -> (Roun
   }
 
   if intrusion == :other {
-    press_at(tab, not is_mouse, 20.0, 20.0)
-    move_to(tab, not is_mouse, 30.0, 30.0)
-    let_go(tab, not is_mouse)
+    other: Device = if device == :mouse { :finger } else { :mouse }
+    draw_by(tab, other, [(20.0, 20.0), (30.0, 30.0)])
   }
 
-  move_to(tab, is_mouse, 90.0, 60.0)
-  let_go(tab, is_mouse)
+  move_to(tab, device, 90.0, 60.0)
+  let_go(tab, device)
   if intrusion == :palm_that_stays { slide_to(tab, 130.0, 60.0, finger: 2) }
-  press_at(tab, is_mouse, 90.0, 60.0)
-  move_to(tab, is_mouse, 70.0, 119.5)
-  let_go(tab, is_mouse)
+  draw_by(tab, device, [(90.0, 60.0), (70.0, 119.5)])
   if intrusion == :palm_that_stays { tab.finger_up(finger: 2) }
 
   outcome = (saved_round(tab), tab.attribute(css(".sheet"), "style"))
@@ -120,12 +105,12 @@ fn drawn_despite(tab: BrowserTab, is_mouse: Bool, intrusion: Intrusion) -> (Roun
 
 test "a long stroke and the next are the same whatever else presses on the map" {
   set_time_limit(3m)
-  is_mouse = each(false, true)
+  device: Device = each(:finger, :mouse)
   tab = open_map()
   tab.click("Zoom in")
-  wanted = drawn_despite(tab, is_mouse, :nothing)
+  wanted = drawn_despite(tab, device, :nothing)
   expect not wanted.0.line.is_empty() and wanted.1 is not none
-  expect Intrusion.all.filter(it => drawn_despite(tab, is_mouse, it) != wanted) == []
+  expect Intrusion.all.filter(it => drawn_despite(tab, device, it) != wanted) == []
 }
 
 test "a palm that outstays its stroke spends no drop, and doesn't move the altimeter" {

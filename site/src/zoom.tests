@@ -1,6 +1,6 @@
 import test_tabs { css, wait }
 import ./land/journey { describe_spot }
-import ./player { first_map, open_map, pixel_of, point_to, tap_at, zoom_of }
+import ./page_tests/helpers/player { first_map, open_map, pixel_of, point_to, tap_at, zoom_of }
 
 with test_tabs
 

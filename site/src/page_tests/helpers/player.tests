@@ -1,11 +1,11 @@
 // Helpers with which the page tests play. They give places in cells from the north-west corner.
 import json
 import test_tabs { BoundingBox, BrowserTab, TestColor, css, open_tab, wait }
-import ./land/atlas { MapId }
-import ./land/journal { Entry, Journal }
-import ./land/landscape { landscape }
-import ./rules/drainage { Drainage }
-import ./rules/round { Round }
+import ../../land/atlas { MapId }
+import ../../land/journal { Entry, Journal }
+import ../../land/landscape { landscape }
+import ../../rules/drainage { Drainage }
+import ../../rules/round { Round }
 
 pub const sierra_1 = MapId { country: :sierra, number: 1 }
 
@@ -74,16 +74,6 @@ pub const looped_line = [
   (80.0, 0.5), (80.0, 40.0), (40.0, 40.0), (40.0, 30.0),
   (50.0, 30.0), (50.0, 40.0), (80.0, 40.0), (80.0, 119.5),
 ]
-
-pub fn touch_at(tab: BrowserTab, column: F64, row: F64, finger: Int = 1) {
-  (x, y) = pixel_of(tab, column, row)
-  tab.finger_down(css("#map"), x, y, finger: finger)
-}
-
-pub fn slide_to(tab: BrowserTab, column: F64, row: F64, finger: Int = 1) {
-  (x, y) = pixel_of(tab, column, row)
-  tab.finger_move(css("#map"), x, y, finger: finger)
-}
 
 pub fn zoom_of(tab: BrowserTab) -> F64 {
   tab.bounding_box(css("#relief")).width / tab.bounding_box(css("#map")).width
