@@ -1,10 +1,9 @@
 import test_tabs { BrowserTab, css, wait }
 import ./land/atlas { MapId }
 import ./land/landscape { landscape }
+import ./page_tests/helpers/player { color_of, draw, open_map, pixel_of, point_to, tap_at, tint_at }
+import ./page_tests/helpers/saved { saved_round }
 import ./paint/relief
-import ./page_tests/helpers/player {
-  color_of, drag_through, draw, open_map, pixel_of, point_to, saved_round, tap_at, tint_at,
-}
 import ./rules/round { Round }
 
 with test_tabs

@@ -3,7 +3,10 @@ import test_tabs { BoundingBox, BrowserTab, css, wait }
 import ./land/atlas { MapId, sheet }
 import ./land/landscape { landscape }
 import ./page_tests/helpers/devices { touch_at }
-import ./page_tests/helpers/player { down_column_80, draw, entry, first_map, is_inside, looped_line, open_debrief, open_map, point_to, spot_of, storm_score, tap_at, zoom_of }
+import ./page_tests/helpers/player {
+  down_column_80, draw, entry, first_map, is_inside, looped_line, open_debrief, open_map, point_to,
+  spot_of, storm_score, tap_at, zoom_of,
+}
 import ./rules/guess
 import ./rules/patch { patches }
 import ./rules/point { Point }

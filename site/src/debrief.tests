@@ -1,14 +1,11 @@
 // The list of patches under the score.
-import json
-import test_tabs { BrowserTab, css, open_blank_tab, wait }
-import ./app
-import ./land/atlas { MapId }
+import test_tabs { BrowserTab, css }
 import ./land/divide { along_the_divide }
-import ./land/journal { Journal }
 import ./page_tests/helpers/player {
   down_column_80, draw, first_map, looped_line, open_map, rough_line, stepped_line, storm_score,
-  tap_at,
+  tap_at, visit_map,
 }
+import ./page_tests/helpers/saved { open_with_journal, open_with_line }
 
 with test_tabs
 
@@ -65,28 +62,16 @@ test "five patches are lettered, and one line counts any others" {
   expect sizes(tab).size == 5 and tab.count(css("#others")) == 0
   expect listed(tab)[3] == "D 100 cells ran to the Western Sea"
 
-  tab.visit("/?country=highlands&map=6961")
-  wait(1s)
+  visit_map(tab, "/?country=highlands&map=6961")
   draw(tab, down_column_80)
   expect storm_score(tab) == "13,793"
   expect sizes(tab) == ["A 297", "B 152", "C 74", "D 10", "E 6"]
   expect tab.texts(css("#others")) == ["1 other patch has 1 cell."]
 }
 
-fn open_saved(journal: Str) -> BrowserTab {
-  tab = open_blank_tab()
-  tab.store(:local, "journal", journal)
-  tab.visit("/")
-  wait(1s)
-  tab
-}
-
 test "the true divide is flawless, and has no list" {
   set_time_limit(3m)
-  var saved = Journal {}
-  line = along_the_divide(first_map())
-  saved.change(MapId { country: :sierra, number: 1 }, round => round.redraw(line))
-  tab = open_saved(json.encode(saved))
+  tab = open_with_line(along_the_divide(first_map()))
   expect storm_score(tab) == "14,247" and tab.texts(css("#score h2")) == ["Flawless"]
   expect listed(tab) == ["Every valley was right."] and tab.count(css(".patch-letter")) == 0
 }
@@ -94,7 +79,9 @@ test "the true divide is flawless, and has no list" {
 test "a round that was saved before there was a debrief has one" {
   set_time_limit(3m)
   round = `{"line":[{"x":1280,"y":8},{"x":1280,"y":1912}],"test_drops":[7295],"is_over":true}`
-  tab = open_saved(`{"entries":[{"map":{"country":"sierra","number":1},"round":` + round + "}]}")
+  tab = open_with_journal(
+    `{"entries":[{"map":{"country":"sierra","number":1},"round":` + round + "}]}"
+  )
   expect tab.texts(css(".score")) == ["12,900"]
   expect listed(tab)[0] == "A 686 cells ran to the Western Sea Drop 1 showed this"
 }

@@ -1,12 +1,9 @@
 // How single drops look in the storm. These tests play a line that gets just one cell wrong.
-import json
-import test_tabs { BrowserTab, TestColor, becomes_true, css, open_blank_tab, wait }
-import ./app
-import ./land/atlas { MapId }
+import test_tabs { BrowserTab, TestColor, becomes_true, css, wait }
 import ./land/divide { along_the_divide }
-import ./land/journal { Journal }
 import ./land/landscape { catchments }
 import ./page_tests/helpers/player { color_of, first_map }
+import ./page_tests/helpers/saved { open_with_line }
 import ./rules/drainage { Drainage }
 import ./rules/grid { Cell }
 import ./rules/point { Point }
@@ -14,25 +11,18 @@ import ./rules/terrain { Sea }
 
 with test_tabs
 
-// The line comes down from the north, goes round the one cell and back, and then follows the
-// divide.
-fn call_storm_with_one_mistake(drainage: Drainage, mistake: Cell) -> BrowserTab {
+// This comes down from the north, goes round the one cell and back, and then follows the divide.
+fn line_with_one_mistake(drainage: Drainage, mistake: Cell) -> List<Point> {
   (x, y) = (mistake % 160 * 16, mistake / 160 * 16)
   divide = along_the_divide(drainage)
   corners = [(x, y), (x + 16, y), (x + 16, y + 16), (x, y + 16), (x, y), (x, 0), (divide[0].x, 0)]
-  line = corners.map(((across, down)) => Point { x: across, y: down }) + divide
+  corners.map(((across, down)) => Point { x: across, y: down }) + divide
+}
 
-  var saved = Journal {}
-  saved.change(MapId { country: :sierra, number: 1 }, round => round.redraw(line))
-  tab = open_blank_tab()
-  tab.store(:local, "journal", json.encode(saved))
-  tab.visit("/")
-  wait(1s)
-
-  // Each frame is then six ticks on, and catches the drops halfway between two cells.
+// Each frame is six ticks on, and catches the drops halfway between two cells.
+fn call_choppy_storm(tab: BrowserTab) {
   tab.set_frame_rate(4)
   tab.click("Call the storm")
-  tab
 }
 
 // What a pixel of the rain shows. The faint remains of the frame before count as nothing.
@@ -63,7 +53,8 @@ test "a lone wrong drop runs down its route as large as a cell, with a white hea
   drainage = first_map()
   (mistake, claimed) = each((14 * 160 + 84, Sea.west), (14 * 160 + 60, Sea.east))
   expect drainage.sea_of(mistake) != claimed
-  tab = call_storm_with_one_mistake(drainage, mistake)
+  tab = open_with_line(line_with_one_mistake(drainage, mistake))
+  call_choppy_storm(tab)
 
   // These are far enough downstream to be clear of the line, and some frame catches it at one.
   places = drainage.route(mistake)[10..16].map(cell => outlet(drainage, cell))
@@ -99,7 +90,8 @@ test "right drops are small and plain" {
 
   outermost = if sea == :west { brooks.first() } else { brooks.last() }
   place = outlet(drainage, outermost else panic("each sea has a brook"))
-  tab = call_storm_with_one_mistake(drainage, 14 * 160 + 84)
+  tab = open_with_line(line_with_one_mistake(drainage, 14 * 160 + 84))
+  call_choppy_storm(tab)
   wait(500ms)
   var most_covered = 0
   for _ in 0..4 {

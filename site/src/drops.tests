@@ -1,12 +1,12 @@
 import colors
 import test_tabs { BrowserTab, css, role }
-import ./app
 import ./land/atlas { MapId }
 import ./land/journey { Journey }
 import ./land/landscape { landscape }
 import ./page_tests/helpers/player {
   down_column_80, draw, open_map, point_to, storm_score, tap_at, tint_at,
 }
+import ./rules/terrain { Sea }
 
 with test_tabs
 

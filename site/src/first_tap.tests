@@ -1,7 +1,7 @@
 // Carrying on from a line's only point.
 import test_tabs { css }
-import ./app
-import ./page_tests/helpers/player { draw, open_map, rough_line, saved_round, storm_score, tap_at }
+import ./page_tests/helpers/player { draw, open_map, rough_line, storm_score, tap_at }
+import ./page_tests/helpers/saved { saved_round }
 import ./rules/point { Point }
 
 with test_tabs

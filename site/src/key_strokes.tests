@@ -3,8 +3,9 @@ import test_tabs { BrowserTab, css }
 import ./land/atlas { sheet }
 import ./page_tests/helpers/devices { Device, draw_by, go, slide_to, touch_at }
 import ./page_tests/helpers/player {
-  down_column_80, drag_through, draw, open_map, point_to, saved_round, storm_score, tint_at,
+  down_column_80, drag_through, draw, open_map, point_to, storm_score, tint_at,
 }
+import ./page_tests/helpers/saved { saved_round }
 import ./rules/guess
 import ./rules/terrain { Sea }
 

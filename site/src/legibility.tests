@@ -1,7 +1,6 @@
 // That the map and the help can be read: at any zoom, in the storm and on a phone.
 import colors
 import test_tabs { BrowserTab, css, role }
-import ./app
 import ./page_tests/helpers/player {
   color_of, down_column_80, draw, is_marked_wrong, open_map, point_to, storm_score, tap_at, zoom_of,
 }

@@ -1,10 +1,10 @@
 // A link's tab, while other tabs play the same map.
 import test_tabs { BrowserTab, css, open_blank_tab, wait }
-import ./app
 import ./page_tests/helpers/player {
-  down_column_80, drag_through, draw, open_debrief, open_map, saved_round, storm_score, tap_at,
-  tint_at,
+  down_column_80, drag_through, draw, open_debrief, open_map, storm_score, tap_at, tint_at,
+  visit_map,
 }
+import ./page_tests/helpers/saved { saved_round }
 
 with test_tabs
 
@@ -89,8 +89,7 @@ fn make(tab: BrowserTab, move: Move, column: F64) {
       tap_at(tab, column, 50.5)
     }
     :bobs_link | :anns_link => {
-      tab.visit(if move == :anns_link { anns_link } else { bobs_link })
-      wait(1s)
+      visit_map(tab, if move == :anns_link { anns_link } else { bobs_link })
     }
   }
 }

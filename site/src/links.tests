@@ -1,15 +1,15 @@
 // Opening a link that holds a line.
 import test_tabs { BrowserTab, css, open_blank_tab, open_tab, wait }
-import ./app
 import ./land/atlas { MapId, sheet }
 import ./land/divide { along_the_divide }
 import ./page_tests/helpers/player {
-  color_of, down_column_80, draw, entry, first_map, looped_line, open_map, rough_line, saved_round,
-  sierra_1, stepped_line, stored_texts, storm_score, tap_at, tint_at, zoom_of,
+  color_of, down_column_80, draw, entry, first_map, looped_line, open_map, rough_line, stepped_line,
+  storm_score, tap_at, tint_at, visit_map, zoom_of,
 }
+import ./page_tests/helpers/saved { open_with_line, saved_round, stored_texts }
 import ./rules/point { Point }
 import ./rules/tracing
-import ./sharing { copied_by, open_with_line }
+import ./sharing { copied_by }
 
 with test_tabs
 
@@ -66,8 +66,7 @@ type Opening = same_tab | new_tab
 
 fn open_link(tab: BrowserTab, address: Str, opening: Opening) -> BrowserTab {
   if opening == :new_tab { return open_map(address) }
-  tab.visit(address)
-  wait(1s)
+  visit_map(tab, address)
   tab
 }
 
@@ -121,8 +120,7 @@ test "my own link stops a storm, and leaves the line free to change" {
   tab.set_frame_rate(2)
   draw(tab, stepped_line)
   tab.click("Call the storm")
-  tab.visit(copied_by(tab, "Share my line"))
-  wait(1s)
+  visit_map(tab, copied_by(tab, "Share my line"))
   expect tab.count(css("#rain")) == 0 and tab.is_disabled("Undo") and tab.is_enabled("Clear")
   expect storm_score(tab) == "12,852"
 }
@@ -131,8 +129,7 @@ test "a link that's pasted over its own map keeps my earlier steps of Undo" {
   set_time_limit(3m)
   tab = open_map("/?country=sierra&map=1")
   draw(tab, down_column_80)
-  tab.visit(sent(stepped_line).0)
-  wait(1s)
+  visit_map(tab, sent(stepped_line).0)
   tab.click("Undo")
   expect tint_at(tab, 85.0, 30.0) == "east"
   tab.click("Undo")

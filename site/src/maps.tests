@@ -2,7 +2,8 @@ import test_tabs { BrowserTab, css, wait }
 import ./land/atlas { MapId }
 import ./land/labels { summits }
 import ./land/landscape { landscape }
-import ./page_tests/helpers/player { draw, open_map, saved_round, stepped_line, tap_at, tint_at }
+import ./page_tests/helpers/player { draw, open_map, stepped_line, tap_at, tint_at }
+import ./page_tests/helpers/saved { saved_round }
 
 with test_tabs
 

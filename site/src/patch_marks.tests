@@ -1,9 +1,8 @@
 // What the debrief draws on the map.
 import test_tabs { BoundingBox, BrowserTab, css }
-import ./app
 import ./page_tests/helpers/player {
-  down_column_80, draw, entry, is_inside, zoom_of, rough_line, looped_line, open_debrief, open_map,
-  storm_score, tap_at,
+  down_column_80, draw, entry, is_inside, looped_line, open_debrief, open_map, rough_line,
+  storm_score, tap_at, zoom_of,
 }
 
 with test_tabs

@@ -1,6 +1,5 @@
 // Water that's too shallow to be called a lake.
 import test_tabs { css }
-import ./app
 import ./page_tests/helpers/player { color_of, open_map, point_to, tap_at }
 
 with test_tabs

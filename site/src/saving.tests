@@ -1,48 +1,45 @@
 // What the browser keeps, and what happens when it can't.
-import test_tabs { BrowserTab, css, open_blank_tab, wait }
-import ./app
+import test_tabs { BrowserTab, css, wait }
 import ./page_tests/helpers/player {
-  down_column_80, draw, open_map, saved_round, sierra_1, storm_score, stored_texts, tap_at, tint_at,
+  down_column_80, draw, open_map, sierra_1, storm_score, tap_at, tint_at, visit_map,
 }
+import ./page_tests/helpers/saved { open_with_journal, saved_round, stored_texts }
 
 with test_tabs
 
 const not_saved = "Your changes couldn't be saved on this device."
 
 // Sierra 2 and Sierra 1, as they were saved before each round had its own key.
-fn open_older(points_between: Int = 0) -> BrowserTab {
+fn older_journal(points_between: Int = 0) -> Text {
   line =
     `[{"x":1280,"y":8},` + `{"x":1280,"y":960},`.repeat(points_between) + `{"x":1280,"y":1912}]`
-  tab = open_blank_tab()
-  tab.store(
-    :local,
-    "journal",
-    `{"entries":[{"map":{"country":"sierra","number":2},"round":`
-      + `{"line":[{"x":1280,"y":8}],"test_drops":[],"is_over":true}},`
-      + `{"map":{"country":"sierra","number":1},"round":{"line":`
-      + line
-      + `,"test_drops":[7295],"is_over":false}}]}`,
-  )
-
-  tab.visit("/")
-  wait(1s)
-  tab
+  `{"entries":[{"map":{"country":"sierra","number":2},"round":`
+    + `{"line":[{"x":1280,"y":8}],"test_drops":[],"is_over":true}},`
+    + `{"map":{"country":"sierra","number":1},"round":{"line":`
+    + line
+    + `,"test_drops":[7295],"is_over":false}}]}`
 }
 
 fn score_at(tab: BrowserTab, address: Str) -> List<Text> {
-  tab.visit(address)
-  wait(1s)
+  visit_map(tab, address)
   tab.texts(css(".score"))
 }
 
 test "an older round moves to its own key once it's played, and leaves the others" {
   set_time_limit(3m)
-  tab = open_older()
+  tab = open_with_journal(older_journal())
   expect tab.is_visible("4 left") and tab.stored_keys(:local) == ["journal"]
   expect storm_score(tab) == "12,900"
   expect tab.stored_keys(:local) == ["journal", "round/sierra/1/1"]
   expect not (tab.stored(:local, "journal") else "").contains("7295")
   expect score_at(tab, "/?map=2") == ["13,367"] and score_at(tab, "/?map=1") == ["12,900"]
+}
+
+test "a round that an older version saves in another tab shows at once" {
+  set_time_limit(3m)
+  tab = open_map()
+  tab.store(:local, "journal", older_journal())
+  expect tab.is_visible("4 left") and storm_score(tab) == "12,900"
 }
 
 test "a map that's played on keeps just one key" {
@@ -69,7 +66,7 @@ test "a change starts from another tab's save, even if this tab wasn't told of i
 
 test "a round that can't be read costs no other" {
   set_time_limit(3m)
-  tab = open_older()
+  tab = open_with_journal(older_journal())
   tab.store(:local, "round/sierra/3/9", "nonsense")
   expect storm_score(tab) == "12,900" and score_at(tab, "/?map=2") == ["13,367"]
   expect tab.stored(:local, "round/sierra/3/9") == "nonsense"
@@ -95,7 +92,7 @@ test "a round that couldn't be saved says so, and is saved once there's room" {
 // A browser has room for about five million characters.
 test "a round is saved though there's no room for two copies of it" {
   set_time_limit(3m)
-  tab = open_older(points_between: 2000)
+  tab = open_with_journal(older_journal(points_between: 2000))
   if each(false, true) {
     tab.click("Test drop")
     tap_at(tab, 70.5, 50.5)

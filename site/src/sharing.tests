@@ -1,13 +1,10 @@
 // Sending a line in a link.
-import json
 import test_tabs { BrowserTab, css, role }
-import ./app
-import ./land/journal { Journal }
 import ./land/link
 import ./page_tests/helpers/player {
-  down_column_80, draw, open_map, rough_line, saved_round, sierra_1, storm_score, tap_at,
+  down_column_80, draw, open_map, rough_line, sierra_1, storm_score, tap_at,
 }
-import ./rules/point { Point }
+import ./page_tests/helpers/saved { saved_round }
 import ./state/sharing { Copier }
 
 with test_tabs
@@ -17,14 +14,6 @@ pub fn copied_by(tab: BrowserTab, button: Str) -> Text {
   tab.click(button)
   parts = (tab.copied() else panic("a link was copied")).split('/').list()
   "/" + parts[3..].join("/")
-}
-
-pub fn open_with_line(line: [Point]) -> BrowserTab {
-  var saved = Journal {}
-  saved.change(sierra_1, round => round.redraw(line))
-  tab = open_map()
-  tab.store(:local, "journal", json.encode(saved))
-  tab
 }
 
 test "a line can be shared just while there is one" {

@@ -1,6 +1,5 @@
 // The tint, the score and the marked mistakes all have to agree about a line that winds.
 import test_tabs { BrowserTab, css }
-import ./app
 import ./land/atlas { sheet }
 import ./land/landscape { catchments }
 import ./page_tests/helpers/player { color_of, draw, first_map, is_marked_wrong, open_map, tint_at }

@@ -1,15 +1,15 @@
 // The debrief in a window that's wider than it's tall, such as a phone on its side.
-import test_tabs { BoundingBox, BrowserTab, css, open_blank_tab, wait }
-import ./app
-import ./page_tests/helpers/player { down_column_80, draw, entry, is_inside, storm_score }
+import test_tabs { BoundingBox, BrowserTab, css, open_blank_tab }
+import ./page_tests/helpers/player {
+  down_column_80, draw, entry, is_inside, storm_score, visit_map,
+}
 
 with test_tabs
 
 fn open_highlands_debrief(is_touch: Bool) -> BrowserTab {
   tab = open_blank_tab()
   if is_touch { tab.add_touch_screen() }
-  tab.visit("/?country=highlands&map=3")
-  wait(1s)
+  visit_map(tab, "/?country=highlands&map=3")
   draw(tab, down_column_80)
   expect storm_score(tab) == "12,443"
   tab

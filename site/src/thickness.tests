@@ -1,6 +1,5 @@
 // That the line and the true divide keep their thickness on screen, and their place on the map.
 import test_tabs { BrowserTab, TestColor, css }
-import ./app
 import ./page_tests/helpers/player {
   color_of, down_column_80, draw, entry, is_marked_wrong, open_map, spot_of, storm_score, tap_at,
   zoom_of,

@@ -3,9 +3,8 @@ import test_tabs { BrowserTab, css }
 import ./page_tests/helpers/devices {
   Device, draw_by, let_go, move_to, press_at, slide_to, touch_at,
 }
-import ./page_tests/helpers/player {
-  open_map, pixel_of, point_to, saved_round, storm_score, zoom_of,
-}
+import ./page_tests/helpers/player { open_map, pixel_of, point_to, storm_score, zoom_of }
+import ./page_tests/helpers/saved { saved_round }
 import ./rules/round { Round }
 
 with test_tabs

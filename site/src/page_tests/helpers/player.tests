@@ -1,11 +1,8 @@
 // Helpers with which the page tests play. They give places in cells from the north-west corner.
-import json
 import test_tabs { BoundingBox, BrowserTab, TestColor, css, open_tab, wait }
 import ../../land/atlas { MapId }
-import ../../land/journal { Entry, Journal }
 import ../../land/landscape { landscape }
 import ../../rules/drainage { Drainage }
-import ../../rules/round { Round }
 
 pub const sierra_1 = MapId { country: :sierra, number: 1 }
 
@@ -16,6 +13,11 @@ pub fn open_map(address: Str = "/") -> BrowserTab {
   tab = open_tab(address)
   wait(1s)
   tab
+}
+
+pub fn visit_map(tab: BrowserTab, address: Str) {
+  tab.visit(address)
+  wait(1s)
 }
 
 pub fn pixel_of(tab: BrowserTab, column: F64, row: F64) -> (F64, F64) {
@@ -108,25 +110,4 @@ pub fn open_debrief(address: Str, line: [(F64, F64)]) -> BrowserTab {
   draw(tab, line)
   _ = storm_score(tab)
   tab
-}
-
-pub fn saved_round(tab: BrowserTab, map: MapId = sierra_1) -> Round {
-  journal_in(stored_texts(tab)).round_on(map)
-}
-
-pub fn stored_texts(tab: BrowserTab) -> Map<Text, Text> {
-  Map.of(tab.stored_keys(:local), key => (copy key, tab.stored(:local, key) else ""))
-}
-
-pub fn journal_in(texts: Map<Text, Text>) -> Journal {
-  var entries = List<Entry>()
-  for key, text in texts {
-    if key == "journal" {
-      entries = json.decode<Journal>(text).entries.reversed() + entries
-    } else {
-      entries.push(json.decode<Entry>(text))
-    }
-  }
-
-  Journal.replayed(entries)
 }

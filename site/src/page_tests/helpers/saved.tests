@@ -1,0 +1,58 @@
+// Planting rounds in the browser's storage, and reading back what the page has saved.
+import json
+import test_tabs { BrowserTab, open_blank_tab }
+import ../../land/atlas { MapId }
+import ../../land/journal { Entry, Journal }
+import ../../rules/point { Point }
+import ../../rules/round { Round }
+import ./player { sierra_1, visit_map }
+
+// The text under each key.
+pub type Stored = Map<Text, Text>
+
+pub fn blank_tab_with(stored: Stored, browser: Str = "tab") -> BrowserTab {
+  tab = open_blank_tab(browser: browser)
+  for key, text in stored { tab.store(:local, key, text) }
+  tab
+}
+
+// Older versions saved every round under one key.
+pub fn old_storage(journal: Str) -> Stored {
+  var stored = Stored()
+  stored["journal"] = journal
+  stored
+}
+
+pub fn open_with_journal(journal: Str) -> BrowserTab {
+  tab = blank_tab_with(old_storage(journal))
+  visit_map(tab, "/")
+  tab
+}
+
+// This is for a line that's too long or too exact to draw.
+pub fn open_with_line(line: [Point]) -> BrowserTab {
+  var saved = Journal {}
+  saved.change(sierra_1, round => round.redraw(line))
+  open_with_journal(json.encode(saved))
+}
+
+pub fn saved_round(tab: BrowserTab, map: MapId = sierra_1) -> Round {
+  journal_in(stored_texts(tab)).round_on(map)
+}
+
+pub fn stored_texts(tab: BrowserTab) -> Stored {
+  Map.of(tab.stored_keys(:local), key => (copy key, tab.stored(:local, key) else ""))
+}
+
+pub fn journal_in(texts: Stored) -> Journal {
+  var entries = List<Entry>()
+  for key, text in texts {
+    if key == "journal" {
+      entries = json.decode<Journal>(text).entries.reversed() + entries
+    } else {
+      entries.push(json.decode<Entry>(text))
+    }
+  }
+
+  Journal.replayed(entries)
+}
