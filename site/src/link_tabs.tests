@@ -1,5 +1,6 @@
 // A link's tab, while other tabs play the same map.
 import test_tabs { BrowserTab, css, open_blank_tab, wait }
+import ./page_tests/helpers/links { anns_link, arrived, bobs_link, changed, notices }
 import ./page_tests/helpers/player {
   down_column_80, drag_through, draw, open_debrief, open_map, storm_score, tap_at, tint_at,
   visit_map,
@@ -7,16 +8,6 @@ import ./page_tests/helpers/player {
 import ./page_tests/helpers/saved { saved_round }
 
 with test_tabs
-
-const anns_link = "/?country=sierra&map=1#line=UAAIAFAB4B1kAeATZAOgG1ADoBNQBSAXQQUgDkEHeCU.fe5b497f"
-const bobs_link = "/?country=sierra&map=1#line=WgAIAFoDwDs8A8AdPAd4Ow.d2f84d75"
-
-const arrived = "This line came from the link."
-const changed = "Another tab has changed the line since the link was opened."
-
-fn notices(tab: BrowserTab) -> List<Text> {
-  tab.texts(css(".toast")).map(text => copy text.cut_text(" ×").0)
-}
 
 fn open_behind(address: Str) -> BrowserTab {
   tab = open_blank_tab()

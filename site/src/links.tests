@@ -2,6 +2,7 @@
 import test_tabs { BrowserTab, css, open_blank_tab, open_tab, wait }
 import ./land/atlas { MapId, sheet }
 import ./land/divide { along_the_divide }
+import ./page_tests/helpers/links { arrived, copied_by, unreadable }
 import ./page_tests/helpers/player {
   color_of, down_column_80, draw, entry, first_map, looped_line, open_map, rough_line, stepped_line,
   storm_score, tap_at, tint_at, visit_map, zoom_of,
@@ -9,12 +10,8 @@ import ./page_tests/helpers/player {
 import ./page_tests/helpers/saved { open_with_line, saved_round, stored_texts }
 import ./rules/point { Point }
 import ./rules/tracing
-import ./sharing { copied_by }
 
 with test_tabs
-
-const arrived = "This line came from the link."
-const unreadable = "The line in the link couldn't be read, so nothing has changed."
 
 // Draws a line in someone else's browser, and returns its link and its points.
 fn sent(corners: [(F64, F64)]) -> (Text, List<Point>) {

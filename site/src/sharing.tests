@@ -1,6 +1,7 @@
 // Sending a line in a link.
-import test_tabs { BrowserTab, css, role }
+import test_tabs { css, role }
 import ./land/link
+import ./page_tests/helpers/links { copied_by }
 import ./page_tests/helpers/player {
   down_column_80, draw, open_map, rough_line, sierra_1, storm_score, tap_at,
 }
@@ -8,13 +9,6 @@ import ./page_tests/helpers/saved { saved_round }
 import ./state/sharing { Copier }
 
 with test_tabs
-
-// Presses a button that copies a link, and returns the link without its site.
-pub fn copied_by(tab: BrowserTab, button: Str) -> Text {
-  tab.click(button)
-  parts = (tab.copied() else panic("a link was copied")).split('/').list()
-  "/" + parts[3..].join("/")
-}
 
 test "a line can be shared just while there is one" {
   set_time_limit(3m)

@@ -2,9 +2,9 @@
 // storage, which is all that a real tab has for a few milliseconds. Their writes are merged later.
 import json
 import test_tabs { BrowserTab }
-import ./land/atlas { MapId, MapNumber }
+import ./land/atlas { MapNumber }
 import ./land/journal { Journal }
-import ./land/link
+import ./page_tests/helpers/links { column_80, link_to, sierra }
 import ./page_tests/helpers/player { storm_score, tap_at, visit_map }
 import ./page_tests/helpers/saved { Stored, blank_tab_with, journal_in, old_storage, stored_texts }
 import ./rules/point { Point }
@@ -12,13 +12,6 @@ import ./rules/point { Point }
 with test_tabs
 
 type Write = (Text, Text?)
-
-fn sierra(number: MapNumber) -> MapId { MapId { country: :sierra, number } }
-const column_80: List<Point> = [Point { x: 1280, y: 8 }, Point { x: 1280, y: 1912 }]
-
-fn link_to(number: MapNumber, line: [Point]) -> Text {
-  "/?map={number}#{link.fragment_for(sierra(number), line)}"
-}
 
 // What a tab writes, if it starts from `stored` and hears of no other.
 fn writes_of(stored: Stored, browser: Str, play: fn(BrowserTab)) -> List<Write> {
