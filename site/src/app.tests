@@ -2,12 +2,14 @@ import test_tabs { BrowserTab, css, wait }
 import ./land/atlas { MapId }
 import ./land/landscape { landscape }
 import ./page_tests/helpers/player { color_of, draw, open_map, pixel_of, point_to, tap_at, tint_at }
+import ./page_tests/helpers/samples { down_column_80, first_map }
 import ./page_tests/helpers/saved { saved_round }
 import ./paint/relief
 import ./rules/round { Round }
 
 with test_tabs
 
+// The pointer is let go beyond the map's edge.
 const down_the_middle = [(80.0, 0.5), (80.0, 125.0)]
 
 test "the map has a sea on either side, and nothing is claimed at first" {
@@ -130,8 +132,7 @@ test "a stroke is the same whatever another pointer does, short of pressing on t
 test "the highest summit is marked with its height" {
   set_time_limit(3m)
   tab = open_map()
-  top = landscape(MapId { country: :sierra, number: 1 }).terrain.heights[5 * 160..115 * 160].max()
-    else 0
+  top = first_map().terrain.heights[5 * 160..115 * 160].max() else 0
   expect tab.texts(css(".summit"))[0] == ((top + 500) / 1000).with_commas()
   expect tab.texts(css("text.sea")) == ["Western Sea", "Eastern Sea"]
 }
@@ -141,7 +142,7 @@ test "the page fits a small phone, and the storm is in sight when it's called" {
   tab = open_map()
   tab.set_frame_rate(4)
   tab.resize(360, 480)
-  draw(tab, [(80.0, 0.5), (80.0, 119.5)])
+  draw(tab, down_column_80)
   expect not tab.overflows_horizontally(css("html"))
   expect tab.bounding_box(css("#map")).width > 330.0
   tab.click("Call the storm")
@@ -153,7 +154,7 @@ test "random clicks, keys and reloads never break the page" {
   set_time_limit(5m)
   tab = open_map()
   tab.set_frame_rate(2)
-  draw(tab, [(80.0, 0.5), (80.0, 119.5)])
+  draw(tab, down_column_80)
   tab.run_random_steps(25)
   expect tab.is_visible(css("#map-name"))
 }

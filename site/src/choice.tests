@@ -4,12 +4,12 @@ import ./land/atlas { MapId, sheet }
 import ./land/landscape { landscape }
 import ./page_tests/helpers/devices { touch_at }
 import ./page_tests/helpers/player {
-  down_column_80, draw, entry, first_map, is_inside, looped_line, open_debrief, open_map, point_to,
-  spot_of, storm_score, tap_at, zoom_of,
+  draw, entry, is_inside, open_debrief, open_map, point_to, skip_to_score, spot_of, storm_score,
+  tap_at, zoom_of,
 }
+import ./page_tests/helpers/samples { column_80, down_column_80, first_map, looped_line }
 import ./rules/guess
 import ./rules/patch { patches }
-import ./rules/point { Point }
 
 with test_tabs
 
@@ -75,7 +75,7 @@ fn is_in_view(tab: BrowserTab, column: Int, row: Int) -> Bool {
 test "the map zooms in on the whole of the chosen patch" {
   set_time_limit(3m)
   tab = open_debrief("/", down_column_80)
-  found = patches(first_map(), guess.sides(sheet, [Point { x: 80 * 16, y: 0 }]))
+  found = patches(first_map(), guess.sides(sheet, column_80))
   for i, letter in ["A", "B", "C", "D"] {
     tab.click(entry(letter))
     expect 1.5 < zoom_of(tab) < 4.01
@@ -173,7 +173,7 @@ test "a tap on a letter chooses its patch, and one on a patch with no letter doe
   set_time_limit(3m)
   tab = open_debrief("/?country=highlands&map=6961", down_column_80)
   drainage = landscape(MapId { country: :highlands, number: 6961 })
-  sixth = patches(drainage, guess.sides(sheet, [Point { x: 80 * 16, y: 0 }]))[5].cells[0]
+  sixth = patches(drainage, guess.sides(sheet, column_80))[5].cells[0]
   tap_at(tab, F64(sixth % 160) + 0.5, F64(sixth / 160) + 0.5)
   expect chosen(tab) == []
 
@@ -242,8 +242,7 @@ test "whatever clears the choice shows the whole map, and no debrief shows witho
         (if ending == :try_again { tab } else { other }).click("Try again")
         expect traces(tab) == 0 and traces(other) == 0
         expect zoom_of(tab).is_near(1.0, 0.01) and zoom_of(other).is_near(1.0, 0.01)
-        tab.click("Call the storm")
-        tab.click("Skip to the score")
+        skip_to_score(tab)
       }
     }
 

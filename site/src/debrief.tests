@@ -1,9 +1,9 @@
 // The list of patches under the score.
 import test_tabs { BrowserTab, css }
 import ./land/divide { along_the_divide }
-import ./page_tests/helpers/player {
-  down_column_80, draw, first_map, looped_line, open_map, rough_line, stepped_line, storm_score,
-  tap_at, visit_map,
+import ./page_tests/helpers/player { draw, open_map, storm_score, tap_at, visit_map }
+import ./page_tests/helpers/samples {
+  down_column_80, first_map, looped_line, rough_line, stepped_line,
 }
 import ./page_tests/helpers/saved { open_with_journal, open_with_line }
 

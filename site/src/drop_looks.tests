@@ -2,7 +2,8 @@
 import test_tabs { BrowserTab, TestColor, becomes_true, css, wait }
 import ./land/divide { along_the_divide }
 import ./land/landscape { catchments }
-import ./page_tests/helpers/player { color_of, first_map }
+import ./page_tests/helpers/player { color_of }
+import ./page_tests/helpers/samples { first_map }
 import ./page_tests/helpers/saved { open_with_line }
 import ./rules/drainage { Drainage }
 import ./rules/grid { Cell }

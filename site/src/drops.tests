@@ -1,11 +1,8 @@
 import colors
 import test_tabs { BrowserTab, css, role }
-import ./land/atlas { MapId }
 import ./land/journey { Journey }
-import ./land/landscape { landscape }
-import ./page_tests/helpers/player {
-  down_column_80, draw, open_map, point_to, storm_score, tap_at, tint_at,
-}
+import ./page_tests/helpers/player { draw, open_map, point_to, storm_score, tap_at, tint_at }
+import ./page_tests/helpers/samples { down_column_80, first_map }
 import ./rules/terrain { Sea }
 
 with test_tabs
@@ -20,7 +17,7 @@ test "a test drop shows its route from where it was put to its sea" {
   expect tab.is_visible(role(:img, "Drop 1 ran west"))
     and tab.is_visible(role(:img, "Drop 2 ran east"))
 
-  drainage = landscape(MapId { country: :sierra, number: 1 })
+  drainage = first_map()
   start = 80 * 160 + 110
   expect tab.texts(css("#drop-news")) == ["Drop 2: {Journey(drainage, start).story()}"]
   expect tab.count(css(".profile.east")) == 1 and tab.texts(css(".pin")) == ["1", "2"]

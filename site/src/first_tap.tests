@@ -1,6 +1,7 @@
 // Carrying on from a line's only point.
 import test_tabs { css }
-import ./page_tests/helpers/player { draw, open_map, rough_line, storm_score, tap_at }
+import ./page_tests/helpers/player { draw, open_map, storm_score, tap_at }
+import ./page_tests/helpers/samples { rough_line }
 import ./page_tests/helpers/saved { saved_round }
 import ./rules/point { Point }
 

@@ -2,9 +2,8 @@
 import test_tabs { BrowserTab, css }
 import ./land/atlas { sheet }
 import ./page_tests/helpers/devices { Device, draw_by, go, slide_to, touch_at }
-import ./page_tests/helpers/player {
-  down_column_80, drag_through, draw, open_map, point_to, storm_score, tint_at,
-}
+import ./page_tests/helpers/player { drag_through, draw, open_map, point_to, storm_score, tint_at }
+import ./page_tests/helpers/samples { down_column_80 }
 import ./page_tests/helpers/saved { saved_round }
 import ./rules/guess
 import ./rules/terrain { Sea }

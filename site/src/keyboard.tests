@@ -1,7 +1,6 @@
 import test_tabs { css, role }
-import ./land/atlas { MapId }
-import ./land/landscape { landscape }
-import ./page_tests/helpers/player { draw, open_map, point_to, stepped_line, tint_at }
+import ./page_tests/helpers/player { draw, open_map, point_to, tint_at }
+import ./page_tests/helpers/samples { first_map, stepped_line }
 
 with test_tabs
 
@@ -59,7 +58,7 @@ test "the altimeter gives the height under the pointer" {
   set_time_limit(3m)
   tab = open_map()
   point_to(tab, 100.5, 40.5)
-  millimeters = landscape(MapId { country: :sierra, number: 1 }).terrain.heights[40 * 160 + 100]
+  millimeters = first_map().terrain.heights[40 * 160 + 100]
   expect tab.texts(css("#altimeter")) == ["{((millimeters + 500) / 1000).with_commas()} m"]
   point_to(tab, 158.5, 40.5)
   expect tab.texts(css("#altimeter")) == ["Eastern Sea"]

@@ -2,8 +2,9 @@
 import colors
 import test_tabs { BrowserTab, css, role }
 import ./page_tests/helpers/player {
-  color_of, down_column_80, draw, is_marked_wrong, open_map, point_to, storm_score, tap_at, zoom_of,
+  color_of, draw, is_marked_wrong, open_map, point_to, storm_score, tap_at, zoom_of,
 }
+import ./page_tests/helpers/samples { down_column_80 }
 
 with test_tabs
 

@@ -4,8 +4,10 @@ import ./land/atlas { MapId, sheet }
 import ./land/divide { along_the_divide }
 import ./page_tests/helpers/links { arrived, copied_by, unreadable }
 import ./page_tests/helpers/player {
-  color_of, down_column_80, draw, entry, first_map, looped_line, open_map, rough_line, stepped_line,
-  storm_score, tap_at, tint_at, visit_map, zoom_of,
+  color_of, draw, entry, open_map, storm_score, tap_at, tint_at, visit_map, zoom_of,
+}
+import ./page_tests/helpers/samples {
+  down_column_80, first_map, looped_line, rough_line, stepped_line,
 }
 import ./page_tests/helpers/saved { open_with_line, saved_round, stored_texts }
 import ./rules/point { Point }

@@ -2,7 +2,8 @@ import test_tabs { BrowserTab, css, wait }
 import ./land/atlas { MapId }
 import ./land/labels { summits }
 import ./land/landscape { landscape }
-import ./page_tests/helpers/player { draw, open_map, stepped_line, tap_at, tint_at }
+import ./page_tests/helpers/player { draw, open_map, skip_to_score, storm_score, tap_at, tint_at }
+import ./page_tests/helpers/samples { down_column_80, stepped_line }
 import ./page_tests/helpers/saved { saved_round }
 
 with test_tabs
@@ -15,8 +16,7 @@ test "a link opens its own map, and can be copied" {
   expect (tab.copied() else "").ends_with("/?country=lakeland&map=42")
 
   draw(tab, stepped_line)
-  tab.click("Call the storm")
-  tab.click("Skip to the score")
+  skip_to_score(tab)
   land = landscape(MapId { country: :lakeland, number: 42 }).terrain.land_count()
   expect tab.has_text(css("#score"), "of {land.with_commas()} cells")
 }
@@ -34,14 +34,12 @@ test "the browser makes the very map that a link names" {
   meters = summits(drainage.terrain).map(cell => (drainage.terrain.heights[cell] + 500) / 1000)
   expect tab.texts(css(".summit")) == meters.map(height => height.with_commas())
 
-  draw(tab, [(80.0, 0.5), (80.0, 119.5)])
-  tab.click("Call the storm")
-  tab.click("Skip to the score")
+  draw(tab, down_column_80)
   right = drainage.order.count(cell => {
     drainage.terrain.is_land(cell) and (cell % 160 < 80) == (drainage.sea_of(cell) == :west)
   })
 
-  expect tab.texts(css(".score")) == [right.with_commas()]
+  expect storm_score(tab) == right.with_commas()
 }
 
 test "an address that names no map opens the first" {
@@ -126,8 +124,7 @@ test "a route that was followed after the storm goes when another tab tries agai
   set_time_limit(3m)
   (first, second) = (open_map(), open_map())
   draw(first, stepped_line)
-  first.click("Call the storm")
-  first.click("Skip to the score")
+  skip_to_score(first)
   tap_at(first, 60.5, 50.5)
   expect first.count(css(".followed")) == 1
   second.click("Try again")
@@ -163,7 +160,6 @@ test "the game can be played when nothing can be saved" {
   tab = open_map()
   tab.set_storage_full(true)
   draw(tab, stepped_line)
-  tab.click("Call the storm")
-  tab.click("Skip to the score")
+  skip_to_score(tab)
   expect tab.is_visible(css(".score"))
 }

@@ -1,9 +1,9 @@
 // What the debrief draws on the map.
 import test_tabs { BoundingBox, BrowserTab, css }
 import ./page_tests/helpers/player {
-  down_column_80, draw, entry, is_inside, looped_line, open_debrief, open_map, rough_line,
-  storm_score, tap_at, zoom_of,
+  draw, entry, is_inside, open_debrief, open_map, storm_score, tap_at, zoom_of,
 }
+import ./page_tests/helpers/samples { down_column_80, looped_line, rough_line }
 
 with test_tabs
 

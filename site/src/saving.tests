@@ -1,8 +1,7 @@
 // What the browser keeps, and what happens when it can't.
 import test_tabs { BrowserTab, css, wait }
-import ./page_tests/helpers/player {
-  down_column_80, draw, open_map, sierra_1, storm_score, tap_at, tint_at, visit_map,
-}
+import ./page_tests/helpers/player { draw, open_map, storm_score, tap_at, tint_at, visit_map }
+import ./page_tests/helpers/samples { down_column_80, sierra_1 }
 import ./page_tests/helpers/saved { open_with_journal, saved_round, stored_texts }
 
 with test_tabs

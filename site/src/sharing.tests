@@ -2,9 +2,8 @@
 import test_tabs { css, role }
 import ./land/link
 import ./page_tests/helpers/links { copied_by }
-import ./page_tests/helpers/player {
-  down_column_80, draw, open_map, rough_line, sierra_1, storm_score, tap_at,
-}
+import ./page_tests/helpers/player { draw, open_map, storm_score, tap_at }
+import ./page_tests/helpers/samples { down_column_80, rough_line, sierra_1 }
 import ./page_tests/helpers/saved { saved_round }
 import ./state/sharing { Copier }
 

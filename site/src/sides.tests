@@ -1,8 +1,11 @@
 // The tint, the score and the marked mistakes all have to agree about a line that winds.
-import test_tabs { BrowserTab, css }
+import test_tabs { BrowserTab }
 import ./land/atlas { sheet }
 import ./land/landscape { catchments }
-import ./page_tests/helpers/player { color_of, draw, first_map, is_marked_wrong, open_map, tint_at }
+import ./page_tests/helpers/player {
+  color_of, draw, is_marked_wrong, open_debrief, open_map, storm_score, tint_at,
+}
+import ./page_tests/helpers/samples { first_map }
 import ./rules/drainage { Drainage }
 import ./rules/grid { Cell }
 import ./rules/terrain { Sea }
@@ -54,23 +57,18 @@ test "the tint shows the side that's scored, where the line doubles back or cros
   expect cells.size > 400
   expect cells.filter(cell => tint_of(tab, cell) != claimed(cell).name) == []
 
-  tab.click("Call the storm")
-  tab.click("Skip to the score")
   right = drainage.order.count(cell => {
     drainage.terrain.is_land(cell) and claimed(cell) == drainage.sea_of(cell)
   })
 
-  expect tab.texts(css(".score")) == [right.with_commas()]
+  expect storm_score(tab) == right.with_commas()
 }
 
 test "the answer marks just the cells that lost a point, and tints the rest for their own sea" {
   set_time_limit(3m)
   drainage = first_map()
   areas = catchments(drainage)
-  tab = open_map()
-  draw(tab, winding_line)
-  tab.click("Call the storm")
-  tab.click("Skip to the score")
+  tab = open_debrief("/", winding_line)
 
   // The rivers, the divide and the line are drawn over the cells beside them.
   uncovered = sampled_cells(drainage).filter(cell => {

@@ -1,8 +1,7 @@
 // The debrief in a window that's wider than it's tall, such as a phone on its side.
 import test_tabs { BoundingBox, BrowserTab, css, open_blank_tab }
-import ./page_tests/helpers/player {
-  down_column_80, draw, entry, is_inside, storm_score, visit_map,
-}
+import ./page_tests/helpers/player { draw, entry, is_inside, storm_score, visit_map }
+import ./page_tests/helpers/samples { down_column_80 }
 
 with test_tabs
 

@@ -2,8 +2,9 @@
 import test_tabs { BrowserTab, css, wait }
 import ./page_tests/helpers/devices { Device, let_go, press_at, tap_by }
 import ./page_tests/helpers/player {
-  down_column_80, drag_through, draw, open_map, point_to, storm_score, tap_at, tint_at,
+  drag_through, draw, open_map, point_to, storm_score, tap_at, tint_at,
 }
+import ./page_tests/helpers/samples { down_column_80 }
 import ./page_tests/helpers/saved { saved_round }
 
 with test_tabs

@@ -2,9 +2,9 @@ import test_tabs { BrowserTab, becomes_true, css, wait }
 import ./land/journey { Journey }
 import ./land/landscape { catchments }
 import ./page_tests/helpers/player {
-  color_of, down_column_80, draw, first_map, is_marked_wrong, open_map, point_to, rough_line,
-  stepped_line, storm_score, tap_at, tint_at,
+  color_of, draw, is_marked_wrong, open_map, point_to, storm_score, tap_at, tint_at,
 }
+import ./page_tests/helpers/samples { down_column_80, first_map, rough_line, stepped_line }
 import ./rules/drainage { Drainage }
 import ./rules/terrain { Sea }
 
@@ -39,14 +39,12 @@ test "the score is the number of cells on the correct side" {
   tab = open_map()
   expect tab.is_disabled("Call the storm")
   draw(tab, stepped_line)
-  tab.click("Call the storm")
-  tab.click("Skip to the score")
 
   drainage = first_map()
   right = count(drainage, :west, :west) + count(drainage, :east, :east)
   ruler = count(drainage, :west, :west, top_width: 80, bottom_width: 80)
     + count(drainage, :east, :east, top_width: 80, bottom_width: 80)
-  expect tab.texts(css(".score")) == [right.with_commas()]
+  expect storm_score(tab) == right.with_commas()
   land = drainage.terrain.land_count()
   share = (F64(right * 1000 / land) / 10.0).to_fixed(1)
   expect tab.has_text(css("#score"), "of {land.with_commas()} cells on the correct side ({share}%)")

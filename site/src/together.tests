@@ -4,8 +4,9 @@ import json
 import test_tabs { BrowserTab }
 import ./land/atlas { MapNumber }
 import ./land/journal { Journal }
-import ./page_tests/helpers/links { column_80, link_to, sierra }
+import ./page_tests/helpers/links { link_to }
 import ./page_tests/helpers/player { storm_score, tap_at, visit_map }
+import ./page_tests/helpers/samples { column_80, sierra }
 import ./page_tests/helpers/saved { Stored, blank_tab_with, journal_in, old_storage, stored_texts }
 import ./rules/point { Point }
 

@@ -1,6 +1,7 @@
 import test_tabs { css, wait }
 import ./land/journey { describe_spot }
-import ./page_tests/helpers/player { first_map, open_map, pixel_of, point_to, tap_at, zoom_of }
+import ./page_tests/helpers/player { open_map, pixel_of, point_to, tap_at, zoom_of }
+import ./page_tests/helpers/samples { first_map }
 
 with test_tabs
 

@@ -1,8 +1,9 @@
 // Making links that hold a line, and reading what the page says of them.
 import test_tabs { BrowserTab, css }
-import ../../land/atlas { MapId, MapNumber }
+import ../../land/atlas { MapNumber }
 import ../../land/link
 import ../../rules/point { Point }
+import ./samples { sierra }
 
 // Both are for Sierra 1. Ann's has `rough_line`, and Bob's has `stepped_line`.
 pub const anns_link =
@@ -13,11 +14,6 @@ pub const bobs_link = "/?country=sierra&map=1#line=WgAIAFoDwDs8A8AdPAd4Ow.d2f84d
 pub const arrived = "This line came from the link."
 pub const unreadable = "The line in the link couldn't be read, so nothing has changed."
 pub const changed = "Another tab has changed the line since the link was opened."
-
-// This is `down_column_80`, in a Point's units.
-pub const column_80: List<Point> = [Point { x: 1280, y: 8 }, Point { x: 1280, y: 1912 }]
-
-pub fn sierra(number: MapNumber) -> MapId { MapId { country: :sierra, number } }
 
 pub fn link_to(number: MapNumber, line: [Point]) -> Text {
   "/?map={number}#{link.fragment_for(sierra(number), line)}"

@@ -1,13 +1,5 @@
 // Helpers with which the page tests play. They give places in cells from the north-west corner.
 import test_tabs { BoundingBox, BrowserTab, TestColor, css, open_tab, wait }
-import ../../land/atlas { MapId }
-import ../../land/landscape { landscape }
-import ../../rules/drainage { Drainage }
-
-pub const sierra_1 = MapId { country: :sierra, number: 1 }
-
-// The map that the page opens with.
-pub fn first_map() -> Drainage { landscape(sierra_1) }
 
 pub fn open_map(address: Str = "/") -> BrowserTab {
   tab = open_tab(address)
@@ -60,23 +52,6 @@ pub fn is_marked_wrong(color: TestColor) -> Bool {
   color.a > 140 and color.g < 50 and color.r > 150
 }
 
-// A line with a step in it, which gives the west 90 columns in the top half and 60 in the bottom.
-pub const stepped_line = [(90.0, 0.5), (90.0, 60.0), (60.0, 60.0), (60.0, 119.5)]
-
-pub const down_column_80 = [(80.0, 0.5), (80.0, 119.5)]
-
-// This follows Sierra no. 1's divide roughly, and leaves eleven patches.
-pub const rough_line = [
-  (80.0, 0.5), (80.0, 30.0), (100.0, 30.0), (100.0, 58.0),
-  (80.0, 58.0), (80.0, 82.0), (65.0, 82.0), (65.0, 119.5),
-]
-
-// This runs down column 80, but loops round 100 cells in the far west.
-pub const looped_line = [
-  (80.0, 0.5), (80.0, 40.0), (40.0, 40.0), (40.0, 30.0),
-  (50.0, 30.0), (50.0, 40.0), (80.0, 40.0), (80.0, 119.5),
-]
-
 pub fn zoom_of(tab: BrowserTab) -> F64 {
   tab.bounding_box(css("#relief")).width / tab.bounding_box(css("#map")).width
 }
@@ -97,10 +72,13 @@ pub fn is_inside(inner: BoundingBox, outer: BoundingBox) -> Bool {
 // A letter's entry in the debrief.
 pub fn entry(letter: Str) -> Text { css("#debrief li:nth-child({letter[0] - 'A' + 1}) button") }
 
-// Calls the storm, and reads the score.
-pub fn storm_score(tab: BrowserTab) -> Text {
+pub fn skip_to_score(tab: BrowserTab) {
   tab.click("Call the storm")
   tab.click("Skip to the score")
+}
+
+pub fn storm_score(tab: BrowserTab) -> Text {
+  skip_to_score(tab)
   tab.texts(css(".score")).join(" ")
 }
 
@@ -108,6 +86,6 @@ pub fn storm_score(tab: BrowserTab) -> Text {
 pub fn open_debrief(address: Str, line: [(F64, F64)]) -> BrowserTab {
   tab = open_map(address)
   draw(tab, line)
-  _ = storm_score(tab)
+  skip_to_score(tab)
   tab
 }

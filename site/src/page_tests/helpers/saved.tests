@@ -5,7 +5,8 @@ import ../../land/atlas { MapId }
 import ../../land/journal { Entry, Journal }
 import ../../rules/point { Point }
 import ../../rules/round { Round }
-import ./player { sierra_1, visit_map }
+import ./player { visit_map }
+import ./samples { sierra_1 }
 
 // The text under each key.
 pub type Stored = Map<Text, Text>
