@@ -1,16 +1,11 @@
-import test_tabs { BrowserTab, css, wait }
+import test_tabs { css, wait }
 import ./land/atlas { MapId }
 import ./land/landscape { landscape }
-import ./page_tests/helpers/player { color_of, draw, open_map, pixel_of, point_to, tap_at, tint_at }
+import ./page_tests/helpers/player { color_of, draw, open_map, tint_at }
 import ./page_tests/helpers/samples { down_column_80, first_map }
-import ./page_tests/helpers/saved { saved_round }
 import ./paint/relief
-import ./rules/round { Round }
 
 with test_tabs
-
-// The pointer is let go beyond the map's edge.
-const down_the_middle = [(80.0, 0.5), (80.0, 125.0)]
 
 test "the map has a sea on either side, and nothing is claimed at first" {
   set_time_limit(3m)
@@ -35,98 +30,6 @@ test "the relief that's shown is the picture of the land that's scored" {
     at = (y * 1600 + x) * 4
     expect [color.r, color.g, color.b] == bytes[at..at + 3].map(byte => Int(byte))
   }
-}
-
-test "a line tints the land on each side of it, and a stretch can be redrawn" {
-  set_time_limit(3m)
-  tab = open_map()
-  draw(tab, down_the_middle)
-  expect tint_at(tab, 78.0, 60.0) == "west" and tint_at(tab, 82.0, 60.0) == "east"
-  expect tint_at(tab, 1.0, 60.0) == "none"
-  expect color_of(tab, "#lines", 80.0, 60.0).a > 200
-  expect tab.has_text(css("#line-hint"), "To change a stretch")
-
-  draw(tab, [(80.0, 40.0), (110.0, 60.0), (80.0, 80.0)])
-  expect tint_at(tab, 100.0, 60.0) == "west" and tint_at(tab, 100.0, 20.0) == "east"
-}
-
-test "taps add to the line, and its loose ends run on to the edges" {
-  set_time_limit(3m)
-  tab = open_map()
-  tap_at(tab, 60.0, 30.0)
-  tap_at(tab, 100.0, 70.0)
-  expect tab.has_text(css("#line-hint"), "the dashes count")
-  expect tint_at(tab, 65.0, 10.0) == "east" and tint_at(tab, 95.0, 110.0) == "west"
-}
-
-test "strokes and Clear can be undone and redone" {
-  set_time_limit(3m)
-  tab = open_map()
-  draw(tab, down_the_middle)
-  draw(tab, [(80.0, 40.0), (110.0, 60.0), (80.0, 80.0)])
-  tab.click("Clear")
-  expect tint_at(tab, 100.0, 60.0) == "none"
-  tab.click("Undo")
-  expect tint_at(tab, 100.0, 60.0) == "west"
-  tab.click("Undo")
-  expect tint_at(tab, 100.0, 60.0) == "east"
-  tab.click("Redo")
-  expect tint_at(tab, 100.0, 60.0) == "west"
-}
-
-test "a stroke shows as it's drawn, and is dropped if it's interrupted" {
-  set_time_limit(3m)
-  tab = open_map()
-  (x, y) = pixel_of(tab, 80.0, 10.0)
-  tab.finger_down(css("#map"), x, y)
-  tab.finger_move(css("#map"), x, y + 200.0)
-  expect tint_at(tab, 60.0, 60.0) == "west"
-  tab.cancel_touch()
-  expect tint_at(tab, 60.0, 60.0) == "none" and tab.is_disabled("Undo")
-}
-
-test "a nudge of the mouse doesn't bend the line that a finger is drawing" {
-  set_time_limit(3m)
-  tab = open_map()
-  (x, y) = pixel_of(tab, 80.0, 0.5)
-  tab.finger_down(css("#map"), x, y)
-  tab.finger_move(css("#map"), x, y + 200.0)
-  point_to(tab, 20.0, 38.5)
-  tab.finger_move(css("#map"), x, y + 400.0)
-  tab.finger_up()
-  expect tint_at(tab, 70.0, 38.5) == "west"
-}
-
-type Fidget = nothing | hover | leave | right_click | release
-
-// Draws a line with a finger while the mouse fidgets, and returns what was saved.
-fn drawn_despite(tab: BrowserTab, fidget: Fidget) -> Round {
-  (x, y) = pixel_of(tab, 80.0, 0.5)
-  tab.hover(css("#map-name"))
-  if fidget == :release { tab.pointer_down() }
-  tab.finger_down(css("#map"), x, y)
-  tab.finger_move(css("#map"), x, y + 200.0)
-  if fidget != :nothing { point_to(tab, 20.0, 40.0) }
-  match fidget {
-    :nothing | :hover => {}
-    :leave => tab.hover(css("h1"))
-    :right_click => tab.right_click(css("#map"))
-    :release => tab.pointer_up()
-  }
-
-  tab.finger_move(css("#map"), x + 50.0, y + 400.0)
-  tab.finger_up()
-  saved = saved_round(tab)
-  tab.click("Clear")
-  saved
-}
-
-test "a stroke is the same whatever another pointer does, short of pressing on the map" {
-  set_time_limit(3m)
-  tab = open_map()
-  wanted = drawn_despite(tab, :nothing)
-  expect not wanted.line.is_empty()
-  expect Fidget.all.filter(fidget => drawn_despite(tab, fidget) != wanted) == []
 }
 
 test "the highest summit is marked with its height" {

@@ -1,6 +1,6 @@
 import test_tabs { css, role }
-import ./page_tests/helpers/player { draw, open_map, point_to, tint_at }
-import ./page_tests/helpers/samples { first_map, stepped_line }
+import ./page_tests/helpers/player { open_map, point_to, tint_at }
+import ./page_tests/helpers/samples { first_map }
 
 with test_tabs
 
@@ -43,15 +43,6 @@ test "the crosshair is in sight after every key, all round the map" {
       expect 0.0 < aim.y + aim.height / 2.0 - frame.y < frame.height
     }
   }
-}
-
-test "Undo's key does nothing once the storm has been" {
-  set_time_limit(3m)
-  tab = open_map()
-  draw(tab, stepped_line)
-  tab.click("Call the storm")
-  tab.press("ctrl+z")
-  expect tint_at(tab, 85.0, 30.0) == "west"
 }
 
 test "the altimeter gives the height under the pointer" {

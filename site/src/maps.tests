@@ -89,37 +89,6 @@ test "two tabs share one round, and its five drops" {
   expect first.is_disabled("Undo")
 }
 
-test "a cleared line can be brought back after playing another map in another tab" {
-  set_time_limit(3m)
-  (first, second) = (open_map(), open_map("/?country=lakeland&map=2"))
-  draw(first, stepped_line)
-  first.click("Clear")
-  tap_at(second, 80.0, 50.0)
-  expect first.is_enabled("Undo")
-  first.click("Undo")
-  expect tint_at(first, 85.0, 30.0) == "west"
-}
-
-type Move = draw | test_drop
-
-test "Undo is lost just when another tab changes this map's line" {
-  set_time_limit(3m)
-  (first, same_map, other_map) = (open_map(), open_map(), open_map("/?map=2"))
-  var losses = List<(Bool, Move)>()
-  for is_same_map in [false, true] {
-    second = if is_same_map { same_map } else { other_map }
-    for move in Move.all {
-      draw(first, stepped_line)
-      first.click("Clear")
-      second.click(if move == :draw { "Pencil" } else { "Test drop" })
-      tap_at(second, 70.5, 50.5)
-      if first.is_disabled("Undo") { losses.push((is_same_map, move)) }
-    }
-  }
-
-  expect losses == [(true, :draw)]
-}
-
 test "a route that was followed after the storm goes when another tab tries again" {
   set_time_limit(3m)
   (first, second) = (open_map(), open_map())

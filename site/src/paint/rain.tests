@@ -13,7 +13,7 @@ fn center(cell: Cell) -> Vec2<F64> {
 }
 
 // A place on the curve with which a test drop's route is drawn through its `step`th cell.
-// drops.tests checks that the page draws those very curves.
+// page_tests/drops/spending.tests checks that the page draws those very curves.
 fn on_curve(route: [Cell], step: Int, share: F64) -> Vec2<F64> {
   turn = center(route[step])
   from = (center(route[max(step - 1, 0)]) + turn) * 0.5

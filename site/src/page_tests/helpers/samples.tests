@@ -19,6 +19,9 @@ pub const down_column_80 = [(80.0, 0.5), (80.0, 119.5)]
 // This is `down_column_80`, in a Point's units.
 pub const column_80: List<Point> = [Point { x: 1280, y: 8 }, Point { x: 1280, y: 1912 }]
 
+// This is let go beyond the map's edge.
+pub const past_the_bottom = [(80.0, 0.5), (80.0, 125.0)]
+
 // This follows Sierra no. 1's divide roughly, and leaves eleven patches.
 pub const rough_line = [
   (80.0, 0.5), (80.0, 30.0), (100.0, 30.0), (100.0, 58.0),

@@ -1,9 +1,9 @@
 // Carrying on from a line's only point.
 import test_tabs { css }
-import ./page_tests/helpers/player { draw, open_map, storm_score, tap_at }
-import ./page_tests/helpers/samples { rough_line }
-import ./page_tests/helpers/saved { saved_round }
-import ./rules/point { Point }
+import ../../rules/point { Point }
+import ../helpers/player { draw, open_map, storm_score, tap_at }
+import ../helpers/samples { rough_line }
+import ../helpers/saved { saved_round }
 
 with test_tabs
 

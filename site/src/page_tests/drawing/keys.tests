@@ -1,12 +1,12 @@
 // Drawing by the keys, with the pencil held down.
 import test_tabs { BrowserTab, css }
-import ./land/atlas { sheet }
-import ./page_tests/helpers/devices { Device, draw_by, go, slide_to, touch_at }
-import ./page_tests/helpers/player { drag_through, draw, open_map, point_to, storm_score, tint_at }
-import ./page_tests/helpers/samples { down_column_80 }
-import ./page_tests/helpers/saved { saved_round }
-import ./rules/guess
-import ./rules/terrain { Sea }
+import ../../land/atlas { sheet }
+import ../../rules/guess
+import ../../rules/terrain { Sea }
+import ../helpers/devices { Device, draw_by, go, slide_to, touch_at }
+import ../helpers/player { drag_through, draw, open_map, point_to, storm_score, tint_at }
+import ../helpers/samples { down_column_80 }
+import ../helpers/saved { saved_round }
 
 with test_tabs
 

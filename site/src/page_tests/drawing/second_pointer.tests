@@ -1,13 +1,55 @@
-// What a second touch does to the stroke that's being drawn.
+// What another finger, or the mouse, does to the stroke that's being drawn.
 import test_tabs { BrowserTab, css }
-import ./page_tests/helpers/devices {
-  Device, draw_by, let_go, move_to, press_at, slide_to, touch_at,
-}
-import ./page_tests/helpers/player { open_map, pixel_of, point_to, storm_score, zoom_of }
-import ./page_tests/helpers/saved { saved_round }
-import ./rules/round { Round }
+import ../../rules/round { Round }
+import ../helpers/devices { Device, draw_by, let_go, move_to, press_at, slide_to, touch_at }
+import ../helpers/player { open_map, pixel_of, point_to, storm_score, tint_at, zoom_of }
+import ../helpers/saved { saved_round }
 
 with test_tabs
+
+test "a nudge of the mouse doesn't bend the line that a finger is drawing" {
+  set_time_limit(3m)
+  tab = open_map()
+  (x, y) = pixel_of(tab, 80.0, 0.5)
+  tab.finger_down(css("#map"), x, y)
+  tab.finger_move(css("#map"), x, y + 200.0)
+  point_to(tab, 20.0, 38.5)
+  tab.finger_move(css("#map"), x, y + 400.0)
+  tab.finger_up()
+  expect tint_at(tab, 70.0, 38.5) == "west"
+}
+
+type Fidget = nothing | hover | leave | right_click | release
+
+// Draws a line with a finger while the mouse fidgets, and returns what was saved.
+fn drawn_beside(tab: BrowserTab, fidget: Fidget) -> Round {
+  (x, y) = pixel_of(tab, 80.0, 0.5)
+  tab.hover(css("#map-name"))
+  if fidget == :release { tab.pointer_down() }
+  tab.finger_down(css("#map"), x, y)
+  tab.finger_move(css("#map"), x, y + 200.0)
+  if fidget != :nothing { point_to(tab, 20.0, 40.0) }
+  match fidget {
+    :nothing | :hover => {}
+    :leave => tab.hover(css("h1"))
+    :right_click => tab.right_click(css("#map"))
+    :release => tab.pointer_up()
+  }
+
+  tab.finger_move(css("#map"), x + 50.0, y + 400.0)
+  tab.finger_up()
+  saved = saved_round(tab)
+  tab.click("Clear")
+  saved
+}
+
+test "a stroke is the same whatever another pointer does, short of pressing on the map" {
+  set_time_limit(3m)
+  tab = open_map()
+  wanted = drawn_beside(tab, :nothing)
+  expect not wanted.line.is_empty()
+  expect Fidget.all.filter(fidget => drawn_beside(tab, fidget) != wanted) == []
+}
 
 test "a resting palm doesn't throw a long stroke away" {
   set_time_limit(3m)

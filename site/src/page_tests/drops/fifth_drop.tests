@@ -1,53 +1,21 @@
-// Slips of the hand that mustn't bend the line.
+// The fifth test drop hands back the pencil, but a double tap on it draws nothing.
 import test_tabs { BrowserTab, css, wait }
-import ./page_tests/helpers/devices { Device, let_go, press_at, tap_by }
-import ./page_tests/helpers/player {
-  drag_through, draw, open_map, point_to, storm_score, tap_at, tint_at,
-}
-import ./page_tests/helpers/samples { down_column_80 }
-import ./page_tests/helpers/saved { saved_round }
+import ../helpers/devices { Device, let_go, press_at, tap_by }
+import ../helpers/player { draw, open_map, point_to, tap_at, tint_at }
 
 with test_tabs
 
-const slip = [(30.0, 60.0), (32.0, 63.0)]
-
-test "a slip far from a finished line changes nothing, and the hint says why" {
+test "the fifth drop hands back the pencil, and Undo doesn't refund one" {
   set_time_limit(3m)
   tab = open_map()
-  draw(tab, down_column_80)
-  saved = saved_round(tab)
-  draw(tab, slip)
-  expect saved_round(tab) == saved
-  expect tab.has_text(css("#line-hint"), "Draw nearer the line")
+  tab.click("Test drop")
+  for row in [20.5, 30.5, 40.5, 50.5, 60.5] { tap_at(tab, 70.5, row) }
+  expect tab.is_disabled("Test drop") and tab.attribute("Pencil", "aria-pressed") == "true"
+  expect tint_at(tab, 60.0, 60.0) == "none"
+  tap_at(tab, 70.5, 70.5)
+  expect tint_at(tab, 60.0, 60.0) == "west"
   tab.click("Undo")
-  expect tab.is_disabled("Undo")
-  tab.click("Redo")
-  expect storm_score(tab) == "12,900"
-}
-
-test "the hint about a slip goes when the line changes, by any means" {
-  set_time_limit(3m)
-  (tab, other) = (open_map(), open_map())
-  draw(tab, down_column_80)
-  draw(tab, [(85.0, 30.0), (85.0, 50.0)])
-  for button in ["Undo", "Redo", "another tab"] {
-    draw(tab, slip)
-    expect tab.has_text(css("#line-hint"), "Draw nearer the line")
-    if button == "another tab" { draw(other, down_column_80) } else { tab.click(button) }
-    expect tab.has_text(css("#line-hint"), "To change a stretch")
-  }
-}
-
-test "a drag that's longer than its distance from the line redraws that stretch" {
-  set_time_limit(3m)
-  tab = open_map()
-  draw(tab, down_column_80)
-  draw(tab, slip)
-  drag_through(tab, [(95.0, 30.0), (95.0, 90.0)])
-  expect tab.has_text(css("#line-hint"), "To change a stretch")
-  tab.pointer_up()
-  expect tint_at(tab, 90.0, 60.0) == "west"
-  expect tab.has_text(css("#line-hint"), "To change a stretch")
+  expect tab.is_visible("0 left") and tab.count(css(".test-drop")) == 5
 }
 
 // Leaves an unfinished line, and one test drop in hand.

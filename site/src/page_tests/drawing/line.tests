@@ -1,0 +1,39 @@
+// Drawing the line by drags and taps.
+import test_tabs { css }
+import ../helpers/player { color_of, draw, open_map, pixel_of, tap_at, tint_at }
+import ../helpers/samples { past_the_bottom }
+
+with test_tabs
+
+test "a line tints the land on each side of it, and a stretch can be redrawn" {
+  set_time_limit(3m)
+  tab = open_map()
+  draw(tab, past_the_bottom)
+  expect tint_at(tab, 78.0, 60.0) == "west" and tint_at(tab, 82.0, 60.0) == "east"
+  expect tint_at(tab, 1.0, 60.0) == "none"
+  expect color_of(tab, "#lines", 80.0, 60.0).a > 200
+  expect tab.has_text(css("#line-hint"), "To change a stretch")
+
+  draw(tab, [(80.0, 40.0), (110.0, 60.0), (80.0, 80.0)])
+  expect tint_at(tab, 100.0, 60.0) == "west" and tint_at(tab, 100.0, 20.0) == "east"
+}
+
+test "taps add to the line, and its loose ends run on to the edges" {
+  set_time_limit(3m)
+  tab = open_map()
+  tap_at(tab, 60.0, 30.0)
+  tap_at(tab, 100.0, 70.0)
+  expect tab.has_text(css("#line-hint"), "the dashes count")
+  expect tint_at(tab, 65.0, 10.0) == "east" and tint_at(tab, 95.0, 110.0) == "west"
+}
+
+test "a stroke shows as it's drawn, and is dropped if it's interrupted" {
+  set_time_limit(3m)
+  tab = open_map()
+  (x, y) = pixel_of(tab, 80.0, 10.0)
+  tab.finger_down(css("#map"), x, y)
+  tab.finger_move(css("#map"), x, y + 200.0)
+  expect tint_at(tab, 60.0, 60.0) == "west"
+  tab.cancel_touch()
+  expect tint_at(tab, 60.0, 60.0) == "none" and tab.is_disabled("Undo")
+}
