@@ -1,8 +1,9 @@
 import test_tabs { css, wait }
 import ./land/atlas { MapId }
 import ./land/landscape { landscape }
-import ./page_tests/helpers/player { color_of, draw, open_map, tint_at }
+import ./page_tests/helpers/player { draw, open_map }
 import ./page_tests/helpers/samples { down_column_80, first_map }
+import ./page_tests/helpers/screen { color_of, tint_at }
 import ./paint/relief
 
 with test_tabs

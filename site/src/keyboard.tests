@@ -1,6 +1,7 @@
 import test_tabs { css, role }
-import ./page_tests/helpers/player { open_map, point_to, tint_at }
+import ./page_tests/helpers/player { open_map, point_to }
 import ./page_tests/helpers/samples { first_map }
+import ./page_tests/helpers/screen { tint_at }
 
 with test_tabs
 

@@ -1,10 +1,9 @@
 // That the map and the help can be read: at any zoom, in the storm and on a phone.
 import colors
 import test_tabs { BrowserTab, css, role }
-import ./page_tests/helpers/player {
-  color_of, draw, is_marked_wrong, open_map, point_to, storm_score, tap_at, zoom_of,
-}
+import ./page_tests/helpers/player { draw, open_map, point_to, storm_score, tap_at }
 import ./page_tests/helpers/samples { down_column_80 }
+import ./page_tests/helpers/screen { zoom_of }
 
 with test_tabs
 
@@ -19,20 +18,6 @@ test "on a small phone, the help opens at its top" {
     tab.press("escape")
     expect tab.count(css("dialog")) == 0 and tab.is_focused("How to tell")
   }
-}
-
-test "a misplaced lake still looks like a lake, with pink dots" {
-  set_time_limit(3m)
-  tab = open_map("/?country=lakeland&map=1")
-  draw(tab, down_column_80)
-  expect storm_score(tab) == "11,635"
-  water = color_of(tab, "#relief", 90.5, 37.5)
-  expect water.b > water.r + 50 and color_of(tab, "#marks", 90.5, 37.5).a == 0
-  expect is_marked_wrong(color_of(tab, "#marks", 95.5, 37.5))
-
-  // This is the same pink, with no side's tint under it.
-  dot = color_of(tab, "#marks", 90.15, 37.15)
-  expect dot.a == 140 and dot.g < 50 and dot.r > 150
 }
 
 fn name_brightness(tab: BrowserTab, selector: Str) -> Int {

@@ -2,10 +2,11 @@
 import test_tabs { BrowserTab, css, open_blank_tab, wait }
 import ./page_tests/helpers/links { anns_link, arrived, bobs_link, changed, notices }
 import ./page_tests/helpers/player {
-  drag_through, draw, open_debrief, open_map, storm_score, tap_at, tint_at, visit_map,
+  drag_through, draw, open_debrief, open_map, storm_score, tap_at, visit_map,
 }
 import ./page_tests/helpers/samples { down_column_80 }
 import ./page_tests/helpers/saved { saved_round }
+import ./page_tests/helpers/screen { tint_at }
 
 with test_tabs
 

@@ -1,10 +1,10 @@
-import test_tabs { BrowserTab, css, wait }
+import test_tabs { css, wait }
 import ./land/atlas { MapId }
 import ./land/labels { summits }
 import ./land/landscape { landscape }
-import ./page_tests/helpers/player { draw, open_map, skip_to_score, storm_score, tap_at, tint_at }
+import ./page_tests/helpers/player { draw, open_map, skip_to_score, storm_score, tap_at }
 import ./page_tests/helpers/samples { down_column_80, stepped_line }
-import ./page_tests/helpers/saved { saved_round }
+import ./page_tests/helpers/screen { tint_at }
 
 with test_tabs
 
@@ -87,41 +87,6 @@ test "two tabs share one round, and its five drops" {
   expect tint_at(second, 85.0, 10.0) == "west"
   second.click("Clear")
   expect first.is_disabled("Undo")
-}
-
-test "a route that was followed after the storm goes when another tab tries again" {
-  set_time_limit(3m)
-  (first, second) = (open_map(), open_map())
-  draw(first, stepped_line)
-  skip_to_score(first)
-  tap_at(first, 60.5, 50.5)
-  expect first.count(css(".followed")) == 1
-  second.click("Try again")
-  expect first.count(css(".followed")) == 0
-}
-
-// The panel's words, the tool, the number of routes on the map, and whether there's an Undo.
-fn looks(tab: BrowserTab) -> (List<Text>, Text?, Int, Bool) {
-  tool = tab.attribute(css("#map"), "class")
-  (tab.texts(css(".panel")), tool, tab.count(css(".stream")), tab.is_enabled("Undo"))
-}
-
-test "a new round looks like the first with its line, whichever tab began it, even in a storm" {
-  set_time_limit(3m)
-  (first, second) = (open_map(), open_map())
-  first.set_frame_rate(2)
-  draw(first, stepped_line)
-  (fresh, saved) = (looks(second), saved_round(first))
-  for (beginner, is_skipped) in [(first, true), (second, true), (second, false)] {
-    first.click("Test drop")
-    tap_at(first, 70.5, 50.5)
-    first.click("Call the storm")
-    if is_skipped { first.click("Skip to the score") }
-    tap_at(first, 60.5, 50.5)
-    beginner.click("Try again")
-    expect looks(first) == fresh and looks(second) == fresh
-    expect saved_round(first) == saved
-  }
 }
 
 test "the game can be played when nothing can be saved" {

@@ -1,6 +1,7 @@
 // Water that's too shallow to be called a lake.
 import test_tabs { css }
-import ./page_tests/helpers/player { color_of, open_map, point_to, tap_at }
+import ./page_tests/helpers/player { open_map, point_to, tap_at }
+import ./page_tests/helpers/screen { color_of }
 
 with test_tabs
 

@@ -1,8 +1,9 @@
 // What the browser keeps, and what happens when it can't.
 import test_tabs { BrowserTab, css, wait }
-import ./page_tests/helpers/player { draw, open_map, storm_score, tap_at, tint_at, visit_map }
+import ./page_tests/helpers/player { draw, open_map, storm_score, tap_at, visit_map }
 import ./page_tests/helpers/samples { down_column_80, sierra_1 }
 import ./page_tests/helpers/saved { open_with_journal, saved_round, stored_texts }
+import ./page_tests/helpers/screen { tint_at }
 
 with test_tabs
 

@@ -1,7 +1,8 @@
 import test_tabs { css, wait }
 import ./land/journey { describe_spot }
-import ./page_tests/helpers/player { open_map, pixel_of, point_to, tap_at, zoom_of }
+import ./page_tests/helpers/player { open_map, pixel_of, point_to, tap_at }
 import ./page_tests/helpers/samples { first_map }
+import ./page_tests/helpers/screen { zoom_of }
 
 with test_tabs
 

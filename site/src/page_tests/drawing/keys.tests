@@ -4,9 +4,10 @@ import ../../land/atlas { sheet }
 import ../../rules/guess
 import ../../rules/terrain { Sea }
 import ../helpers/devices { Device, draw_by, go, slide_to, touch_at }
-import ../helpers/player { drag_through, draw, open_map, point_to, storm_score, tint_at }
+import ../helpers/player { drag_through, draw, open_map, point_to, storm_score }
 import ../helpers/samples { down_column_80 }
 import ../helpers/saved { saved_round }
+import ../helpers/screen { tint_at }
 
 with test_tabs
 

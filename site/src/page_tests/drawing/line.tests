@@ -1,7 +1,8 @@
 // Drawing the line by drags and taps.
 import test_tabs { css }
-import ../helpers/player { color_of, draw, open_map, pixel_of, tap_at, tint_at }
+import ../helpers/player { draw, open_map, pixel_of, tap_at }
 import ../helpers/samples { past_the_bottom }
+import ../helpers/screen { color_of, tint_at }
 
 with test_tabs
 

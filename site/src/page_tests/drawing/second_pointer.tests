@@ -2,8 +2,9 @@
 import test_tabs { BrowserTab, css }
 import ../../rules/round { Round }
 import ../helpers/devices { Device, draw_by, let_go, move_to, press_at, slide_to, touch_at }
-import ../helpers/player { open_map, pixel_of, point_to, storm_score, tint_at, zoom_of }
+import ../helpers/player { open_map, pixel_of, point_to, storm_score }
 import ../helpers/saved { saved_round }
+import ../helpers/screen { tint_at, zoom_of }
 
 with test_tabs
 

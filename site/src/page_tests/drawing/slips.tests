@@ -1,8 +1,9 @@
 // Slips of the hand that mustn't bend the line.
 import test_tabs { css }
-import ../helpers/player { drag_through, draw, open_map, storm_score, tint_at }
+import ../helpers/player { drag_through, draw, open_map, storm_score }
 import ../helpers/samples { down_column_80 }
 import ../helpers/saved { saved_round }
+import ../helpers/screen { tint_at }
 
 with test_tabs
 

@@ -1,7 +1,8 @@
 // Undo and Redo, and what makes the page forget their steps.
 import test_tabs
-import ../helpers/player { draw, open_map, tap_at, tint_at }
+import ../helpers/player { draw, open_map, tap_at }
 import ../helpers/samples { past_the_bottom, stepped_line }
+import ../helpers/screen { tint_at }
 
 with test_tabs
 

@@ -1,7 +1,8 @@
 // The fifth test drop hands back the pencil, but a double tap on it draws nothing.
 import test_tabs { BrowserTab, css, wait }
 import ../helpers/devices { Device, let_go, press_at, tap_by }
-import ../helpers/player { draw, open_map, point_to, tap_at, tint_at }
+import ../helpers/player { draw, open_map, point_to, tap_at }
+import ../helpers/screen { tint_at }
 
 with test_tabs
 

@@ -1,6 +1,7 @@
 // A test drop's colors and its pin.
 import colors
 import test_tabs { BrowserTab, css }
+import ../../rules/terrain { Sea }
 import ../helpers/player { draw, open_map, point_to, storm_score, tap_at }
 import ../helpers/samples { down_column_80 }
 

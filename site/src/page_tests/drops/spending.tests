@@ -1,8 +1,9 @@
 // Where a test drop can be spent, and the route that it shows.
 import test_tabs { css, role }
 import ../../land/journey { Journey }
-import ../helpers/player { draw, open_map, tap_at, tint_at }
+import ../helpers/player { draw, open_map, tap_at }
 import ../helpers/samples { first_map }
+import ../helpers/screen { tint_at }
 
 with test_tabs
 

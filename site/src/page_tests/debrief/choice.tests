@@ -1,15 +1,15 @@
 // Choosing a patch, and what clears the choice.
 import test_tabs { BoundingBox, BrowserTab, css, wait }
-import ./land/atlas { MapId, sheet }
-import ./land/landscape { landscape }
-import ./page_tests/helpers/devices { touch_at }
-import ./page_tests/helpers/player {
-  draw, entry, is_inside, open_debrief, open_map, point_to, skip_to_score, spot_of, storm_score,
-  tap_at, zoom_of,
+import ../../land/atlas { MapId, sheet }
+import ../../land/landscape { landscape }
+import ../../rules/guess
+import ../../rules/patch { patches }
+import ../helpers/devices { touch_at }
+import ../helpers/player {
+  draw, open_debrief, open_map, point_to, skip_to_score, storm_score, tap_at,
 }
-import ./page_tests/helpers/samples { column_80, down_column_80, first_map, looped_line }
-import ./rules/guess
-import ./rules/patch { patches }
+import ../helpers/samples { column_80, down_column_80, first_map, looped_line }
+import ../helpers/screen { entry, is_inside, spot_of, zoom_of }
 
 with test_tabs
 
@@ -93,24 +93,6 @@ test "a spill point that's outside the patch is in view too" {
   tab = open_debrief("/?country=lakeland&map=1", down_column_80)
   tab.click(entry("B"))
   expect zoom_of(tab) > 1.5 and is_in_view(tab, 100, 87)
-}
-
-test "the map and the explanation are both brought into sight, in any window" {
-  set_time_limit(3m)
-  (address, letter) = each(("/?country=highlands&map=6961", "E"), ("/?country=lakeland&map=1", "B"))
-  tab = open_debrief(address, down_column_80)
-  for (width, height) in [
-    (375, 667), (320, 568), (667, 375), (768, 1024), (900, 500), (1280, 800),
-  ] {
-    tab.resize(width, height)
-    tab.click(entry(letter))
-    window = BoundingBox { x: 0.0, y: 0.0, width: F64(width), height: F64(height) }
-    (map, words) = (tab.bounding_box(css("#map")), tab.bounding_box(css("#explanation")))
-    expect is_inside(map, window) and is_inside(words, window) and not map.overlaps(words)
-    expect not tab.overflows_horizontally(css("html"))
-    if letter == "E" { expect zoom_of(tab).is_near(4.0, 0.01) }
-    tab.press("escape")
-  }
 }
 
 test "the list works by keyboard, and pointing leaves the choice alone" {

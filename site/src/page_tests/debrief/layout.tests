@@ -1,9 +1,28 @@
-// The debrief in a window that's wider than it's tall, such as a phone on its side.
+// Keeping the map and the explanation in sight, in any window.
 import test_tabs { BoundingBox, BrowserTab, css, open_blank_tab }
-import ./page_tests/helpers/player { draw, entry, is_inside, storm_score, visit_map }
-import ./page_tests/helpers/samples { down_column_80 }
+import ../helpers/player { draw, open_debrief, storm_score, visit_map }
+import ../helpers/samples { down_column_80 }
+import ../helpers/screen { entry, is_inside, zoom_of }
 
 with test_tabs
+
+test "the map and the explanation are both brought into sight, in any window" {
+  set_time_limit(3m)
+  (address, letter) = each(("/?country=highlands&map=6961", "E"), ("/?country=lakeland&map=1", "B"))
+  tab = open_debrief(address, down_column_80)
+  for (width, height) in [
+    (375, 667), (320, 568), (667, 375), (768, 1024), (900, 500), (1280, 800),
+  ] {
+    tab.resize(width, height)
+    tab.click(entry(letter))
+    window = BoundingBox { x: 0.0, y: 0.0, width: F64(width), height: F64(height) }
+    (map, words) = (tab.bounding_box(css("#map")), tab.bounding_box(css("#explanation")))
+    expect is_inside(map, window) and is_inside(words, window) and not map.overlaps(words)
+    expect not tab.overflows_horizontally(css("html"))
+    if letter == "E" { expect zoom_of(tab).is_near(4.0, 0.01) }
+    tab.press("escape")
+  }
+}
 
 fn open_highlands_debrief(is_touch: Bool) -> BrowserTab {
   tab = open_blank_tab()

@@ -1,14 +1,14 @@
 // How single drops look in the storm. These tests play a line that gets just one cell wrong.
 import test_tabs { BrowserTab, TestColor, becomes_true, css, wait }
-import ./land/divide { along_the_divide }
-import ./land/landscape { catchments }
-import ./page_tests/helpers/player { color_of }
-import ./page_tests/helpers/samples { first_map }
-import ./page_tests/helpers/saved { open_with_line }
-import ./rules/drainage { Drainage }
-import ./rules/grid { Cell }
-import ./rules/point { Point }
-import ./rules/terrain { Sea }
+import ../../land/divide { along_the_divide }
+import ../../land/landscape { catchments }
+import ../../rules/drainage { Drainage }
+import ../../rules/grid { Cell }
+import ../../rules/point { Point }
+import ../../rules/terrain { Sea }
+import ../helpers/samples { first_map }
+import ../helpers/saved { open_with_line }
+import ../helpers/screen { color_of }
 
 with test_tabs
 

@@ -1,15 +1,12 @@
 // The list of patches under the score.
 import test_tabs { BrowserTab, css }
-import ./land/divide { along_the_divide }
-import ./page_tests/helpers/player { draw, open_map, storm_score, tap_at, visit_map }
-import ./page_tests/helpers/samples {
-  down_column_80, first_map, looped_line, rough_line, stepped_line,
-}
-import ./page_tests/helpers/saved { open_with_journal, open_with_line }
+import ../../land/divide { along_the_divide }
+import ../helpers/player { draw, open_map, storm_score, tap_at, visit_map }
+import ../helpers/samples { down_column_80, first_map, looped_line, rough_line, stepped_line }
+import ../helpers/saved { open_with_line }
+import ../helpers/screen { listed }
 
 with test_tabs
-
-fn listed(tab: BrowserTab) -> List<Text> { tab.texts(css("#debrief li, #debrief p")) }
 
 test "the patches are listed largest first, once the score shows" {
   set_time_limit(3m)
@@ -74,14 +71,4 @@ test "the true divide is flawless, and has no list" {
   tab = open_with_line(along_the_divide(first_map()))
   expect storm_score(tab) == "14,247" and tab.texts(css("#score h2")) == ["Flawless"]
   expect listed(tab) == ["Every valley was right."] and tab.count(css(".patch-letter")) == 0
-}
-
-test "a round that was saved before there was a debrief has one" {
-  set_time_limit(3m)
-  round = `{"line":[{"x":1280,"y":8},{"x":1280,"y":1912}],"test_drops":[7295],"is_over":true}`
-  tab = open_with_journal(
-    `{"entries":[{"map":{"country":"sierra","number":1},"round":` + round + "}]}"
-  )
-  expect tab.texts(css(".score")) == ["12,900"]
-  expect listed(tab)[0] == "A 686 cells ran to the Western Sea Drop 1 showed this"
 }

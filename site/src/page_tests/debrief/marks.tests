@@ -1,9 +1,8 @@
 // What the debrief draws on the map.
 import test_tabs { BoundingBox, BrowserTab, css }
-import ./page_tests/helpers/player {
-  draw, entry, is_inside, open_debrief, open_map, storm_score, tap_at, zoom_of,
-}
-import ./page_tests/helpers/samples { down_column_80, looped_line, rough_line }
+import ../helpers/player { draw, open_debrief, open_map, storm_score, tap_at }
+import ../helpers/samples { down_column_80, looped_line, rough_line }
+import ../helpers/screen { entry, is_inside, zoom_of }
 
 with test_tabs
 

@@ -1,14 +1,13 @@
 // The tint, the score and the marked mistakes all have to agree about a line that winds.
 import test_tabs { BrowserTab }
-import ./land/atlas { sheet }
-import ./land/landscape { catchments }
-import ./page_tests/helpers/player {
-  color_of, draw, is_marked_wrong, open_debrief, open_map, storm_score, tint_at,
-}
-import ./page_tests/helpers/samples { first_map }
-import ./rules/drainage { Drainage }
-import ./rules/grid { Cell }
-import ./rules/terrain { Sea }
+import ../../land/atlas { sheet }
+import ../../land/landscape { catchments }
+import ../../rules/drainage { Drainage }
+import ../../rules/grid { Cell }
+import ../../rules/terrain { Sea }
+import ../helpers/player { draw, open_debrief, open_map, storm_score }
+import ../helpers/samples { first_map }
+import ../helpers/screen { color_of, is_marked_wrong, tint_at }
 
 with test_tabs
 
