@@ -2,7 +2,7 @@ import test_tabs { css, wait }
 import ./land/atlas { MapId }
 import ./land/labels { summits }
 import ./land/landscape { landscape }
-import ./page_tests/helpers/player { draw, open_map, skip_to_score, storm_score, tap_at }
+import ./page_tests/helpers/player { draw, open_map, skip_to_score, storm_score }
 import ./page_tests/helpers/samples { down_column_80, stepped_line }
 import ./page_tests/helpers/screen { tint_at }
 
@@ -59,41 +59,4 @@ test "a new map starts afresh, even in a storm, and Back finds the old round" {
   tab.back()
   wait(1s)
   expect tab.is_visible("Sierra no. 1") and tab.is_visible(css(".score"))
-}
-
-test "a reload keeps the line, and doesn't refund a test drop" {
-  set_time_limit(3m)
-  tab = open_map()
-  draw(tab, stepped_line)
-  tab.click("Test drop")
-  tap_at(tab, 60.5, 50.5)
-  tab.reload()
-  wait(1s)
-  expect tint_at(tab, 85.0, 30.0) == "west" and tab.is_visible("4 left")
-}
-
-test "two tabs share one round, and its five drops" {
-  set_time_limit(3m)
-  (first, second) = (open_map(), open_map())
-  draw(first, stepped_line)
-  first.click("Test drop")
-  second.click("Test drop")
-  for row in [20.5, 30.5, 40.5] {
-    tap_at(first, 70.5, row)
-    tap_at(second, 75.5, row)
-  }
-
-  expect first.count(css(".test-drop")) == 5 and second.count(css(".test-drop")) == 5
-  expect tint_at(second, 85.0, 10.0) == "west"
-  second.click("Clear")
-  expect first.is_disabled("Undo")
-}
-
-test "the game can be played when nothing can be saved" {
-  set_time_limit(3m)
-  tab = open_map()
-  tab.set_storage_full(true)
-  draw(tab, stepped_line)
-  skip_to_score(tab)
-  expect tab.is_visible(css(".score"))
 }

@@ -54,3 +54,9 @@ pub fn open_debrief(address: Str, line: [(F64, F64)]) -> BrowserTab {
   skip_to_score(tab)
   tab
 }
+
+// Goes to a map, and reads its score if one shows.
+pub fn score_at(tab: BrowserTab, address: Str) -> List<Text> {
+  visit_map(tab, address)
+  tab.texts(css(".score"))
+}

@@ -33,3 +33,14 @@ pub const looped_line = [
   (80.0, 0.5), (80.0, 40.0), (40.0, 40.0), (40.0, 30.0),
   (50.0, 30.0), (50.0, 40.0), (80.0, 40.0), (80.0, 119.5),
 ]
+
+// Sierra 2 and Sierra 1, as they were saved before each round had its own key.
+pub fn older_journal(points_between: Int = 0) -> Text {
+  line =
+    `[{"x":1280,"y":8},` + `{"x":1280,"y":960},`.repeat(points_between) + `{"x":1280,"y":1912}]`
+  `{"entries":[{"map":{"country":"sierra","number":2},"round":`
+    + `{"line":[{"x":1280,"y":8}],"test_drops":[],"is_over":true}},`
+    + `{"map":{"country":"sierra","number":1},"round":{"line":`
+    + line
+    + `,"test_drops":[7295],"is_over":false}}]}`
+}

@@ -1,11 +1,11 @@
 // Sending a line in a link.
 import test_tabs { css, role }
-import ./land/link
-import ./page_tests/helpers/links { copied_by }
-import ./page_tests/helpers/player { draw, open_map, storm_score, tap_at }
-import ./page_tests/helpers/samples { down_column_80, rough_line, sierra_1 }
-import ./page_tests/helpers/saved { saved_round }
-import ./state/sharing { Copier }
+import ../../land/link
+import ../../state/sharing { Copier }
+import ../helpers/links { copied_by }
+import ../helpers/player { draw, open_map, storm_score, tap_at }
+import ../helpers/samples { down_column_80, rough_line, sierra_1 }
+import ../helpers/saved { saved_round }
 
 with test_tabs
 

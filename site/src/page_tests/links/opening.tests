@@ -1,16 +1,14 @@
 // Opening a link that holds a line.
 import test_tabs { BrowserTab, css, open_blank_tab, open_tab, wait }
-import ./land/atlas { MapId, sheet }
-import ./land/divide { along_the_divide }
-import ./page_tests/helpers/links { arrived, copied_by, unreadable }
-import ./page_tests/helpers/player { draw, open_map, storm_score, tap_at, visit_map }
-import ./page_tests/helpers/samples {
-  down_column_80, first_map, looped_line, rough_line, stepped_line,
-}
-import ./page_tests/helpers/saved { open_with_line, saved_round, stored_texts }
-import ./page_tests/helpers/screen { color_of, entry, tint_at, zoom_of }
-import ./rules/point { Point }
-import ./rules/tracing
+import ../../land/atlas { MapId, sheet }
+import ../../land/divide { along_the_divide }
+import ../../rules/point { Point }
+import ../../rules/tracing
+import ../helpers/links { arrived, copied_by, unreadable }
+import ../helpers/player { draw, open_map, storm_score, tap_at, visit_map }
+import ../helpers/samples { down_column_80, first_map, looped_line, rough_line, stepped_line }
+import ../helpers/saved { open_with_line, saved_round, stored_texts }
+import ../helpers/screen { color_of, entry, tint_at, zoom_of }
 
 with test_tabs
 

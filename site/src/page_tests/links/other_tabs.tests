@@ -1,12 +1,12 @@
 // A link's tab, while other tabs play the same map.
 import test_tabs { BrowserTab, css, open_blank_tab, wait }
-import ./page_tests/helpers/links { anns_link, arrived, bobs_link, changed, notices }
-import ./page_tests/helpers/player {
+import ../helpers/links { anns_link, arrived, bobs_link, changed, notices }
+import ../helpers/player {
   drag_through, draw, open_debrief, open_map, storm_score, tap_at, visit_map,
 }
-import ./page_tests/helpers/samples { down_column_80 }
-import ./page_tests/helpers/saved { saved_round }
-import ./page_tests/helpers/screen { tint_at }
+import ../helpers/samples { down_column_80 }
+import ../helpers/saved { saved_round }
+import ../helpers/screen { tint_at }
 
 with test_tabs
 

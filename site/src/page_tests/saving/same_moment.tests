@@ -2,13 +2,13 @@
 // storage, which is all that a real tab has for a few milliseconds. Their writes are merged later.
 import json
 import test_tabs { BrowserTab }
-import ./land/atlas { MapNumber }
-import ./land/journal { Journal }
-import ./page_tests/helpers/links { link_to }
-import ./page_tests/helpers/player { storm_score, tap_at, visit_map }
-import ./page_tests/helpers/samples { column_80, sierra }
-import ./page_tests/helpers/saved { Stored, blank_tab_with, journal_in, old_storage, stored_texts }
-import ./rules/point { Point }
+import ../../land/atlas { MapNumber }
+import ../../land/journal { Journal }
+import ../../rules/point { Point }
+import ../helpers/links { link_to }
+import ../helpers/player { storm_score, tap_at, visit_map }
+import ../helpers/samples { column_80, sierra }
+import ../helpers/saved { Stored, blank_tab_with, journal_in, old_storage, stored_texts }
 
 with test_tabs
 
