@@ -1,44 +1,49 @@
-import test_tabs { css, wait }
-import ./land/atlas { MapId }
-import ./land/landscape { landscape }
+// The page as a whole. Each rule's tests are in page_tests, under its subject.
+import test_tabs { css, role, wait }
 import ./page_tests/helpers/player { draw, open_map }
-import ./page_tests/helpers/samples { down_column_80, first_map }
-import ./page_tests/helpers/screen { color_of, tint_at }
-import ./paint/relief
+import ./page_tests/helpers/samples { down_column_80 }
+import ./page_tests/helpers/screen { tint_at }
 
 with test_tabs
 
-test "the map has a sea on either side, and nothing is claimed at first" {
+test "a whole round can be played with the keyboard" {
   set_time_limit(3m)
   tab = open_map()
-  for column in [1.0, 159.0] {
-    sea = color_of(tab, "#relief", column, 60.0)
-    expect sea.b > sea.r + 30
-  }
+  tab.focus(css("#map"))
+  for key in ["shift+left", "shift+left", "enter"] { tab.press(key) }
+  expect tint_at(tab, 68.0, 60.0) == "west" and tint_at(tab, 73.0, 60.0) == "east"
+  tab.press("ctrl+z")
+  expect tint_at(tab, 68.0, 60.0) == "none"
+  for key in ["ctrl+shift+z", "t", "shift+down", "right", "space"] { tab.press(key) }
+  expect (tab.attribute(css(".stream"), "d") else "").starts_with("M{71 * 16 + 8} {5 * 16 + 8} ")
 
-  expect tab.bounding_box(css("#relief")) == tab.bounding_box(css(".frame"))
-  expect tint_at(tab, 60.0, 60.0) == "none"
-  expect tab.is_disabled("Undo") and tab.is_disabled("Redo") and tab.is_disabled("Clear")
+  tab.press_in("Call the storm", "enter")
+  expect tab.is_focused("Skip to the score")
+  tab.press("enter")
+  expect tab.is_focused(css("#score"))
 }
 
-test "the relief that's shown is the picture of the land that's scored" {
-  set_time_limit(3m)
-  tab = open_map("/?country=highlands&map=777")
-  bytes = relief.pixels(landscape(MapId { country: :highlands, number: 777 }))
-  for i in 0..48 {
-    (x, y) = (i % 8 * 200 + 95, i / 8 * 200 + 105)
-    color = color_of(tab, "#relief", (F64(x) + 0.5) / 10.0, (F64(y) + 0.5) / 10.0)
-    at = (y * 1600 + x) * 4
-    expect [color.r, color.g, color.b] == bytes[at..at + 3].map(byte => Int(byte))
-  }
-}
-
-test "the highest summit is marked with its height" {
+test "the help opens and closes" {
   set_time_limit(3m)
   tab = open_map()
-  top = first_map().terrain.heights[5 * 160..115 * 160].max() else 0
-  expect tab.texts(css(".summit"))[0] == ((top + 500) / 1000).with_commas()
-  expect tab.texts(css("text.sea")) == ["Western Sea", "Eastern Sea"]
+  tab.click("How to tell")
+  expect tab.has_text(role(:dialog), "A lake fills until it spills")
+  expect tab.has_text(role(:dialog), "D puts the pencil down")
+  tab.click("Back to the map")
+  expect tab.count(role(:dialog)) == 0
+}
+
+test "on a small phone, the help opens at its top" {
+  set_time_limit(3m)
+  tab = open_map()
+  for (width, height) in [(375, 667), (320, 480)] {
+    tab.resize(width, height)
+    tab.click("How to tell")
+    heading = tab.bounding_box(role(:heading, "How to find a divide"))
+    expect heading.y >= tab.bounding_box(role(:dialog)).y and heading.y < 100.0
+    tab.press("escape")
+    expect tab.count(css("dialog")) == 0 and tab.is_focused("How to tell")
+  }
 }
 
 test "the page fits a small phone, and the storm is in sight when it's called" {

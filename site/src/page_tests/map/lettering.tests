@@ -1,23 +1,18 @@
-// That the map and the help can be read: at any zoom, in the storm and on a phone.
+// That the map's names and figures can be read, at any zoom and in the storm.
 import colors
-import test_tabs { BrowserTab, css, role }
-import ./page_tests/helpers/player { draw, open_map, point_to, storm_score, tap_at }
-import ./page_tests/helpers/samples { down_column_80 }
-import ./page_tests/helpers/screen { zoom_of }
+import test_tabs { BrowserTab, css }
+import ../helpers/player { draw, open_map, point_to, storm_score, tap_at }
+import ../helpers/samples { down_column_80, first_map }
+import ../helpers/screen { zoom_of }
 
 with test_tabs
 
-test "on a small phone, the help opens at its top" {
+test "the highest summit is marked with its height" {
   set_time_limit(3m)
   tab = open_map()
-  for (width, height) in [(375, 667), (320, 480)] {
-    tab.resize(width, height)
-    tab.click("How to tell")
-    heading = tab.bounding_box(role(:heading, "How to find a divide"))
-    expect heading.y >= tab.bounding_box(role(:dialog)).y and heading.y < 100.0
-    tab.press("escape")
-    expect tab.count(css("dialog")) == 0 and tab.is_focused("How to tell")
-  }
+  top = first_map().terrain.heights[5 * 160..115 * 160].max() else 0
+  expect tab.texts(css(".summit"))[0] == ((top + 500) / 1000).with_commas()
+  expect tab.texts(css("text.sea")) == ["Western Sea", "Eastern Sea"]
 }
 
 fn name_brightness(tab: BrowserTab, selector: Str) -> Int {

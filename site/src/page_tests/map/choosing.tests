@@ -1,10 +1,11 @@
+// Which map the page opens.
 import test_tabs { css, wait }
-import ./land/atlas { MapId }
-import ./land/labels { summits }
-import ./land/landscape { landscape }
-import ./page_tests/helpers/player { draw, open_map, skip_to_score, storm_score }
-import ./page_tests/helpers/samples { down_column_80, stepped_line }
-import ./page_tests/helpers/screen { tint_at }
+import ../../land/atlas { MapId }
+import ../../land/labels { summits }
+import ../../land/landscape { landscape }
+import ../helpers/player { draw, open_map, skip_to_score, storm_score }
+import ../helpers/samples { down_column_80, stepped_line }
+import ../helpers/screen { tint_at }
 
 with test_tabs
 

@@ -1,8 +1,8 @@
 // That the line and the true divide keep their thickness on screen, and their place on the map.
 import test_tabs { BrowserTab, TestColor, css }
-import ./page_tests/helpers/player { draw, open_map, storm_score, tap_at }
-import ./page_tests/helpers/samples { down_column_80 }
-import ./page_tests/helpers/screen { color_of, entry, is_marked_wrong, spot_of, zoom_of }
+import ../helpers/player { draw, open_map, storm_score, tap_at }
+import ../helpers/samples { down_column_80 }
+import ../helpers/screen { color_of, entry, is_marked_wrong, spot_of, zoom_of }
 
 with test_tabs
 

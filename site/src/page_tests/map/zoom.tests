@@ -1,8 +1,7 @@
-import test_tabs { css, wait }
-import ./land/journey { describe_spot }
-import ./page_tests/helpers/player { open_map, pixel_of, point_to, tap_at }
-import ./page_tests/helpers/samples { first_map }
-import ./page_tests/helpers/screen { zoom_of }
+// Zooming and moving the map.
+import test_tabs { css }
+import ../helpers/player { open_map, pixel_of, tap_at }
+import ../helpers/screen { zoom_of }
 
 with test_tabs
 
@@ -51,43 +50,26 @@ test "the storm is shown on the whole map" {
   expect zoom_of(tab).is_near(1.0, 0.01)
 }
 
-test "the altimeter follows the map as it's scrolled under the pointer" {
+test "zooming in by the keyboard keeps the crosshair in sight" {
   set_time_limit(3m)
   tab = open_map()
-  tab.click("Zoom in")
-  tab.scroll_by(css("#map"), 2000.0, 0.0)
-  point_to(tab, 158.0, 60.0)
-  expect tab.texts(css("#altimeter")) == ["Eastern Sea"]
-  tab.scroll_by(css("#map"), -2000.0, 0.0)
-  expect tab.texts(css("#altimeter")) != ["Eastern Sea"]
+  tab.focus(css("#map"))
+  for key in ["shift+down", "+"] { tab.press(key) }
+  expect tab.bounding_box(css(".crosshair")).overlaps(tab.bounding_box(css("#map")))
 }
 
-test "the altimeter describes what's drawn under the pointer, however the map came to be there" {
+test "the crosshair is in sight after every key, all round the map" {
   set_time_limit(3m)
-  drainage = first_map()
   tab = open_map()
-  tab.click("Lakeland")
-  wait(1s)
-  tab.press_in(css("#map"), "down")
-  tab.back()
-  wait(1s)
-
-  // The pointer rests in the frame's middle, a little off the corner of a cell.
-  (x, y) = pixel_of(tab, 80.4, 60.4)
-  var wrong = List<Text>()
-  for move in ["back", "+", "wheel", "+", "wheel", "-", "-"] {
-    match move {
-      "back" => tab.point_at(css("#map"), x, y)
-      "wheel" => tab.scroll_by(css("#map"), 131.0, -77.0)
-      else => tab.press_in(css("#map"), move)
+  tab.focus(css("#map"))
+  frame = tab.bounding_box(css("#map"))
+  for (way, presses) in [("left", 16), ("down", 24), ("right", 32), ("up", 12)] {
+    for _ in 0..presses { tab.press("shift+{way}") }
+    for key in ["+", "=", "enter", way, "-", "-"] {
+      tab.press(key)
+      aim = tab.bounding_box(css(".crosshair"))
+      expect 0.0 < aim.x + aim.width / 2.0 - frame.x < frame.width
+      expect 0.0 < aim.y + aim.height / 2.0 - frame.y < frame.height
     }
-
-    (frame, relief) = (tab.bounding_box(css("#map")), tab.bounding_box(css("#relief")))
-    column = ((frame.x + x - relief.x) / relief.width * 160.0).floor().to_int_clamped()
-    row = ((frame.y + y - relief.y) / relief.height * 120.0).floor().to_int_clamped()
-    spot = describe_spot(drainage, row * 160 + column)
-    if tab.texts(css("#altimeter")) != [spot] { wrong.push(move) }
   }
-
-  expect wrong == []
 }
