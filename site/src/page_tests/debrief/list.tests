@@ -1,10 +1,10 @@
 // The list of patches under the score.
-import test_tabs { BrowserTab, css }
+import test_tabs { css }
 import ../../land/divide { along_the_divide }
 import ../helpers/player { draw, open_map, storm_score, tap_at, visit_map }
 import ../helpers/samples { down_column_80, first_map, looped_line, rough_line, stepped_line }
 import ../helpers/saved { open_with_line }
-import ../helpers/screen { listed }
+import ../helpers/screen { listed, sizes }
 
 with test_tabs
 
@@ -39,10 +39,6 @@ test "an entry names the test drops whose routes touch it, wherever they fell" {
     "C 294 cells ran to the Western Sea Drops 1 and 2 showed this",
     "D 3 cells ran to the Eastern Sea",
   ]
-}
-
-fn sizes(tab: BrowserTab) -> List<Text> {
-  tab.texts(css("#debrief li")).map(entry => entry.cut_text(" cell").0)
 }
 
 test "five patches are lettered, and one line counts any others" {

@@ -1,13 +1,11 @@
 // Slips of the hand that mustn't bend the line.
 import test_tabs { css }
 import ../helpers/player { drag_through, draw, open_map, storm_score }
-import ../helpers/samples { down_column_80 }
+import ../helpers/samples { down_column_80, slip }
 import ../helpers/saved { saved_round }
 import ../helpers/screen { tint_at }
 
 with test_tabs
-
-const slip = [(30.0, 60.0), (32.0, 63.0)]
 
 test "a slip far from a finished line changes nothing, and the hint says why" {
   set_time_limit(3m)

@@ -1,8 +1,9 @@
 // The fifth test drop hands back the pencil, but a double tap on it draws nothing.
 import test_tabs { BrowserTab, css, wait }
 import ../helpers/devices { Device, let_go, press_at, tap_by }
-import ../helpers/player { draw, open_map, point_to, tap_at }
-import ../helpers/screen { tint_at }
+import ../helpers/player { draw, open_map, point_to, storm_score, tap_at }
+import ../helpers/saved { saved_round }
+import ../helpers/screen { is_in_hand, tint_at }
 
 with test_tabs
 
@@ -11,7 +12,7 @@ test "the fifth drop hands back the pencil, and Undo doesn't refund one" {
   tab = open_map()
   tab.click("Test drop")
   for row in [20.5, 30.5, 40.5, 50.5, 60.5] { tap_at(tab, 70.5, row) }
-  expect tab.is_disabled("Test drop") and tab.attribute("Pencil", "aria-pressed") == "true"
+  expect tab.is_disabled("Test drop") and is_in_hand(tab, "Pencil")
   expect tint_at(tab, 60.0, 60.0) == "none"
   tap_at(tab, 70.5, 70.5)
   expect tint_at(tab, 60.0, 60.0) == "west"
@@ -94,4 +95,21 @@ test "Enter doesn't draw if it's held down on the fifth drop" {
   tab.key_repeat("enter")
   tab.key_up("enter")
   expect tab.is_visible("0 left") and tint_at(tab, 78.0, 100.0) == "west"
+}
+
+test "only the drop that's the fifth hands back the pencil, however it's tapped twice" {
+  set_time_limit(3m)
+  device: Device = each(:mouse, :keys)
+  tab = open_map("/?country=sierra&map=1")
+  draw(tab, [(80.0, 0.5), (80.0, 30.0)])
+  line = saved_round(tab).line
+  tab.click("Test drop")
+  for row in [20.5, 30.5, 40.5, 50.5, 50.5] { tap_by(tab, device, 70.5, row) }
+  expect tab.has_text(css("#drop-news"), "You've tested that very spot")
+  tap_by(tab, device, 1.5, 50.5)
+  expect is_in_hand(tab, "Test drop") and tab.is_visible("1 left")
+
+  for _ in 0..2 { tap_by(tab, device, 50.5, 90.5) }
+  expect is_in_hand(tab, "Pencil") and tab.is_visible("0 left")
+  expect saved_round(tab).line == line and storm_score(tab) == "12,900"
 }

@@ -34,6 +34,9 @@ pub const looped_line = [
   (50.0, 30.0), (50.0, 40.0), (80.0, 40.0), (80.0, 119.5),
 ]
 
+// This is too short, and too far from column 80, to change a line there.
+pub const slip = [(30.0, 60.0), (32.0, 63.0)]
+
 // Sierra 2 and Sierra 1, as they were saved before each round had its own key.
 pub fn older_journal(points_between: Int = 0) -> Text {
   line =

@@ -38,3 +38,12 @@ pub fn is_inside(inner: BoundingBox, outer: BoundingBox) -> Bool {
 pub fn entry(letter: Str) -> Text { css("#debrief li:nth-child({letter[0] - 'A' + 1}) button") }
 
 pub fn listed(tab: BrowserTab) -> List<Text> { tab.texts(css("#debrief li, #debrief p")) }
+
+// Each entry's letter and number of cells, such as "A 103".
+pub fn sizes(tab: BrowserTab) -> List<Text> {
+  tab.texts(css("#debrief li")).map(entry => entry.cut_text(" cell").0)
+}
+
+pub fn is_in_hand(tab: BrowserTab, tool: Str) -> Bool {
+  tab.attribute(tool, "aria-pressed") == "true"
+}

@@ -4,11 +4,11 @@ import ../../land/atlas { MapId, sheet }
 import ../../land/divide { along_the_divide }
 import ../../rules/point { Point }
 import ../../rules/tracing
-import ../helpers/links { arrived, copied_by, unreadable }
-import ../helpers/player { draw, open_map, storm_score, tap_at, visit_map }
+import ../helpers/links { anns_link, arrived, copied_by, notices, unreadable }
+import ../helpers/player { draw, open_map, skip_to_score, storm_score, tap_at, visit_map }
 import ../helpers/samples { down_column_80, first_map, looped_line, rough_line, stepped_line }
 import ../helpers/saved { open_with_line, saved_round, stored_texts }
-import ../helpers/screen { color_of, entry, tint_at, zoom_of }
+import ../helpers/screen { color_of, entry, is_in_hand, sizes, tint_at, zoom_of }
 
 with test_tabs
 
@@ -41,8 +41,7 @@ test "a line arrives in a fresh browser, at the map's plain address, and scores 
   expect saved_round(tab) == saved_round(sender) and tint_at(tab, 95.0, 45.0) == "west"
   expect tab.address() == plain and copied_by(tab, "Copy link") == plain
   expect storm_score(tab) == "13,706"
-  expect tab.texts(css("#debrief li")).map(text => copy text.cut_text(" cells").0)
-    == ["A 103", "B 93", "C 87", "D 69", "E 48"]
+  expect sizes(tab) == ["A 103", "B 93", "C 87", "D 69", "E 48"]
 }
 
 test "nothing else of a finished round arrives" {
@@ -212,4 +211,37 @@ test "a scribble with 3,000 corners arrives point for point" {
   line = tracing.traced(sheet, [], corners)
   tab = open_elsewhere(copied_by(open_with_line(line), "Share my line"))
   expect line.size > 20_000 and saved_round(tab).line == line
+}
+
+fn open_with_line_and_drop() -> BrowserTab {
+  tab = open_map("/?country=sierra&map=1")
+  draw(tab, down_column_80)
+  tab.click("Test drop")
+  tap_at(tab, 95.5, 45.5)
+  tab
+}
+
+test "a link that's pasted before the storm leaves the tool and the zoom alone" {
+  set_time_limit(3m)
+  tab = open_with_line_and_drop()
+  tab.click("Zoom in")
+  visit_map(tab, anns_link)
+  expect notices(tab) == [arrived] and tint_at(tab, 95.0, 45.0) == "west"
+  expect is_in_hand(tab, "Test drop") and tab.is_visible("4 left")
+  expect zoom_of(tab).is_near(2.0, 0.01)
+  tab.click("Undo")
+  expect notices(tab) == [] and storm_score(tab) == "12,900"
+}
+
+test "a link that's pasted after the storm hands back the pencil, with one step of Undo" {
+  set_time_limit(3m)
+  tab = open_with_line_and_drop()
+  skip_to_score(tab)
+  tap_at(tab, 60.5, 50.5)
+  expect tab.count(css(".followed")) == 1
+  visit_map(tab, anns_link)
+  expect tab.count(css(".followed")) == 0 and is_in_hand(tab, "Pencil") and tab.is_visible("4 left")
+  expect tab.is_visible("Drop 1: From 1,484 m, it runs 41.2 km to the Western Sea.")
+  tab.click("Undo")
+  expect tab.is_disabled("Undo") and storm_score(tab) == "12,900"
 }

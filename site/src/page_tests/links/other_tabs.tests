@@ -147,3 +147,29 @@ test "the notice goes as soon as a stroke shows, and stays while the line does" 
   drag_through(tab, down_column_80)
   expect tint_at(tab, 95.0, 45.0) == "east" and notices(tab) == []
 }
+
+test "Redo doesn't bring the notice back, but the tab still warns of another's change" {
+  set_time_limit(3m)
+  tab = open_map(anns_link)
+  expect notices(tab) == [arrived]
+  for button in ["Undo", "Redo"] {
+    tab.click(button)
+    expect notices(tab) == []
+  }
+
+  tab.hide()
+  draw(open_map("/?country=sierra&map=1"), down_column_80)
+  tab.show()
+  expect notices(tab) == [changed] and tab.is_disabled("Undo") and storm_score(tab) == "12,900"
+}
+
+test "a change that another tab has undone gets no warning" {
+  set_time_limit(3m)
+  tab = open_map(anns_link)
+  tab.hide()
+  other = open_map("/?country=sierra&map=1")
+  draw(other, down_column_80)
+  other.click("Undo")
+  tab.show()
+  expect not notices(tab).has(changed) and tab.is_disabled("Undo") and storm_score(tab) == "13,706"
+}

@@ -3,9 +3,9 @@ import test_tabs { css, wait }
 import ../../land/atlas { MapId }
 import ../../land/labels { summits }
 import ../../land/landscape { landscape }
-import ../helpers/player { draw, open_map, skip_to_score, storm_score }
-import ../helpers/samples { down_column_80, stepped_line }
-import ../helpers/screen { tint_at }
+import ../helpers/player { draw, open_map, skip_to_score, storm_score, tap_at }
+import ../helpers/samples { down_column_80, slip, stepped_line }
+import ../helpers/screen { is_in_hand, tint_at, zoom_of }
 
 with test_tabs
 
@@ -60,4 +60,25 @@ test "a new map starts afresh, even in a storm, and Back finds the old round" {
   tab.back()
   wait(1s)
   expect tab.is_visible("Sierra no. 1") and tab.is_visible(css(".score"))
+}
+
+test "a change of map resets the tool, the zoom, Undo and the panel's hints" {
+  set_time_limit(3m)
+  tab = open_map("/?country=sierra&map=1")
+  draw(tab, down_column_80)
+  draw(tab, slip)
+  tab.click("Test drop")
+  tap_at(tab, 1.5, 50.5)
+  tab.click("Zoom in")
+  hints = ["too far off", "That's the sea"]
+  expect hints.all(hint => tab.has_text(css(".panel"), hint))
+  for name in ["Lakeland no. 1", "Sierra no. 1"] {
+    if name == "Lakeland no. 1" { tab.click("Lakeland") } else { tab.back() }
+    wait(1s)
+    expect tab.is_visible(name) and is_in_hand(tab, "Pencil") and tab.is_disabled("Undo")
+    expect zoom_of(tab).is_near(1.0, 0.01)
+    expect not hints.any(hint => tab.has_text(css(".panel"), hint))
+  }
+
+  expect storm_score(tab) == "12,900"
 }

@@ -1,7 +1,8 @@
 // Which rounds the browser remembers.
 import test_tabs { wait }
-import ../helpers/player { draw, open_map, score_at, storm_score, tap_at }
-import ../helpers/samples { older_journal, stepped_line }
+import ../helpers/links { link_to }
+import ../helpers/player { draw, open_debrief, open_map, score_at, storm_score, tap_at, visit_map }
+import ../helpers/samples { column_80, down_column_80, older_journal, stepped_line }
 import ../helpers/saved { open_with_journal }
 import ../helpers/screen { tint_at }
 
@@ -31,4 +32,15 @@ test "a round that can't be read costs no other" {
   tab.store(:local, "round/sierra/3/9", "nonsense")
   expect storm_score(tab) == "12,900" and score_at(tab, "/?map=2") == ["13,367"]
   expect tab.stored(:local, "round/sierra/3/9") == "nonsense"
+}
+
+test "a line's link counts toward the 30 maps, and only looking at a round doesn't keep it" {
+  set_time_limit(5m)
+  tab = open_debrief("/?country=sierra&map=1", down_column_80)
+  for number in 2..=30 { tab.visit(link_to(number, column_80)) }
+  expect score_at(tab, "/?map=1") == ["12,900"]
+  tab.visit(link_to(31, column_80))
+  expect score_at(tab, "/?map=1") == [] and tab.is_disabled("Clear") and tab.is_visible("5 left")
+  visit_map(tab, "/?map=2")
+  expect storm_score(tab) == "13,367"
 }

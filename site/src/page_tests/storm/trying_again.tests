@@ -3,7 +3,7 @@ import test_tabs { BrowserTab, css, wait }
 import ../helpers/player { draw, open_map, skip_to_score, storm_score, tap_at }
 import ../helpers/samples { down_column_80, stepped_line }
 import ../helpers/saved { saved_round }
-import ../helpers/screen { color_of, is_marked_wrong, tint_at }
+import ../helpers/screen { color_of, is_marked_wrong, sizes, tint_at }
 
 with test_tabs
 
@@ -84,4 +84,24 @@ test "a new round looks like the first with its line, whichever tab began it, ev
     expect looks(first) == fresh and looks(second) == fresh
     expect saved_round(first) == saved
   }
+}
+
+test "a second try can improve the score, the rank and the debrief" {
+  set_time_limit(3m)
+  tab = open_map("/?country=sierra&map=1")
+  draw(tab, [(80.0, 0.5), (80.0, 30.0), (95.0, 30.0), (95.0, 58.0), (80.0, 58.0), (80.0, 119.5)])
+  expect storm_score(tab) == "13,294" and tab.has_text(css("#score"), "(93.3%)")
+  expect tab.texts(css("#score h2, #others")) == ["Day hiker", "3 other patches have 34 cells."]
+  expect sizes(tab) == ["A 516", "B 165", "C 103", "D 93", "E 42"]
+
+  tab.click("Try again")
+  draw(tab, [
+    (80.0, 0.5), (80.0, 27.0), (90.0, 28.0), (105.0, 42.0), (105.0, 51.0), (85.0, 60.0),
+    (82.0, 78.0), (62.0, 88.0), (62.0, 100.0), (73.0, 110.0), (73.0, 119.5),
+  ])
+
+  expect storm_score(tab) == "14,010" and tab.has_text(css("#score"), "(98.3%)")
+  expect tab.texts(css("#score h2, #others"))
+    == ["Mountain guide", "11 other patches have 39 cells."]
+  expect sizes(tab) == ["A 103", "B 42", "C 26", "D 18", "E 9"]
 }
