@@ -1,7 +1,7 @@
 // Drawing the line by drags and taps.
 import test_tabs { css }
-import ../helpers/player { draw, open_map, pixel_of, tap_at }
-import ../helpers/samples { past_the_bottom }
+import ../helpers/player { drag_through, draw, open_map, pixel_of, skip_to_score, tap_at }
+import ../helpers/samples { down_column_80, past_the_bottom }
 import ../helpers/screen { color_of, tint_at }
 
 with test_tabs
@@ -37,4 +37,24 @@ test "a stroke shows as it's drawn, and is dropped if it's interrupted" {
   expect tint_at(tab, 60.0, 60.0) == "west"
   tab.cancel_touch()
   expect tint_at(tab, 60.0, 60.0) == "none" and tab.is_disabled("Undo")
+}
+
+test "a tool, Undo, Redo or another tab's storm abandons the stroke" {
+  set_time_limit(3m)
+  (tab, other) = (open_map(), open_map())
+  draw(tab, down_column_80)
+  draw(tab, [(80.0, 90.0), (70.0, 100.0), (80.0, 110.0)])
+  for way in ["p", "ctrl+z", "ctrl+shift+z", "storm"] {
+    drag_through(tab, [(80.0, 40.0), (110.0, 60.0), (80.0, 80.0)])
+    expect tint_at(tab, 100.0, 60.0) == "west"
+    if way == "storm" {
+      skip_to_score(other)
+      other.click("Try again")
+    } else {
+      tab.press(way)
+    }
+
+    tab.pointer_up()
+    expect tint_at(tab, 100.0, 60.0) == "east"
+  }
 }

@@ -1,8 +1,9 @@
 // Slips of the hand that mustn't bend the line.
 import test_tabs { css }
-import ../helpers/player { drag_through, draw, open_map, storm_score }
-import ../helpers/samples { down_column_80, slip }
-import ../helpers/saved { saved_round }
+import ../helpers/links { copied_by }
+import ../helpers/player { drag_through, draw, open_map, storm_score, visit_map }
+import ../helpers/samples { column_80, down_column_80, slip }
+import ../helpers/saved { open_with_line, saved_round }
 import ../helpers/screen { tint_at }
 
 with test_tabs
@@ -43,5 +44,14 @@ test "a drag that's longer than its distance from the line redraws that stretch"
   expect tab.has_text(css("#line-hint"), "To change a stretch")
   tab.pointer_up()
   expect tint_at(tab, 90.0, 60.0) == "west"
+  expect tab.has_text(css("#line-hint"), "To change a stretch")
+}
+
+test "the hint about a slip goes with a link, even for the same line" {
+  set_time_limit(3m)
+  tab = open_with_line(column_80)
+  draw(tab, slip)
+  expect tab.has_text(css("#line-hint"), "Draw nearer the line")
+  visit_map(tab, copied_by(tab, "Share my line"))
   expect tab.has_text(css("#line-hint"), "To change a stretch")
 }

@@ -1,7 +1,11 @@
 // Undo and Redo, and what makes the page forget their steps.
-import test_tabs
-import ../helpers/player { draw, open_map, tap_at }
-import ../helpers/samples { past_the_bottom, stepped_line }
+import test_tabs { wait }
+import ../helpers/links { anns_link }
+import ../helpers/player { draw, open_map, storm_score, tap_at, visit_map }
+import ../helpers/samples {
+  column_80, down_column_80, looped_line, past_the_bottom, rough_line, stepped_line,
+}
+import ../helpers/saved { open_with_line, save_unheard, saved_round }
 import ../helpers/screen { tint_at }
 
 with test_tabs
@@ -59,4 +63,53 @@ test "Undo is lost just when another tab changes this map's line" {
   }
 
   expect losses == [(true, :draw)]
+}
+
+test "after a reload, Undo goes back as far as the line that was saved" {
+  set_time_limit(3m)
+  tab = open_map()
+  draw(tab, stepped_line)
+  tab.reload()
+  wait(1s)
+  expect tab.is_disabled("Undo")
+  draw(tab, down_column_80)
+  tab.click("Undo")
+  expect tab.is_disabled("Undo") and storm_score(tab) == "12,852"
+}
+
+type Change = stroke | undo | test_drop | link
+
+test "Undo is lost too if another tab's line only comes in with this tab's next change" {
+  set_time_limit(3m)
+  tab = open_map("/?country=sierra&map=1")
+  for change in Change.all {
+    tab.click("Pencil")
+    draw(tab, stepped_line)
+    draw(tab, rough_line)
+    save_unheard(tab, round => round.redraw(column_80))
+    match change {
+      :stroke => draw(tab, looped_line)
+      :undo => tab.click("Undo")
+      :test_drop => {
+        tab.click("Test drop")
+        tap_at(tab, 70.5, 50.5)
+      }
+      :link => {
+        visit_map(tab, anns_link)
+        tab.click("Undo")
+        expect saved_round(tab).line == column_80
+      }
+    }
+
+    expect tab.is_disabled("Undo") and tab.is_enabled("Redo") == (change == :link)
+  }
+}
+
+test "a stroke that's too late for another tab's storm is no step of Undo" {
+  set_time_limit(3m)
+  tab = open_with_line(column_80)
+  save_unheard(tab, round => round.call_storm())
+  draw(tab, stepped_line)
+  tab.click("Try again")
+  expect tab.is_disabled("Undo") and storm_score(tab) == "12,900"
 }

@@ -113,3 +113,12 @@ test "only the drop that's the fifth hands back the pencil, however it's tapped 
   expect is_in_hand(tab, "Pencil") and tab.is_visible("0 left")
   expect saved_round(tab).line == line and storm_score(tab) == "12,900"
 }
+
+test "a pointer's tap and Enter are never one double tap" {
+  set_time_limit(3m)
+  (first, second): (Device, Device) = each((:mouse, :keys), (:keys, :mouse))
+  tab = open_with_one_drop_left()
+  spend_fifth_drop(tab, first)
+  tap_by(tab, second, 50.5, 90.5)
+  expect tint_at(tab, 65.0, 100.0) == "east"
+}

@@ -37,6 +37,14 @@ pub fn open_with_line(line: [Point]) -> BrowserTab {
   open_with_journal(json.encode(saved))
 }
 
+// Changes Sierra 1's round as another tab would, so recently that this one hasn't been told.
+pub fn save_unheard(tab: BrowserTab, make_change: fn(edit Round)) {
+  var saved = journal_in(stored_texts(tab))
+  saved.change(sierra_1, make_change)
+  latest = saved.entries[0]
+  tab.store(:local, "round/sierra/1/{latest.turn}", json.encode(latest), is_heard: false)
+}
+
 pub fn saved_round(tab: BrowserTab, map: MapId = sierra_1) -> Round {
   journal_in(stored_texts(tab)).round_on(map)
 }
