@@ -2,6 +2,7 @@
 import widgets/toasts
 import ./state/game
 import ./state/keyboard
+import ./state/score
 import ./state/sharing { BrowserCopier, Copier }
 import ./state/weather
 import ./views/debrief { Explanation }
@@ -32,7 +33,7 @@ view Page() {
       <Legend/>
     </section>
     <section class="panel" aria-label="Your round">
-      match game.verdict {
+      match score.verdict {
         some(verdict) if weather.is_raining => <StormWatch land={verdict.land()}/>
         some(verdict) => <Outcome verdict={verdict}/>
         none => if not game.round.is_over { <Steps/> }

@@ -1,13 +1,10 @@
 // The round that's being played, and the stroke that the player is in the middle of.
 import extra/undo
 import ../land/atlas { MapId, sheet }
-import ../land/journey { Journey }
 import ../rules/grid { Cell }
-import ../rules/guess
 import ../rules/point { Point, per_cell }
 import ../rules/round { Refusal, Round }
 import ../rules/tracing
-import ../rules/verdict { Verdict, judge }
 import ./saves { saved_journal }
 import ./survey
 
@@ -28,9 +25,6 @@ pub var refusal: Refusal? = none
 
 // Whether the latest stroke was too far from the line to change it.
 pub var has_slipped = false
-
-// After the storm, any cell's route can be followed for free.
-var followed: Cell? = none
 
 var stroke: List<Point> = []
 var stroke_hand = Hand.pointer
@@ -55,26 +49,6 @@ pub live can_redo = @history.can_redo() and not @round.is_over
 // The line as it would be if the pencil were lifted now.
 pub live line = tracing.traced(sheet, @round.line, @stroke)
 
-pub live test_journeys = journeys_from(@round.test_drops)
-
-pub live followed_journey = @followed.map(cell => journeys_from([cell]))?.first()
-pub live verdict = if @round.is_over { verdict_on(@round.line) } else { none }
-
-// Most cells are easy, so this gives the player's score something to be measured against.
-pub live ruler_verdict = verdict_on([Point { x: sheet.columns * per_cell / 2, y: 0 }])
-
-fn verdict_on(points: [Point]) -> Verdict? {
-  chart = try survey.chart
-  judge(chart.drainage, guess.sides(sheet, points))
-}
-
-fn journeys_from(cells: [Cell]) -> List<Journey> {
-  chart = survey.chart else return []
-  cells
-    .filter(cell => chart.drainage.terrain.is_land(cell))
-    .map(cell => Journey(chart.drainage, cell))
-}
-
 pub fn pick_up(wanted: Tool) {
   drop_stroke()
   @refusal = none
@@ -86,10 +60,6 @@ pub fn test_drop(cell: Cell) {
   @refusal = @round.refusal(chart.drainage.terrain, cell)
   change_round(it => it.spend_drop(chart.drainage.terrain, cell))
   if @round.drops_left() == 0 { @tool = :pencil }
-}
-
-pub fn follow(cell: Cell) {
-  if survey.chart?.drainage.terrain.is_land(cell) else false { @followed = cell }
 }
 
 pub fn end_round() { change_round(it => it.call_storm()) }
@@ -106,7 +76,6 @@ fn tidy() {
   stage = (survey.id, @round.is_over)
   if @tidied_for == stage { return }
   @tidied_for = stage
-  @followed = none
   forget_strokes()
   pick_up(:pencil)
 }

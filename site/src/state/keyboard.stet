@@ -6,6 +6,7 @@ import ../rules/grid { Cell }
 import ../rules/point { center_of }
 import ./debrief
 import ./game
+import ./journeys
 import ./survey
 import ./viewport
 import ./weather
@@ -64,7 +65,7 @@ fn move_by(across: Int, down: Int) {
   @crosshair = to
   viewport.center_on(center_of(sheet, to))
   if @is_pencil_down { game.continue_stroke(center_of(sheet, to)) }
-  if weather.has_cleared { game.follow(to) }
+  if weather.has_cleared { journeys.follow(to) }
 }
 
 fn zoom_by(factor: F64) {

@@ -6,6 +6,7 @@ import ../rules/point { cell_under }
 import ./callouts
 import ./debrief
 import ./game
+import ./journeys
 import ./keyboard
 import ./survey
 import ./viewport { point_of }
@@ -56,7 +57,7 @@ pub fn press(event: PointerEvent) {
   if @pointers.count() > 1 {
     game.drop_stroke()
   } else if weather.has_cleared {
-    game.follow(cell_of(event))
+    journeys.follow(cell_of(event))
   } else if game.tool == :pencil {
     if repeats_fifth_drop(event) { @held_back = event } else { begin_stroke(event) }
   }
@@ -91,7 +92,7 @@ pub fn move(event: PointerEvent) {
   } else if motion is some(drag) and (viewport.scale > 1.0 or drag.pointer_count > 1) {
     viewport.follow(drag, event.width, event.height)
   } else if weather.has_cleared {
-    game.follow(cell_of(event))
+    journeys.follow(cell_of(event))
   }
 }
 

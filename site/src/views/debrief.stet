@@ -1,7 +1,7 @@
 // The list of what was misplaced, under the score, and the explanation of the entry that's chosen.
 import ../land/lesson { Entry }
 import ../state/debrief
-import ../state/game
+import ../state/journeys
 import ../state/survey
 
 pub view Debrief() {
@@ -30,7 +30,7 @@ view EntryButton(entry: Entry) {
     " "
     <span>
       {entry.summary()}
-      if entry.warning(game.test_journeys) is some(warning) { " " <small>{warning}</small> }
+      if entry.warning(journeys.tested) is some(warning) { " " <small>{warning}</small> }
     </span>
   </button>
 }

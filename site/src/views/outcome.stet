@@ -2,6 +2,8 @@
 import icons { Icon }
 import ../rules/verdict { Verdict, rank }
 import ../state/game
+import ../state/journeys
+import ../state/score
 import ../state/weather
 import ./debrief { Debrief }
 import ./profile { Profile }
@@ -30,7 +32,7 @@ pub view StormWatch(land: Int) {
 }
 
 pub view Outcome(verdict: Verdict) {
-  ruler = game.ruler_verdict else return
+  ruler = score.ruler_verdict else return
 
   <div class="outcome">
     <div id="score" tabindex="-1" autofocus>
@@ -54,11 +56,11 @@ pub view Outcome(verdict: Verdict) {
     <div>
       <p id="followed" class="muted">
         {
-          game.followed_journey?.story()
+          journeys.followed?.story()
             else "Point anywhere on the land to see where its rain goes."
         }
       </p>
-      if game.followed_journey is some(followed) { <Profile journey={followed}/> }
+      if journeys.followed is some(followed) { <Profile journey={followed}/> }
     </div>
     <Debrief/>
   </div>

@@ -3,7 +3,7 @@ import ../land/atlas { sheet }
 import ../land/journey { Journey }
 import ../paint/pen { drop_color, map_height, map_width }
 import ../rules/point { center_of }
-import ../state/game
+import ../state/journeys
 import ../state/keyboard
 import ../state/viewport
 
@@ -15,8 +15,8 @@ live shrink = 1.0 / viewport.scale
 
 pub view Routes() {
   <svg viewBox="0 0 {map_width} {map_height}" aria-hidden="true">
-    for i, tested in game.test_journeys key i { <TestDrop journey={tested} number={i + 1}/> }
-    if game.followed_journey is some(followed) {
+    for i, tested in journeys.tested key i { <TestDrop journey={tested} number={i + 1}/> }
+    if journeys.followed is some(followed) {
       start = center_of(sheet, followed.start().cell)
       <g class="followed {followed.sea.name}">
         <Stream journey={followed} scale={@shrink}/>

@@ -5,6 +5,7 @@ import ../paint/pen { drop_color }
 import ../rules/round { Refusal, test_drop_limit }
 import ../rules/tracing
 import ../state/game
+import ../state/journeys
 import ../state/survey
 import ../state/weather
 import ./profile { Profile }
@@ -37,13 +38,13 @@ pub view Steps() {
       <p id="drop-news" role="status">
         if game.refusal is some(refusal) {
           {excuse(refusal)}
-        } else if game.test_journeys.last() is some(latest) {
-          "Drop {game.test_journeys.size}: {latest.story()}"
+        } else if journeys.tested.last() is some(latest) {
+          "Drop {journeys.tested.size}: {latest.story()}"
         } else {
           "Choose Test drop and tap the land. A lake spills over its lowest edge."
         }
       </p>
-      if game.test_journeys.last() is some(latest) { <Profile journey={latest}/> }
+      if journeys.tested.last() is some(latest) { <Profile journey={latest}/> }
     </li>
     <li>
       <h2>"Let it rain"</h2>
@@ -68,7 +69,7 @@ table excuse(refusal: Refusal) -> Str {
 view DropsLeft() {
   <div class="drops">
     for i in 0..test_drop_limit {
-      if game.test_journeys.get(i) is some(spent) {
+      if journeys.tested.get(i) is some(spent) {
         <span
           class="drop {spent.sea.name}"
           style.background-color={drop_color(spent.sea)}
