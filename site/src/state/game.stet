@@ -3,12 +3,12 @@ import extra/undo
 import ../land/atlas { MapId, sheet }
 import ../rules/grid { Cell }
 import ../rules/point { Point, per_cell }
-import ../rules/round { Refusal, Round }
+import ../rules/round { Round }
+import ../rules/terrain { Terrain }
 import ../rules/tracing
 import ./saves { saved_journal }
 import ./survey
 
-pub type Tool = pencil | dropper
 pub type Hand = pointer | keys
 
 // The fifth drop hands back the pencil, but a second tap there this soon isn't meant to draw.
@@ -18,10 +18,6 @@ pub const double_tap_ms = 500.0
 live saved = saved_journal(on.outside_change: if @round.line != @known_line { forget_strokes() })
 
 pub live round: Round = @saved.value.round_on(survey.id)
-pub var tool = Tool.pencil
-
-// Why the latest test drop wasn't spent, if it wasn't.
-pub var refusal: Refusal? = none
 
 // Whether the latest stroke was too far from the line to change it.
 pub var has_slipped = false
@@ -49,19 +45,7 @@ pub live can_redo = @history.can_redo() and not @round.is_over
 // The line as it would be if the pencil were lifted now.
 pub live line = tracing.traced(sheet, @round.line, @stroke)
 
-pub fn pick_up(wanted: Tool) {
-  drop_stroke()
-  @refusal = none
-  @tool = wanted
-}
-
-pub fn test_drop(cell: Cell) {
-  chart = survey.chart else return
-  @refusal = @round.refusal(chart.drainage.terrain, cell)
-  change_round(it => it.spend_drop(chart.drainage.terrain, cell))
-  if @round.drops_left() == 0 { @tool = :pencil }
-}
-
+pub fn spend_drop(terrain: Terrain, cell: Cell) { change_round(it => it.spend_drop(terrain, cell)) }
 pub fn end_round() { change_round(it => it.call_storm()) }
 pub fn try_again() { change_round(it => it.try_again()) }
 
@@ -77,7 +61,6 @@ fn tidy() {
   if @tidied_for == stage { return }
   @tidied_for = stage
   forget_strokes()
-  pick_up(:pencil)
 }
 
 fn forget_strokes() {

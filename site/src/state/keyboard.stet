@@ -8,6 +8,7 @@ import ./debrief
 import ./game
 import ./journeys
 import ./survey
+import ./tools
 import ./viewport
 import ./weather
 
@@ -74,7 +75,7 @@ fn zoom_by(factor: F64) {
 }
 
 fn put_pencil_down() {
-  if game.round.is_over or game.tool != :pencil or game.hand == :pointer { return }
+  if game.round.is_over or tools.in_hand != :pencil or game.hand == :pointer { return }
   move_by(0, 0)  // This brings the crosshair out, and into sight.
   if @crosshair is some(cell) { game.begin_stroke(center_of(sheet, cell), :keys) }
 }
@@ -83,10 +84,10 @@ fn tap(time: F64) {
   cell = @crosshair else return move_by(0, 0)
   if weather.has_cleared { return debrief.choose_at(cell) }
   if game.round.is_over or game.hand == :pointer or repeats_fifth_drop(cell, time) { return }
-  match game.tool {
+  match tools.in_hand {
     :dropper => {
-      game.test_drop(cell)
-      if game.tool == :pencil { @fifth_drop = (cell, time) }
+      tools.test_drop(cell)
+      if tools.in_hand == :pencil { @fifth_drop = (cell, time) }
     }
     :pencil => {
       game.begin_stroke(center_of(sheet, cell), :keys)
@@ -116,8 +117,8 @@ pub fn press_anywhere(event: KeyEvent) {
   shortcut = @listener.press(event, commands) else return
   if game.round.is_over { return }
   match shortcut {
-    :pencil => game.pick_up(:pencil)
-    :dropper => if game.round.drops_left() > 0 { game.pick_up(:dropper) }
+    :pencil => tools.pick_up(:pencil)
+    :dropper => if game.round.drops_left() > 0 { tools.pick_up(:dropper) }
     :undo => game.undo_stroke()
     :redo => game.redo_stroke()
   }

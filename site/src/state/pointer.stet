@@ -9,6 +9,7 @@ import ./game
 import ./journeys
 import ./keyboard
 import ./survey
+import ./tools
 import ./viewport { point_of }
 import ./weather
 
@@ -58,7 +59,7 @@ pub fn press(event: PointerEvent) {
     game.drop_stroke()
   } else if weather.has_cleared {
     journeys.follow(cell_of(event))
-  } else if game.tool == :pencil {
+  } else if tools.in_hand == :pencil {
     if repeats_fifth_drop(event) { @held_back = event } else { begin_stroke(event) }
   }
 }
@@ -107,9 +108,9 @@ pub fn lift(event: PointerEvent) {
       some(letter) => debrief.choose(letter)
       none => debrief.choose_at(cell_of(event))
     }
-  } else if is_tap and game.tool == :dropper {
-    game.test_drop(cell_of(event))
-    if game.tool == :pencil { @fifth_drop = event }
+  } else if is_tap and tools.in_hand == :dropper {
+    tools.test_drop(cell_of(event))
+    if tools.in_hand == :pencil { @fifth_drop = event }
   }
 }
 

@@ -12,6 +12,7 @@ import ../state/game
 import ../state/keyboard
 import ../state/pointer
 import ../state/survey { Chart }
+import ../state/tools
 import ../state/viewport
 import ../state/weather
 import ./callouts { Callouts }
@@ -44,7 +45,7 @@ pub view MapFrame() {
 view Layers(chart: Chart) {
   <div
     id="map"
-    class="with-{game.tool.name}"
+    class="with-{tools.in_hand.name}"
     role="application"
     aria-label="Map. The arrow keys move a crosshair, Enter taps there, and D puts the pencil down or lifts it."
     tabindex="0"

@@ -7,6 +7,7 @@ import ../rules/tracing
 import ../state/game
 import ../state/journeys
 import ../state/survey
+import ../state/tools
 import ../state/weather
 import ./profile { Profile }
 
@@ -36,7 +37,7 @@ pub view Steps() {
       <h2>"Test a doubtful valley"</h2>
       <DropsLeft/>
       <p id="drop-news" role="status">
-        if game.refusal is some(refusal) {
+        if tools.refusal is some(refusal) {
           {excuse(refusal)}
         } else if journeys.tested.last() is some(latest) {
           "Drop {journeys.tested.size}: {latest.story()}"

@@ -4,21 +4,22 @@ import ../state/game
 import ../state/keyboard
 import ../state/pointer
 import ../state/survey
+import ../state/tools
 
 pub view Toolbar() {
   <div class="toolbar">
     <div class="segmented" role="group" aria-label="Tool">
       <button
-        aria-pressed={game.tool == :pencil}
+        aria-pressed={tools.in_hand == :pencil}
         disabled={game.round.is_over}
-        on.click={game.pick_up(:pencil)}
+        on.click={tools.pick_up(:pencil)}
       >
         <Icon name={icons.pencil}/>"Pencil"
       </button>
       <button
-        aria-pressed={game.tool == :dropper}
+        aria-pressed={tools.in_hand == :dropper}
         disabled={game.round.drops_left() == 0 or game.round.is_over}
-        on.click={game.pick_up(:dropper)}
+        on.click={tools.pick_up(:dropper)}
       >
         <Icon name={icons.droplet}/>"Test drop"
       </button>

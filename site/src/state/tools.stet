@@ -1,0 +1,32 @@
+// Which tool is in hand, and what a test drop does to that.
+import ../rules/grid { Cell }
+import ../rules/round { Refusal }
+import ./game
+import ./survey
+
+pub type Tool = pencil | dropper
+
+pub var in_hand = Tool.pencil
+
+// Why the latest test drop wasn't spent, if it wasn't.
+pub var refusal: Refusal? = none
+
+pub fn pick_up(tool: Tool) {
+  game.drop_stroke()
+  @refusal = none
+  @in_hand = tool
+}
+
+// This follows the round and not the buttons, since another tab can end it or try again.
+task start_with_the_pencil {
+  restart on survey.id, game.round.is_over
+
+  pick_up(:pencil)
+}
+
+pub fn test_drop(cell: Cell) {
+  chart = survey.chart else return
+  @refusal = game.round.refusal(chart.drainage.terrain, cell)
+  game.spend_drop(chart.drainage.terrain, cell)
+  if game.round.drops_left() == 0 { @in_hand = :pencil }
+}
