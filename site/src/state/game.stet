@@ -11,9 +11,6 @@ import ./survey
 
 pub type Hand = pointer | keys
 
-// The fifth drop hands back the pencil, but a second tap there this soon isn't meant to draw.
-pub const double_tap_ms = 500.0
-
 // If another tab has changed the line, this tab's Undo would bring back one that's out of date.
 live saved = saved_journal(on.outside_change: if @round.line != @known_line { forget_strokes() })
 

@@ -8,6 +8,7 @@ import ./debrief
 import ./game
 import ./journeys
 import ./survey
+import ./tap { Tap }
 import ./tools
 import ./viewport
 import ./weather
@@ -16,9 +17,6 @@ const long_step = 5
 
 // This is none until a key is pressed on the map.
 pub var crosshair: Cell? = none
-
-// Where and when Enter spent the fifth drop.
-var fifth_drop: (Cell, F64)? = none
 
 pub live is_pencil_down = game.hand == :keys
 
@@ -44,7 +42,7 @@ pub fn press_on_map(event: KeyEvent) {
     "ArrowDown" => move_by(0, step)
     "Enter" | " " | "d" | "D" if event.repeat => {}
     "Enter" | " " | "d" | "D" if @is_pencil_down => game.finish_stroke()
-    "Enter" | " " => tap(event.time_stamp)
+    "Enter" | " " => tap_crosshair(event.time_stamp)
     "d" | "D" => put_pencil_down()
     "Escape" if @is_pencil_down => game.drop_stroke()
     "+" | "=" => zoom_by(2.0)
@@ -80,25 +78,18 @@ fn put_pencil_down() {
   if @crosshair is some(cell) { game.begin_stroke(center_of(sheet, cell), :keys) }
 }
 
-fn tap(time: F64) {
+fn tap_crosshair(time: F64) {
   cell = @crosshair else return move_by(0, 0)
   if weather.has_cleared { return debrief.choose_at(cell) }
-  if game.round.is_over or game.hand == :pointer or repeats_fifth_drop(cell, time) { return }
+  tap = Tap { spot: :at_crosshair(cell), time }
+  if game.round.is_over or game.hand == :pointer or tools.repeats_fifth_drop(tap) { return }
   match tools.in_hand {
-    :dropper => {
-      tools.test_drop(cell)
-      if tools.in_hand == :pencil { @fifth_drop = (cell, time) }
-    }
+    :dropper => tools.test_drop(cell, tap)
     :pencil => {
       game.begin_stroke(center_of(sheet, cell), :keys)
       game.finish_stroke()
     }
   }
-}
-
-fn repeats_fifth_drop(cell: Cell, time: F64) -> Bool {
-  (dropped_on, dropped_at) = @fifth_drop else return false
-  cell == dropped_on and time - dropped_at <= game.double_tap_ms
 }
 
 pub type Shortcut = pencil | dropper | undo | redo

@@ -9,15 +9,13 @@ import ./game
 import ./journeys
 import ./keyboard
 import ./survey
+import ./tap { Tap }
 import ./tools
 import ./viewport { point_of }
 import ./weather
 
 // Once a stroke has been this many screen pixels from its start, it can't turn into a pinch.
 const pinch_reach = 40.0
-
-// The two taps of a double tap can be this many screen pixels apart.
-const double_tap_reach = 20.0
 
 var pointers = gestures.Pointers.new()
 
@@ -28,8 +26,7 @@ var has_gone_far = false
 // The ids of the pointers that came down too late for a pinch. They do nothing until they lift.
 var palms = Set<Int>()
 
-// The tap that spent the fifth drop, and a press that's its double unless it turns into a drag.
-var fifth_drop: PointerEvent? = none
+// A press that repeats the fifth drop's tap. It only draws if it turns into a drag.
 var held_back: PointerEvent? = none
 
 // Where the pointer is in the frame, while it's there. The map can move under it.
@@ -60,7 +57,7 @@ pub fn press(event: PointerEvent) {
   } else if weather.has_cleared {
     journeys.follow(cell_of(event))
   } else if tools.in_hand == :pencil {
-    if repeats_fifth_drop(event) { @held_back = event } else { begin_stroke(event) }
+    if tools.repeats_fifth_drop(tap_of(event)) { @held_back = event } else { begin_stroke(event) }
   }
 }
 
@@ -74,12 +71,6 @@ fn begin_stroke(start: PointerEvent) {
 fn stroke_carries_on(frame_width: F64) -> Bool {
   if game.hand == :pointer { return @has_gone_far }
   viewport.in_pixels(game.stroke_reach(), frame_width) > pinch_reach
-}
-
-fn repeats_fifth_drop(event: PointerEvent) -> Bool {
-  first = @fifth_drop else return false
-  event.time_stamp - first.time_stamp <= game.double_tap_ms
-    and pixels_between(first, event) <= double_tap_reach
 }
 
 pub fn move(event: PointerEvent) {
@@ -109,8 +100,7 @@ pub fn lift(event: PointerEvent) {
       none => debrief.choose_at(cell_of(event))
     }
   } else if is_tap and tools.in_hand == :dropper {
-    tools.test_drop(cell_of(event))
-    if tools.in_hand == :pencil { @fifth_drop = event }
+    tools.test_drop(cell_of(event), tap_of(event))
   }
 }
 
@@ -144,3 +134,7 @@ fn pixels_between(a: PointerEvent, b: PointerEvent) -> F64 {
 }
 
 fn cell_of(event: PointerEvent) -> Cell { cell_under(sheet, point_of(event)) }
+
+fn tap_of(event: PointerEvent) -> Tap {
+  Tap { spot: :on_screen(event.client_x, event.client_y), time: event.time_stamp }
+}

@@ -3,6 +3,7 @@ import ../rules/grid { Cell }
 import ../rules/round { Refusal }
 import ./game
 import ./survey
+import ./tap { Tap }
 
 pub type Tool = pencil | dropper
 
@@ -10,6 +11,9 @@ pub var in_hand = Tool.pencil
 
 // Why the latest test drop wasn't spent, if it wasn't.
 pub var refusal: Refusal? = none
+
+// The tap that handed back the pencil.
+var fifth_drop: Tap? = none
 
 pub fn pick_up(tool: Tool) {
   game.drop_stroke()
@@ -24,9 +28,15 @@ task start_with_the_pencil {
   pick_up(:pencil)
 }
 
-pub fn test_drop(cell: Cell) {
+pub fn test_drop(cell: Cell, tap: Tap) {
   chart = survey.chart else return
   @refusal = game.round.refusal(chart.drainage.terrain, cell)
   game.spend_drop(chart.drainage.terrain, cell)
-  if game.round.drops_left() == 0 { @in_hand = :pencil }
+  if game.round.drops_left() == 0 {
+    @in_hand = :pencil
+    @fifth_drop = tap
+  }
 }
+
+// The second half of a double tap on the fifth drop finds the pencil in hand, but isn't meant to draw.
+pub fn repeats_fifth_drop(tap: Tap) -> Bool { @fifth_drop is some(first) and tap.repeats(first) }
