@@ -7,6 +7,7 @@ import ../rules/point { center_of }
 import ./debrief
 import ./game
 import ./journeys
+import ./pencil
 import ./survey
 import ./tap { Tap }
 import ./tools
@@ -18,11 +19,11 @@ const long_step = 5
 // This is none until a key is pressed on the map.
 pub var crosshair: Cell? = none
 
-pub live is_pencil_down = game.hand == :keys
+pub live is_pencil_down = pencil.hand == :keys
 
 pub fn put_away() {
   @crosshair = none
-  if @is_pencil_down { game.drop_stroke() }
+  if @is_pencil_down { pencil.drop_stroke() }
 }
 
 // The last map is removed without hearing that it has lost the focus.
@@ -41,10 +42,10 @@ pub fn press_on_map(event: KeyEvent) {
     "ArrowUp" => move_by(0, -step)
     "ArrowDown" => move_by(0, step)
     "Enter" | " " | "d" | "D" if event.repeat => {}
-    "Enter" | " " | "d" | "D" if @is_pencil_down => game.finish_stroke()
+    "Enter" | " " | "d" | "D" if @is_pencil_down => pencil.finish_stroke()
     "Enter" | " " => tap_crosshair(event.time_stamp)
     "d" | "D" => put_pencil_down()
-    "Escape" if @is_pencil_down => game.drop_stroke()
+    "Escape" if @is_pencil_down => pencil.drop_stroke()
     "+" | "=" => zoom_by(2.0)
     "-" => zoom_by(0.5)
     else => return
@@ -63,7 +64,7 @@ fn move_by(across: Int, down: Int) {
 
   @crosshair = to
   viewport.center_on(center_of(sheet, to))
-  if @is_pencil_down { game.continue_stroke(center_of(sheet, to)) }
+  if @is_pencil_down { pencil.continue_stroke(center_of(sheet, to)) }
   if weather.has_cleared { journeys.follow(to) }
 }
 
@@ -73,21 +74,21 @@ fn zoom_by(factor: F64) {
 }
 
 fn put_pencil_down() {
-  if game.round.is_over or tools.in_hand != :pencil or game.hand == :pointer { return }
+  if game.round.is_over or tools.in_hand != :pencil or pencil.hand == :pointer { return }
   move_by(0, 0)  // This brings the crosshair out, and into sight.
-  if @crosshair is some(cell) { game.begin_stroke(center_of(sheet, cell), :keys) }
+  if @crosshair is some(cell) { pencil.begin_stroke(center_of(sheet, cell), :keys) }
 }
 
 fn tap_crosshair(time: F64) {
   cell = @crosshair else return move_by(0, 0)
   if weather.has_cleared { return debrief.choose_at(cell) }
   tap = Tap { spot: :at_crosshair(cell), time }
-  if game.round.is_over or game.hand == :pointer or tools.repeats_fifth_drop(tap) { return }
+  if game.round.is_over or pencil.hand == :pointer or tools.repeats_fifth_drop(tap) { return }
   match tools.in_hand {
     :dropper => tools.test_drop(cell, tap)
     :pencil => {
-      game.begin_stroke(center_of(sheet, cell), :keys)
-      game.finish_stroke()
+      pencil.begin_stroke(center_of(sheet, cell), :keys)
+      pencil.finish_stroke()
     }
   }
 }
@@ -110,7 +111,7 @@ pub fn press_anywhere(event: KeyEvent) {
   match shortcut {
     :pencil => tools.pick_up(:pencil)
     :dropper => if game.round.drops_left() > 0 { tools.pick_up(:dropper) }
-    :undo => game.undo_stroke()
-    :redo => game.redo_stroke()
+    :undo => pencil.undo()
+    :redo => pencil.redo()
   }
 }

@@ -5,9 +5,9 @@ import ../rules/grid { Cell }
 import ../rules/point { cell_under }
 import ./callouts
 import ./debrief
-import ./game
 import ./journeys
 import ./keyboard
+import ./pencil
 import ./survey
 import ./tap { Tap }
 import ./tools
@@ -53,7 +53,7 @@ pub fn press(event: PointerEvent) {
   @held_back = none
   @pointers.press(event)
   if @pointers.count() > 1 {
-    game.drop_stroke()
+    pencil.drop_stroke()
   } else if weather.has_cleared {
     journeys.follow(cell_of(event))
   } else if tools.in_hand == :pencil {
@@ -65,12 +65,12 @@ fn begin_stroke(start: PointerEvent) {
   @held_back = none
   @stroke_start = start
   @has_gone_far = false
-  game.begin_stroke(point_of(start), :pointer)
+  pencil.begin_stroke(point_of(start), :pointer)
 }
 
 fn stroke_carries_on(frame_width: F64) -> Bool {
-  if game.hand == :pointer { return @has_gone_far }
-  viewport.in_pixels(game.stroke_reach(), frame_width) > pinch_reach
+  if pencil.hand == :pointer { return @has_gone_far }
+  viewport.in_pixels(pencil.stroke_reach(), frame_width) > pinch_reach
 }
 
 pub fn move(event: PointerEvent) {
@@ -78,9 +78,9 @@ pub fn move(event: PointerEvent) {
   @latest_move = event
   motion = @pointers.move(event)
   if motion is not none and @held_back is some(start) { begin_stroke(start) }
-  if game.hand == :pointer {
+  if pencil.hand == :pointer {
     if pixels_between(@stroke_start, event) > pinch_reach { @has_gone_far = true }
-    game.continue_stroke(point_of(event))
+    pencil.continue_stroke(point_of(event))
   } else if motion is some(drag) and (viewport.scale > 1.0 or drag.pointer_count > 1) {
     viewport.follow(drag, event.width, event.height)
   } else if weather.has_cleared {
@@ -92,8 +92,8 @@ pub fn lift(event: PointerEvent) {
   if @palms.swap_remove(event.id) { return }
   is_tap = @pointers.lift(event)
   if is_bystander(event) { return }
-  if game.hand == :pointer {
-    game.finish_stroke()
+  if pencil.hand == :pointer {
+    pencil.finish_stroke()
   } else if is_tap and weather.has_cleared {
     match callouts.letter_at(event.x, event.y) {
       some(letter) => debrief.choose(letter)
@@ -111,7 +111,7 @@ pub fn leave(event: PointerEvent) {
 pub fn cancel(event: PointerEvent) {
   if @palms.swap_remove(event.id) { return }
   @pointers.cancel(event)
-  if not is_bystander(event) { game.drop_stroke() }
+  if not is_bystander(event) { pencil.drop_stroke() }
 }
 
 // While the whole map shows, a plain turn of the wheel is left to scroll the page.
@@ -125,8 +125,8 @@ pub fn turn_wheel(event: PointerEvent) {
 // A mouse or a pen can cross the map while a finger or the keys are drawing.
 fn is_bystander(event: PointerEvent) -> Bool {
   @palms.has(event.id)
-    or game.hand == :keys
-    or (game.hand == :pointer and event.id != @stroke_start.id)
+    or pencil.hand == :keys
+    or (pencil.hand == :pointer and event.id != @stroke_start.id)
 }
 
 fn pixels_between(a: PointerEvent, b: PointerEvent) -> F64 {

@@ -11,7 +11,7 @@ const prefix = "round/"
 
 data Save { key: Text, text: Text, entry: Entry }
 
-pub helper saved_journal(on.outside_change) {
+pub helper saved_journal() {
   var saves = read_saves([])
   live other_tabs = storage.watch(prefix, on.outside_change: catch_up())
 
@@ -22,10 +22,7 @@ pub helper saved_journal(on.outside_change) {
   live entries = @saves.map(save => copy save.entry)
   pub live value = Journal.replayed(@spare.value.entries.reversed() + @entries)
 
-  fn catch_up() {
-    @saves = read_saves(@saves)
-    on.outside_change()
-  }
+  fn catch_up() { @saves = read_saves(@saves) }
 
   pub fn change(map: MapId, make_change: fn(edit Round)) {
     catch_up()

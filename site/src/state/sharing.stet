@@ -5,8 +5,10 @@ import widgets/toasts
 import ../land/atlas { MapId }
 import ../land/link
 import ../rules/point { Point }
+import ./edits
 import ./game
 import ./held_toast { hold_toast }
+import ./pencil
 import ./survey
 
 // A notice about a link has to outlast the making of its map.
@@ -40,10 +42,10 @@ table Notice | text: Str                       | kind: toasts.Kind {
 // What this tab's link brought, until the tab has said that another has changed it.
 var received: (MapId, List<Point>)? = none
 
-live shows_links_line = @received == (survey.id, game.line)
+live shows_links_line = @received == (survey.id, pencil.line)
 
 live is_changed_elsewhere =
-  @received == (survey.id, game.own_line) and game.round.line != game.own_line
+  @received == (survey.id, edits.own_line) and not edits.has_own_line
 
 // A link that's pasted over its own map's address doesn't reload the page.
 task open_link {
@@ -53,7 +55,8 @@ task open_link {
   fragment = router.fragment()
   if not link.is_meant_as_line(fragment) { return }
   if link.line_in(survey.id, fragment) is some(line) {
-    game.receive_line(line)
+    game.restart_with_same_drops()
+    pencil.replace_line(line)
     @received = (survey.id, line)
     announce(:arrived)
   } else {

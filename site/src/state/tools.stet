@@ -2,6 +2,7 @@
 import ../rules/grid { Cell }
 import ../rules/round { Refusal }
 import ./game
+import ./pencil
 import ./survey
 import ./tap { Tap }
 
@@ -16,12 +17,13 @@ pub var refusal: Refusal? = none
 var fifth_drop: Tap? = none
 
 pub fn pick_up(tool: Tool) {
-  game.drop_stroke()
+  pencil.drop_stroke()
   @refusal = none
   @in_hand = tool
 }
 
-// This follows the round and not the buttons, since another tab can end it or try again.
+// This abandons any stroke too. It follows the round and not the buttons, since another tab can end
+// it or try again.
 task start_with_the_pencil {
   restart on survey.id, game.round.is_over
 

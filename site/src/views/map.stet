@@ -10,6 +10,7 @@ import ../paint/pen { Pen, map_height, map_width, pen_for }
 import ../paint/relief { pixels_per_cell }
 import ../state/game
 import ../state/keyboard
+import ../state/pencil
 import ../state/pointer
 import ../state/survey { Chart }
 import ../state/tools
@@ -118,7 +119,7 @@ view Marks(chart: Chart) {
   var marks_pen: Pen? = none
 
   task repaint {
-    restart on game.line, weather.has_cleared
+    restart on pencil.line, weather.has_cleared
 
     paint()
   }
@@ -126,9 +127,9 @@ view Marks(chart: Chart) {
   fn paint() {
     ready = @marks_pen else return
     if weather.has_cleared {
-      paint_answer(ready, chart.drainage, game.line)
+      paint_answer(ready, chart.drainage, pencil.line)
     } else {
-      paint_guess(ready, chart.drainage, game.line)
+      paint_guess(ready, chart.drainage, pencil.line)
     }
   }
 
@@ -149,7 +150,7 @@ view Lines(chart: Chart) {
   live divide = if weather.has_cleared { true_divide(chart.drainage) } else { [] }
 
   task repaint {
-    restart on game.line, game.round.is_over, @divide, viewport.scale, viewport.left, viewport.top
+    restart on pencil.line, game.round.is_over, @divide, viewport.scale, viewport.left, viewport.top
 
     paint()
   }
@@ -157,17 +158,17 @@ view Lines(chart: Chart) {
   fn paint() {
     ready = @lines_pen else return
     ready.clear_rect(0, 0, map_width, map_height)
-    if game.line.is_empty() { return }
+    if pencil.line.is_empty() { return }
     zoom = viewport.scale
     ready.save()
     ready.translate(viewport.left / 100.0 * F64(map_width), viewport.top / 100.0 * F64(map_height))
     ready.scale(zoom, zoom)
     if game.round.is_over {
-      paint_line(ready, game.line, zoom, weight: 0.65)
+      paint_line(ready, pencil.line, zoom, weight: 0.65)
       paint_divide(ready, @divide, zoom)
     } else {
-      paint_line(ready, game.line, zoom)
-      paint_loose_ends(ready, game.line, zoom)
+      paint_line(ready, pencil.line, zoom)
+      paint_loose_ends(ready, pencil.line, zoom)
     }
 
     ready.restore()

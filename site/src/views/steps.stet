@@ -6,6 +6,7 @@ import ../rules/round { Refusal, test_drop_limit }
 import ../rules/tracing
 import ../state/game
 import ../state/journeys
+import ../state/pencil
 import ../state/survey
 import ../state/tools
 import ../state/weather
@@ -21,7 +22,7 @@ pub view Steps() {
         if game.round.line.is_empty() {
           "Drag from the top of the map to the bottom, along the ridge that parts the rain. It "
           "never crosses a stream."
-        } else if game.has_slipped {
+        } else if pencil.has_slipped {
           "That stroke was too far off, so nothing changed. Draw nearer the line to change a "
           "stretch."
         } else if @is_complete {

@@ -1,7 +1,9 @@
 import icons { Icon }
 import ../land/journey { describe_spot }
+import ../state/edits
 import ../state/game
 import ../state/keyboard
+import ../state/pencil
 import ../state/pointer
 import ../state/survey
 import ../state/tools
@@ -26,16 +28,16 @@ pub view Toolbar() {
     </div>
     <Altimeter/>
     <div class="edits">
-      <button class="ghost" disabled={not game.can_undo} on.click={game.undo_stroke()}>
+      <button class="ghost" disabled={not edits.can_undo} on.click={pencil.undo()}>
         <Icon name={icons.undo_2}/><span>"Undo"</span>
       </button>
-      <button class="ghost" disabled={not game.can_redo} on.click={game.redo_stroke()}>
+      <button class="ghost" disabled={not edits.can_redo} on.click={pencil.redo()}>
         <Icon name={icons.redo_2}/><span>"Redo"</span>
       </button>
       <button
         class="ghost"
         disabled={game.round.line.is_empty() or game.round.is_over}
-        on.click={game.clear_line()}
+        on.click={pencil.clear_line()}
       >
         <Icon name={icons.eraser}/><span>"Clear"</span>
       </button>
