@@ -7,8 +7,8 @@ import ./survey
 
 var history = History<List<Point>>.new(max_steps: 100)
 
-// The line that this tab last put on each map. Once it has put one there, the round has another only
-// by another tab's doing.
+// The line that this tab last put on each map. Once it has put one there, the round has another
+// only by another tab's doing.
 var own_lines = Map<MapId, List<Point>>()
 pub live own_line: List<Point> = @own_lines.get(survey.id) else []
 pub live has_own_line = game.round.line == @own_line
@@ -59,7 +59,7 @@ pub fn redo() -> Bool {
   true
 }
 
-// Returns the line that it replaced. If that's another tab's, the task above may never have seen it.
+// Returns the line that it replaced, which can be another tab's that no task has seen yet.
 fn put_on_map(line: [Point]) -> ignorable List<Point> {
   replaced = game.redraw(line)
   if replaced != @own_line { @history.clear() }

@@ -44,8 +44,7 @@ var received: (MapId, List<Point>)? = none
 
 live shows_links_line = @received == (survey.id, pencil.line)
 
-live is_changed_elsewhere =
-  @received == (survey.id, edits.own_line) and not edits.has_own_line
+live is_changed_elsewhere = @received == (survey.id, edits.own_line) and not edits.has_own_line
 
 // A link that's pasted over its own map's address doesn't reload the page.
 task open_link {

@@ -40,5 +40,5 @@ pub fn test_drop(cell: Cell, tap: Tap) {
   }
 }
 
-// The second half of a double tap on the fifth drop finds the pencil in hand, but isn't meant to draw.
+// A double tap on the fifth drop ends with the pencil in hand, but isn't meant to draw.
 pub fn repeats_fifth_drop(tap: Tap) -> Bool { @fifth_drop is some(first) and tap.repeats(first) }

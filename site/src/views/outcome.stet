@@ -55,10 +55,7 @@ pub view Outcome(verdict: Verdict) {
     </div>
     <div>
       <p id="followed" class="muted">
-        {
-          journeys.followed?.story()
-            else "Point anywhere on the land to see where its rain goes."
-        }
+        {journeys.followed?.story() else "Point anywhere on the land to see where its rain goes."}
       </p>
       if journeys.followed is some(followed) { <Profile journey={followed}/> }
     </div>
