@@ -1,11 +1,9 @@
 // One drop's way to the sea, measured for the player.
 import ../rules/drainage { Drainage }
 import ../rules/grid { Cell }
-import ../rules/terrain { Sea, meter }
+import ../rules/terrain { Sea }
 import ./atlas { cell_meters }
-
-// Water that's no deeper than this isn't called a lake, and is shown as land.
-const puddle_meters = 5.0
+import ./readings { above_sea, in_meters, is_lake, sea_name }
 
 // Heights are in meters. `water` is above `ground` where the route crosses a lake.
 pub data Waypoint { cell: Cell, kilometers: F64, ground: F64, water: F64 }
@@ -27,13 +25,12 @@ pub fn Journey.new(drainage: Drainage, start: Cell) -> Journey {
 
     water = above_sea(drainage.flows[cell].level)
     ground = if is_lake(drainage, cell) { above_sea(drainage.terrain.heights[cell]) } else { water }
+
     waypoints.push(Waypoint { cell, kilometers, ground, water })
   }
 
   Journey { sea: drainage.sea_of(start), waypoints }
 }
-
-fn above_sea(height: Int) -> F64 { F64(max(height, 0)) / F64(meter) }
 
 pub fn Journey.start(self) -> Waypoint { @waypoints[0] }
 pub fn Journey.kilometers(self) -> F64 { @waypoints[@waypoints.size - 1].kilometers }
@@ -52,26 +49,4 @@ pub fn Journey.story(self) -> Text {
   }
 
   "From {in_meters(@start().water)}, it runs {@kilometers().to_fixed(1)} km to the {sea_name(@sea)}{lakes}."
-}
-
-pub fn is_lake(drainage: Drainage, cell: Cell) -> Bool {
-  above_sea(drainage.depth(cell)) > puddle_meters
-}
-
-pub fn describe_spot(drainage: Drainage, cell: Cell) -> Text {
-  if drainage.terrain.seas[cell] is some(sea) { return sea_name(sea) }
-  height = altitude(drainage, cell)
-  if is_lake(drainage, cell) { "Lake at {height}" } else { height }
-}
-
-// A lake counts at its surface.
-pub fn altitude(drainage: Drainage, cell: Cell) -> Text {
-  in_meters(above_sea(drainage.flows[cell].level))
-}
-
-fn in_meters(height: F64) -> Text { "{height.round().to_int_clamped().with_commas()} m" }
-
-pub table sea_name(sea: Sea) -> Str {
-  :west => "Western Sea"
-  :east => "Eastern Sea"
 }

@@ -12,9 +12,3 @@ test "a diagonal step is longer" {
   drainage = drain(sketch(["W 9 9 9 9 E", "W 9 9 5 9 E", "W 9 9 9 1 E"]))
   expect Journey(drainage, 9).kilometers().is_near(0.707 + 0.5, 0.001)
 }
-
-test "a spot is described by its height, or by its water" {
-  drainage = drain(sketch(["W 400000 100000 1700400 E"]))
-  expect List.filled_by(5, cell => describe_spot(drainage, cell))
-    == ["Western Sea", "400 m", "Lake at 400 m", "1,700 m", "Eastern Sea"]
-}

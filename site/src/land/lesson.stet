@@ -4,9 +4,10 @@ import ../rules/grid { Cell }
 import ../rules/patch { Patch }
 import ../rules/point { Point, bounds }
 import ../rules/terrain { Sea }
-import ./journey { Journey, altitude, is_lake, sea_name }
+import ./journey { Journey }
 import ./labels { heart_of }
 import ./places { Places }
+import ./readings { altitude, is_lake, sea_name }
 
 // Only as many patches are listed as there are letters.
 pub table Letter | text: Str {

@@ -2,7 +2,7 @@
 import ../rules/drainage { Drainage }
 import ../rules/grid { Cell }
 import ../rules/patch { Patch }
-import ./journey { is_lake }
+import ./readings { is_lake }
 
 pub data Places {
   outlet: Cell,

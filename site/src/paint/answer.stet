@@ -1,7 +1,7 @@
 // Paints what the storm found: each sea's rivers, and the cells that were misplaced.
 import browser
-import ../land/journey { is_lake }
 import ../land/landscape { catchments }
+import ../land/readings { is_lake }
 import ../rules/drainage { Drainage }
 import ../rules/guess
 import ../rules/point { Point, center_of, per_cell }

@@ -1,6 +1,6 @@
 // Paints the land that the player's line gives to each sea.
 import browser
-import ../land/journey { is_lake }
+import ../land/readings { is_lake }
 import ../rules/drainage { Drainage }
 import ../rules/guess
 import ../rules/point { Point }

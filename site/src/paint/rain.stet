@@ -4,7 +4,7 @@ import math { tau }
 import vectors { Vec2 }
 import ../land/atlas { sheet }
 import ../rules/grid { Cell }
-import ../rules/point { Point, center_of, per_cell }
+import ../rules/point { center_of, per_cell }
 import ../rules/storm { Drop, Storm }
 import ../rules/terrain { Sea }
 import ./pen { Pen, map_height, map_width }

@@ -1,6 +1,6 @@
 // Paints the printed map, a pixel at a time: tinted heights, hill shading, contours and water.
 import ../land/atlas { cell_meters }
-import ../land/journey { is_lake }
+import ../land/readings { is_lake }
 import ../rules/drainage { Drainage }
 import ../rules/terrain { meter }
 import ./surface { Surface }

@@ -1,6 +1,6 @@
 import ../land/atlas { MapId }
-import ../land/journey { describe_spot }
 import ../land/landscape { landscape }
+import ../land/readings { describe_spot }
 import ../rules/flood { drain }
 import ../rules/sketch { sketch }
 

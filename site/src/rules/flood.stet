@@ -1,6 +1,6 @@
 // Works out the drainage by letting the seas rise. The water always takes the lowest cell that it
 // touches next, so it enters each hollow over its lowest edge, which is where the hollow spills.
-import ./drainage { Drainage, Flow, is_held_back, is_sound, is_steepest, steepness }
+import ./drainage { Drainage, Flow, is_held_back, is_sound, steepness }
 import ./grid { Cell }
 import ./terrain { Height, Terrain, lowest }
 

@@ -1,6 +1,6 @@
 // What a line claims about each cell, and how many of those claims are right.
 import ./drainage { Drainage }
-import ./grid { Cell, Grid }
+import ./grid { Grid }
 import ./point { Point, center_of, far_edge, per_cell }
 import ./side { side_of }
 import ./terrain { Sea }

@@ -1,8 +1,8 @@
 // Where the patches' letters and the chosen patch's labels are in the frame, in screen pixels.
 import ../land/atlas { sheet }
-import ../land/journey { altitude }
 import ../land/lesson { Entry, Letter }
 import ../land/placing { Area, centered, placed }
+import ../land/readings { altitude }
 import ../rules/grid { Cell }
 import ../rules/point { center_of }
 import ./debrief

@@ -1,7 +1,7 @@
 // The names and heights that are printed on the map.
 import ../land/atlas { sheet }
-import ../land/journey { sea_name }
 import ../land/labels { contour_labels, roomiest_row }
+import ../land/readings { sea_name }
 import ../paint/pen { map_height, map_width }
 import ../paint/relief { bold_contour_meters }
 import ../rules/drainage { Drainage }

@@ -1,5 +1,5 @@
 import icons { Icon }
-import ../land/journey { describe_spot }
+import ../land/readings { describe_spot }
 import ../state/edits
 import ../state/game
 import ../state/keyboard

@@ -1,6 +1,6 @@
 // The height that shows for the place under the pointer.
 import test_tabs { css, wait }
-import ../../land/journey { describe_spot }
+import ../../land/readings { describe_spot }
 import ../helpers/player { open_map, pixel_of, point_to }
 import ../helpers/samples { first_map }
 
