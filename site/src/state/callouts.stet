@@ -1,7 +1,7 @@
 // Where the patches' letters and the chosen patch's labels are in the frame, in screen pixels.
+import ../debrief/lesson { Entry, Letter }
+import ../labels/placing { Area, centered, placed }
 import ../land/atlas { sheet }
-import ../land/lesson { Entry, Letter }
-import ../land/placing { Area, centered, placed }
 import ../land/readings { altitude }
 import ../rules/grid { Cell }
 import ../rules/point { center_of }

@@ -1,6 +1,6 @@
 // The debrief, which only exists while the score is showing.
+import ../debrief/lesson { Lesson, Letter }
 import ../land/atlas { sheet }
-import ../land/lesson { Lesson, Letter }
 import ../rules/grid { Cell }
 import ../rules/guess
 import ../rules/patch { Patch }

@@ -3,8 +3,8 @@
 // removed once it's outdated.
 import json
 import storage
+import ../formats/journal { Entry, Journal }
 import ../land/atlas { MapId }
-import ../land/journal { Entry, Journal }
 import ../rules/round { Round }
 
 const prefix = "round/"

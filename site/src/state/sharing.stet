@@ -2,8 +2,8 @@
 import browser
 import router
 import widgets/toasts
+import ../formats/link
 import ../land/atlas { MapId }
-import ../land/link
 import ../rules/point { Point }
 import ./edits
 import ./game

@@ -2,8 +2,8 @@
 import browser
 import router
 import worker
+import ../labels/labels { summits }
 import ../land/atlas { Country, MapId, MapNumber, last_number, sheet }
-import ../land/labels { summits }
 import ../land/landscape { landscape }
 import ../paint/relief { pixels_per_cell }
 import ../rules/drainage { Drainage }

@@ -1,5 +1,5 @@
 // The list of what was misplaced, under the score, and the explanation of the entry that's chosen.
-import ../land/lesson { Entry }
+import ../debrief/lesson { Entry }
 import ../state/debrief
 import ../state/journeys
 import ../state/survey

@@ -1,6 +1,6 @@
 // The names and heights that are printed on the map.
+import ../labels/labels { contour_labels, roomiest_row }
 import ../land/atlas { sheet }
-import ../land/labels { contour_labels, roomiest_row }
 import ../land/readings { sea_name }
 import ../paint/pen { map_height, map_width }
 import ../paint/relief { bold_contour_meters }

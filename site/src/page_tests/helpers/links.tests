@@ -1,7 +1,7 @@
 // Making links that hold a line, and reading what the page says of them.
 import test_tabs { BrowserTab, css }
+import ../../formats/link
 import ../../land/atlas { MapNumber }
-import ../../land/link
 import ../../rules/point { Point }
 import ./samples { sierra }
 

@@ -1,8 +1,8 @@
 // Planting rounds in the browser's storage, and reading back what the page has saved.
 import json
 import test_tabs { BrowserTab, open_blank_tab }
+import ../../formats/journal { Entry, Journal }
 import ../../land/atlas { MapId }
-import ../../land/journal { Entry, Journal }
 import ../../rules/point { Point }
 import ../../rules/round { Round }
 import ./player { visit_map }

@@ -1,6 +1,6 @@
 // Sending a line in a link.
 import test_tabs { css, role }
-import ../../land/link
+import ../../formats/link
 import ../../state/sharing { Copier }
 import ../helpers/links { copied_by }
 import ../helpers/player { draw, open_map, storm_score, tap_at }

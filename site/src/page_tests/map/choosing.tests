@@ -1,7 +1,7 @@
 // Which map the page opens.
 import test_tabs { css, wait }
+import ../../labels/labels { summits }
 import ../../land/atlas { MapId }
-import ../../land/labels { summits }
 import ../../land/landscape { landscape }
 import ../helpers/player { draw, open_map, skip_to_score, storm_score, tap_at }
 import ../helpers/samples { down_column_80, slip, stepped_line }

@@ -2,8 +2,8 @@
 // storage, which is all that a real tab has for a few milliseconds. Their writes are merged later.
 import json
 import test_tabs { BrowserTab }
+import ../../formats/journal { Journal }
 import ../../land/atlas { MapNumber }
-import ../../land/journal { Journal }
 import ../../rules/point { Point }
 import ../helpers/links { link_to }
 import ../helpers/player { storm_score, tap_at, visit_map }

@@ -1,13 +1,13 @@
 // What the debrief says about the patches.
+import ../labels/labels { heart_of }
+import ../land/journey { Journey }
+import ../land/readings { altitude, is_lake, sea_name }
 import ../rules/drainage { Drainage }
 import ../rules/grid { Cell }
 import ../rules/patch { Patch }
 import ../rules/point { Point, bounds }
 import ../rules/terrain { Sea }
-import ./journey { Journey }
-import ./labels { heart_of }
 import ./places { Places }
-import ./readings { altitude, is_lake, sea_name }
 
 // Only as many patches are listed as there are letters.
 pub table Letter | text: Str {

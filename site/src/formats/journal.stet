@@ -1,7 +1,7 @@
 // The rounds that the browser remembers, with the latest first.
 import json { Json }
+import ../land/atlas { MapId }
 import ../rules/round { Round }
-import ./atlas { MapId }
 
 const most_entries = 30
 

@@ -1,7 +1,7 @@
+import ../land/atlas { MapId, sheet }
+import ../land/landscape { landscape }
 import ../rules/flood { drain }
 import ../rules/terrain { Height }
-import ./atlas { MapId, sheet }
-import ./landscape { landscape }
 
 // A map whose only sea is its first column.
 fn shaped(meters_at: fn(Int, Int) -> Int) -> Terrain {

@@ -1,8 +1,8 @@
 // The places that decided where a patch's rain went.
+import ../land/readings { is_lake }
 import ../rules/drainage { Drainage }
 import ../rules/grid { Cell }
 import ../rules/patch { Patch }
-import ./readings { is_lake }
 
 pub data Places {
   outlet: Cell,

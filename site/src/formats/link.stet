@@ -2,8 +2,8 @@
 // Links that have been sent rely on this very form.
 import codec
 import crc
+import ../land/atlas { MapId, sheet }
 import ../rules/point { Point, per_cell }
-import ./atlas { MapId, sheet }
 import ./legs { Leg, legs_of, line_along }
 
 const label = "line="

@@ -1,11 +1,11 @@
+import ../land/atlas { MapId, sheet }
+import ../land/landscape { landscape }
 import ../rules/flood { drain }
 import ../rules/guess
 import ../rules/patch { Level, patches, small_world }
 import ../rules/point { Point }
 import ../rules/sketch { sketch }
 import ../rules/terrain { Sea }
-import ./atlas { MapId, sheet }
-import ./landscape { landscape }
 
 fn at(column: Int, row: Int) -> Cell { row * 160 + column }
 

@@ -1,5 +1,5 @@
+import ../land/atlas { sheet }
 import ../rules/tracing
-import ./atlas { sheet }
 
 test "a line that's drawn through three corners is three legs" {
   corners = [Point { x: 1280, y: 8 }, Point { x: 3, y: 500 }, Point { x: 2560, y: 1912 }]
