@@ -21,23 +21,23 @@ test "a saved round that breaks the rules isn't read" {
   expect json.try_decode<Round>(`{"line":[],"test_drops":[],"is_over":true}`) is none
 }
 
-type Change = (u8, Bool)
+type Play = (u8, Bool)
 
-// A change that's `is_tied` was made at the same moment as the one before, so it has the same turn.
+// A play that's `is_tied` was made at the same moment as the one before, so it has the same turn.
 test "removing what's outdated changes no round, whatever other tabs have saved unseen" (
-  changes: List<Change>,
+  plays: List<Play>,
   unseen: List<(u8, u8)>,
 ) {
   var seen = List.filled_by(30, i => numbered(i, i))
-  for (number, is_tied) in changes {
+  for (number, is_tied) in plays {
     seen.push(numbered(number, seen[seen.size - 1].turn + if is_tied { 0 } else { 1 }))
   }
 
   others = unseen.map(((number, turn)) => numbered(number, turn))
-  kept = seen.filter(entry => not entry.is_outdated_by(seen))
+  kept = seen.filter(change => not change.is_outdated_by(seen))
   expect Journal.replayed(kept + others) == Journal.replayed(seen + others)
 }
 
-fn numbered(number: Int, turn: Int) -> Entry {
-  Entry { map: sierra(number % 36 + 1), round: Round(), turn }
+fn numbered(number: Int, turn: Int) -> Change {
+  Change { map: sierra(number % 36 + 1), round: Round(), turn }
 }

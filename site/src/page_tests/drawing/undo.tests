@@ -77,12 +77,12 @@ test "after a reload, Undo goes back as far as the line that was saved" {
   expect tab.is_disabled("Undo") and storm_score(tab) == "12,852"
 }
 
-type Change = stroke | undo | test_drop | link
+type Action = stroke | undo | test_drop | link
 
 test "Undo is lost too if another tab's line only comes in with this tab's next change" {
   set_time_limit(3m)
   tab = open_map("/?country=sierra&map=1")
-  for change in Change.all {
+  for change in Action.all {
     tab.click("Pencil")
     draw(tab, stepped_line)
     draw(tab, rough_line)

@@ -1,7 +1,7 @@
 // Planting rounds in the browser's storage, and reading back what the page has saved.
 import json
 import test_tabs { BrowserTab, open_blank_tab }
-import ../../formats/journal { Entry, Journal }
+import ../../formats/journal { Change, Journal }
 import ../../land/atlas { MapId }
 import ../../rules/point { Point }
 import ../../rules/round { Round }
@@ -40,8 +40,7 @@ pub fn open_with_line(line: [Point]) -> BrowserTab {
 // Changes Sierra 1's round as another tab would, so recently that this one hasn't been told.
 pub fn save_unheard(tab: BrowserTab, make_change: fn(edit Round)) {
   var saved = journal_in(stored_texts(tab))
-  saved.change(sierra_1, make_change)
-  latest = saved.entries[0]
+  latest = saved.change(sierra_1, make_change)
   tab.store(:local, "round/sierra/1/{latest.turn}", json.encode(latest), is_heard: false)
 }
 
@@ -54,14 +53,14 @@ pub fn stored_texts(tab: BrowserTab) -> Stored {
 }
 
 pub fn journal_in(texts: Stored) -> Journal {
-  var entries = List<Entry>()
+  var changes = List<Change>()
   for key, text in texts {
     if key == "journal" {
-      entries = json.decode<Journal>(text).entries.reversed() + entries
+      changes = json.decode<Journal>(text).changes.reversed() + changes
     } else {
-      entries.push(json.decode<Entry>(text))
+      changes.push(json.decode<Change>(text))
     }
   }
 
-  Journal.replayed(entries)
+  Journal.replayed(changes)
 }

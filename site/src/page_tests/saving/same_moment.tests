@@ -65,7 +65,7 @@ fn thirty_rounds(older_count: Int) -> Stored {
     older.change(sierra(number), it => it.redraw(first_line(number)))
   }
 
-  for edit entry in older.entries { entry.turn = 0 }
+  for edit change in older.changes { change.turn = 0 }
   tab = blank_tab_with(old_storage(json.encode(older)), browser: "before")
   for number in older_count + 1..=30 { tab.visit(link_to(number, first_line(number))) }
   stored_texts(tab)
