@@ -1,5 +1,6 @@
 // Where the patches' letters and the chosen patch's labels are in the frame, in screen pixels.
 import ../debrief/lesson { Entry, Letter }
+import ../labels/obstacles { summit_label_at, zoom_buttons_in }
 import ../labels/placing { Area, centered, placed }
 import ../land/atlas { sheet }
 import ../land/readings { altitude }
@@ -30,11 +31,11 @@ pub fn letter_at(x: F64, y: F64) -> Letter? {
 fn arranged() -> List<Callout> {
   width = viewport.frame_width.to_int_clamped()
   frame = Area { x: 0, y: 0, width, height: width * sheet.rows / sheet.columns }
-  zoom_buttons = Area { x: frame.width - 44, y: frame.height - 120, width: 44, height: 120 }
   places = place_labels()
   better_seen = summit_labels() + outlet_route() + debrief.entries.filter_map(box_if_small)
 
-  var taken = places.map(place => centered(place.x, place.y, dot_size, dot_size)) + [zoom_buttons]
+  var taken = places.map(place => centered(place.x, place.y, dot_size, dot_size))
+  taken.push(zoom_buttons_in(frame))
   var shown = (places + debrief.entries.map(letter_on)).filter(it => frame.holds(it.x, it.y))
   for edit callout in shown {
     callout.area = placed(callout.area, frame, taken, better_seen)
@@ -65,7 +66,7 @@ fn callout_on(cell: Cell, text: Str, letter: Letter?, width: Int, height: Int) -
 fn summit_labels() -> List<Area> {
   survey.peaks.map(peak => {
     (x, y) = pixel_of(center_of(sheet, peak))
-    Area { x: x - 5, y: y - 6, width: 42, height: 12 }
+    summit_label_at(x, y)
   })
 }
 

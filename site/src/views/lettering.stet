@@ -11,6 +11,7 @@ import ../state/survey
 import ../state/viewport
 
 // A summit's label is this high on the whole map, unless that would be too few pixels to read.
+// labels/obstacles.stet has the room that it takes.
 const summit_font = 32.0
 const least_summit_pixels = 11.0
 

@@ -18,7 +18,7 @@
 .night { background: #070d1c; opacity: 0; transition: opacity 0.9s }
 .night.fallen { opacity: 0.76 }
 
-/* In a column, the zoom buttons stay over the sea. */
+/* In a column, the zoom buttons stay over the sea. labels/obstacles.stet has its size. */
 .zoom { display: contents }
 .zoom > :global(*) { flex-direction: column; transform-origin: bottom right }
 

@@ -1,8 +1,11 @@
 // What the debrief draws on the map.
 import test_tabs { BoundingBox, BrowserTab, css }
+import ../../labels/labels { summits }
+import ../../labels/obstacles { summit_label_at, zoom_buttons_in }
+import ../../labels/placing { Area }
 import ../helpers/player { draw, open_debrief, open_map, storm_score, tap_at }
-import ../helpers/samples { down_column_80, looped_line, rough_line }
-import ../helpers/screen { entry, is_inside, zoom_of }
+import ../helpers/samples { down_column_80, first_map, looped_line, rough_line }
+import ../helpers/screen { entry, is_inside, spot_of, zoom_of }
 
 with test_tabs
 
@@ -140,4 +143,28 @@ test "a line that gives all the land to one sea leaves one patch, which needs th
   tab.click(entry("A"))
   expect zoom_of(tab).is_near(1.0, 0.01) and tab.texts(css(".patch-letter")) == ["A"]
   expect tab.count(css(".outline")) == 1 and tab.count(css(".place")) >= 2
+}
+
+fn rounded(pixels: F64) -> Int { pixels.round().to_int_clamped() }
+
+fn in_window(area: Area, frame: BoundingBox) -> BoundingBox {
+  (x, y) = (frame.x + F64(area.x), frame.y + F64(area.y))
+  BoundingBox { x, y, width: F64(area.width), height: F64(area.height) }
+}
+
+test "the room that labels leave for the zoom buttons and a summit's label is enough for them" {
+  set_time_limit(3m)
+  tab = open_map()
+  for (width, height) in [(1280, 800), (375, 667)] {
+    tab.resize(width, height)
+    frame = tab.bounding_box(css("#map"))
+    whole = Area { x: 0, y: 0, width: rounded(frame.width), height: rounded(frame.height) }
+    buttons = tab.bounding_box(css(".zoom > *"))
+    expect is_inside(buttons, in_window(zoom_buttons_in(whole), frame))
+
+    peak = summits(first_map().terrain)[0]
+    (x, y) = spot_of(tab, peak % 160, peak / 160)
+    room = summit_label_at(rounded(x - frame.x), rounded(y - frame.y))
+    expect is_inside(tab.bounding_boxes(css(".summit"))[0], in_window(room, frame))
+  }
 }
