@@ -2,9 +2,14 @@
 // map.
 import json { Json }
 import ../rules/grid { Grid }
+import ../rules/point { per_cell }
 
 pub const sheet = Grid { columns: 160, rows: 120 }
 pub const cell_meters = 500
+
+// In a Point's units, which the canvases and the SVG both draw in.
+pub const map_width = sheet.columns * per_cell
+pub const map_height = sheet.rows * per_cell
 
 // `summit` is in meters. `wander` is how far the range strays from the middle, `tangle` is how
 // much side ranges confuse it, and `hollows` is how many basins are scooped out near its crest.

@@ -1,12 +1,13 @@
 // Paints what the storm found: each sea's rivers, and the cells that were misplaced.
 import browser
+import ../land/atlas { map_height, map_width }
 import ../land/landscape { catchments }
 import ../land/readings { is_lake }
 import ../rules/drainage { Drainage }
 import ../rules/guess
 import ../rules/point { Point, center_of, per_cell }
 import ./marks
-import ./pen { Pen, map_height, map_width, wash_color }
+import ./pen { Pen, wash_color }
 
 // A stream is drawn once it drains this many cells.
 const smallest_stream = 14

@@ -2,10 +2,10 @@
 // the same on screen.
 import browser
 import math { tau }
-import ../land/atlas { sheet }
+import ../land/atlas { map_height, sheet }
 import ../rules/point { Point }
 import ../rules/tracing
-import ./pen { Pen, map_height }
+import ./pen { Pen }
 
 const ink = "#1b1f2a"
 const halo = "rgb(255 255 255 / 0.9)"

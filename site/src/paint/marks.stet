@@ -1,11 +1,12 @@
 // Paints the land that the player's line gives to each sea.
 import browser
+import ../land/atlas { map_height, map_width }
 import ../land/readings { is_lake }
 import ../rules/drainage { Drainage }
 import ../rules/guess
 import ../rules/point { Point }
 import ../rules/terrain { Sea }
-import ./pen { Pen, map_height, map_width, wash, wash_color }
+import ./pen { Pen, wash, wash_color }
 
 pub fn paint_guess(pen: Pen, drainage: Drainage, line: [Point]) {
   pen.clear_rect(0, 0, map_width, map_height)

@@ -1,14 +1,10 @@
 // What the canvases have in common. Their pens are scaled so that they draw in a Point's units.
 import browser
-import ../land/atlas { sheet }
+import ../land/atlas { map_height, map_width, sheet }
 import ../rules/grid { Cell }
-import ../rules/point { per_cell }
 import ../rules/terrain { Sea }
 
 pub type Pen = CanvasRenderingContext2D
-
-pub const map_width = sheet.columns * per_cell
-pub const map_height = sheet.rows * per_cell
 
 pub fn pen_for(canvas: HTMLCanvasElement) -> Pen? {
   pen = try canvas.get_context("2d")
@@ -23,13 +19,6 @@ pub fn pen_for(canvas: HTMLCanvasElement) -> Pen? {
 pub table wash_color(sea: Sea) -> [u8; 3] {
   :west => [20, 110, 235]
   :east => [245, 115, 10]
-}
-
-// A single drop's route, pin, badge and profile. The markup sets this, since a page test can read
-// it there, and couldn't in a style sheet.
-pub table drop_color(sea: Sea) -> Literal {
-  :west => "#146eeb"
-  :east => "#e2630a"
 }
 
 // Spreads a color for each cell over the map, blending one into the next.

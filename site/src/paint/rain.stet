@@ -2,12 +2,12 @@
 import browser
 import math { tau }
 import vectors { Vec2 }
-import ../land/atlas { sheet }
+import ../land/atlas { map_height, map_width, sheet }
 import ../rules/grid { Cell }
 import ../rules/point { center_of, per_cell }
 import ../rules/storm { Drop, Storm }
 import ../rules/terrain { Sea }
-import ./pen { Pen, map_height, map_width }
+import ./pen { Pen }
 
 // A drop drifts out to sea for this many ticks before it's gone.
 pub const drift_ticks = 16

@@ -2,8 +2,7 @@
 import browser
 import extra/gestures { Motion }
 import extra/zoomable/zoom { Extent, Zoom, drawn_at, point_at }
-import ../land/atlas { sheet }
-import ../paint/pen { map_height, map_width }
+import ../land/atlas { map_height, map_width, sheet }
 import ../rules/grid { Cell }
 import ../rules/point { Point, bounds }
 import ./survey

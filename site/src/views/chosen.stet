@@ -1,6 +1,5 @@
 // The chosen patch's outline, and its outlet's route to the sea.
-import ../land/atlas { sheet }
-import ../paint/pen { map_height, map_width }
+import ../land/atlas { map_height, map_width, sheet }
 import ../rules/point { per_cell }
 import ../state/debrief
 import ../state/viewport

@@ -1,8 +1,7 @@
 // The names and heights that are printed on the map.
 import ../labels/labels { contour_labels, roomiest_row }
-import ../land/atlas { sheet }
+import ../land/atlas { map_height, map_width, sheet }
 import ../land/readings { sea_name }
-import ../paint/pen { map_height, map_width }
 import ../paint/relief { bold_contour_meters }
 import ../rules/drainage { Drainage }
 import ../rules/point { center_of, per_cell }

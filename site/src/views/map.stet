@@ -1,12 +1,12 @@
 // The map is a stack of layers, in a frame that hears the pointer.
 import browser
 import extra/zoomable/buttons { Buttons }
-import ../land/atlas { sheet }
+import ../land/atlas { map_height, map_width, sheet }
 import ../land/divide { true_divide }
 import ../paint/answer { paint_answer }
 import ../paint/lines { paint_divide, paint_line, paint_loose_ends }
 import ../paint/marks { paint_guess }
-import ../paint/pen { Pen, map_height, map_width, pen_for }
+import ../paint/pen { Pen, pen_for }
 import ../paint/relief { pixels_per_cell }
 import ../state/game
 import ../state/keyboard

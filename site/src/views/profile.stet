@@ -1,6 +1,6 @@
 // A slice through the ground along a drop's route, in which lakes show as level water.
 import ../land/journey { Journey, Waypoint }
-import ../paint/pen { drop_color }
+import ./drop_color { drop_color }
 
 const width = 260.0
 const height = 48.0

@@ -1,11 +1,11 @@
 // The routes of single drops, and the keyboard's crosshair, over the map.
-import ../land/atlas { sheet }
+import ../land/atlas { map_height, map_width, sheet }
 import ../land/journey { Journey }
-import ../paint/pen { drop_color, map_height, map_width }
 import ../rules/point { center_of }
 import ../state/journeys
 import ../state/keyboard
 import ../state/viewport
+import ./drop_color { drop_color }
 
 // A pin is this tall on a phone. Any nearer the top of the map, it hangs below its drop.
 const tallest_pin = 160

@@ -1,7 +1,6 @@
 // The panel that leads the player through a round.
 import icons { Icon }
 import ../land/atlas { sheet }
-import ../paint/pen { drop_color }
 import ../rules/round { Refusal, test_drop_limit }
 import ../rules/tracing
 import ../state/game
@@ -10,6 +9,7 @@ import ../state/pencil
 import ../state/survey
 import ../state/tools
 import ../state/weather
+import ./drop_color { drop_color }
 import ./profile { Profile }
 
 pub view Steps() {
