@@ -75,6 +75,8 @@ view Layers(chart: Chart) {
       />
       <Marks chart={chart}/>
       <ChosenPatch/>
+      // The lines lie under the labels and the pins. But the night would dim them there, so during
+      // the storm they're placed above it instead.
       if not weather.is_raining { <Lines chart={chart}/> }
       <Lettering drainage={chart.drainage}/>
       <Routes/>
@@ -115,75 +117,69 @@ view Rain(chart: Chart) {
   <Canvas id="rain" aria-hidden="true" on.blank={@rain_pen = value}/>
 }
 
-view Marks(chart: Chart) {
-  var marks_pen: Pen? = none
+// A canvas that's painted when it's blank, and again whenever `shows` changes. So that has to have
+// everything that `on.paint` goes by.
+view Painting<T: Copy + Equal>(shows: T, on.paint: Pen, ...Canvas) {
+  var kept_pen: Pen? = none
 
   task repaint {
-    restart on pencil.line, weather.has_cleared
+    restart on shows
 
-    paint()
-  }
-
-  fn paint() {
-    ready = @marks_pen else return
-    if weather.has_cleared {
-      paint_answer(ready, chart.drainage, pencil.line)
-    } else {
-      paint_guess(ready, chart.drainage, pencil.line)
-    }
+    on.paint(@kept_pen else return)
   }
 
   <Canvas
-    id="marks"
     aria-hidden="true"
     on.blank={
-      @marks_pen = value
-      paint()
+      @kept_pen = value
+      on.paint(value)
     }
+    ...
   />
+}
+
+view Marks(chart: Chart) {
+  fn paint(pen: Pen) {
+    if weather.has_cleared {
+      paint_answer(pen, chart.drainage, pencil.line)
+    } else {
+      paint_guess(pen, chart.drainage, pencil.line)
+    }
+  }
+
+  <Painting id="marks" shows={(pencil.line, weather.has_cleared)} on.paint={paint(value)}/>
 }
 
 // A thin line would blur on a canvas that's stretched by the zoom. So this one covers only the part
 // of the sheet that's in the frame, and is painted again as that changes.
 view Lines(chart: Chart) {
-  var lines_pen: Pen? = none
   live divide = if weather.has_cleared { true_divide(chart.drainage) } else { [] }
 
-  task repaint {
-    restart on pencil.line, game.round.is_over, @divide, viewport.scale, viewport.left, viewport.top
-
-    paint()
-  }
-
-  fn paint() {
-    ready = @lines_pen else return
-    ready.clear_rect(0, 0, map_width, map_height)
+  fn paint(pen: Pen) {
+    pen.clear_rect(0, 0, map_width, map_height)
     if pencil.line.is_empty() { return }
     zoom = viewport.scale
-    ready.save()
-    ready.translate(viewport.left / 100.0 * F64(map_width), viewport.top / 100.0 * F64(map_height))
-    ready.scale(zoom, zoom)
+    pen.save()
+    pen.translate(viewport.left / 100.0 * F64(map_width), viewport.top / 100.0 * F64(map_height))
+    pen.scale(zoom, zoom)
     if game.round.is_over {
-      paint_line(ready, pencil.line, zoom, weight: 0.65)
-      paint_divide(ready, @divide, zoom)
+      paint_line(pen, pencil.line, zoom, weight: 0.65)
+      paint_divide(pen, @divide, zoom)
     } else {
-      paint_line(ready, pencil.line, zoom)
-      paint_loose_ends(ready, pencil.line, zoom)
+      paint_line(pen, pencil.line, zoom)
+      paint_loose_ends(pen, pencil.line, zoom)
     }
 
-    ready.restore()
+    pen.restore()
   }
 
-  <Canvas
+  <Painting
     id="lines"
     style.left="{-viewport.left / viewport.scale}%"
     style.top="{-viewport.top / viewport.scale}%"
     style.width="{100.0 / viewport.scale}%"
     style.height="{100.0 / viewport.scale}%"
-    aria-hidden="true"
-    on.blank={
-      @lines_pen = value
-      paint()
-    }
+    shows={(pencil.line, game.round.is_over, @divide, viewport.scale, viewport.left, viewport.top)}
+    on.paint={paint(value)}
   />
 }
