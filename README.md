@@ -139,8 +139,7 @@ If the browser resets its graphics, the map is painted again by itself, and a st
 These rules hold for every terrain and line. Their claims are in site/src/rules and site/src/land.
 
 The proofs don't cover the page that uses the rules: which map and line it hands them, what it draws
-and says, its address, or saving and sharing rounds between tabs. Those have only tests, and
-REVIEWS.md lists their known bugs.
+and says, its address, or saving and sharing rounds between tabs. Those have only tests.
 
 - **Every land cell drains to exactly one sea.** Its route goes from neighbor to neighbor, and ends
   in the sea that the cell is scored against. Working out the routes always finishes.
@@ -223,6 +222,25 @@ on types are checked at each use where they aren't proved.
   set by CSS, so a drop's are set in the markup, from `drop_color`. Keep them out of the CSS.
 
 The checks are `stet prove --thorough` and `stet test --thorough --scripts`.
+
+## Known limits
+
+- If you open a line's link during a storm and later go Back, the old storm can carry on, and count
+  another line than the one that's scored.
+- A map's link with a full stop after it, or a capital in its country, opens another map without a
+  word.
+- A line's link that's cut just after its `#` says nothing, and shows whatever line you had there.
+- Opening two links to one map, each in a new tab, loses your own line for good. Opening links to 30
+  other maps loses your whole round.
+- A huge line, such as 3,000 corners from coast to coast, can't be saved, though the page says so. A
+  somewhat smaller one is saved, but makes the pencil slow.
+- A double tap can spend two test drops, unless the first of them is the fifth.
+- "Try again" can move under a finger that has just chosen an entry, so that a second tap starts a
+  new round.
+- A new stroke can erase the end of an unfinished line, or a closed loop. Undo brings it back.
+- Some strokes on a finished line do nothing, with no hint, such as a circle that ends where it
+  began.
+- Pointing at the map can push the end of a patch's explanation out of the window.
 
 ## The code
 
