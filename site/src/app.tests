@@ -1,7 +1,10 @@
 // The page as a whole. Each rule's tests are in page_tests, under its subject.
 import test_tabs { css, role, wait }
-import ./page_tests/helpers/player { draw, open_map }
-import ./page_tests/helpers/samples { down_column_80 }
+import ./formats/legs { legs_of }
+import ./page_tests/helpers/links { anns_link }
+import ./page_tests/helpers/player { draw, open_map, storm_score }
+import ./page_tests/helpers/samples { down_column_80, rough_line }
+import ./page_tests/helpers/saved { saved_round }
 import ./page_tests/helpers/screen { tint_at }
 
 with test_tabs
@@ -21,6 +24,15 @@ test "a whole round can be played with the keyboard" {
   expect tab.is_focused("Skip to the score")
   tab.press("enter")
   expect tab.is_focused(css("#score"))
+}
+
+test "README.md's example scores as it says" {
+  set_time_limit(3m)
+  tab = open_map(anns_link)
+  corners = rough_line.map(((column, row)) => (column * 16.0, row * 16.0))
+  expect legs_of(saved_round(tab).line).map(leg => (F64(leg.to.x), F64(leg.to.y))) == corners
+  expect storm_score(tab) == "13,706" and tab.texts(css("#score h2")) == ["Ridge walker"]
+  expect tab.has_text(css("#score"), "of 14,247 cells on the correct side (96.2%)")
 }
 
 test "the help opens and closes" {
